@@ -1,0 +1,39 @@
+// Which days the shop is open.
+import time { Date }
+
+pub type Weekday = mon | tue | wed | thu | fri | sat | sun
+
+pub fn weekday_of(day: Date) -> Weekday { Weekday.all[day.weekday() - 1] }
+
+pub type ClosedWeekdays = Set<Weekday>
+  where it.size < 7, "the shop has to open on some day of the week"
+
+pub data Calendar { closed_weekdays: ClosedWeekdays = Set(), closed_days: Set<Date> = Set() }
+
+// Dates end with the year 9999.
+pub data OffCalendar {}
+
+pub fn day_after(day: Date) -> Date {
+  claim if succeeds { result.day_number() == day.day_number() + 1 }
+
+  day.plus_days(1) else fail OffCalendar {}
+}
+
+pub fn Calendar.is_open(self, day: Date) -> Bool {
+  not @closed_days.has(day) and not @closed_weekdays.has(weekday_of(day))
+}
+
+// Returns the first open day that isn't before `earliest`.
+pub fn Calendar.first_open_from(self, earliest: Date) -> Date {
+  claim if succeeds { result >= earliest and @is_open(result) }
+  claim if succeeds {
+    every day: Date {
+      if earliest <= day < result { not @is_open(day) }
+    }
+  }
+
+  var day = earliest
+  while not @is_open(day) { day = day_after(day) }
+
+  day
+}
