@@ -1,0 +1,70 @@
+fn alike(a: Str, b: Str) -> Bool { look_alike(key_of(a), key_of(b)) }
+
+test "one customer, however the label is written" {
+  written = each("JOSE ONEILL", " jose  o’neill ", "O'Neill, José", "Jose\u{301} O'Neill.")
+  expect key_of(written) == key_of("José O'Neill")
+  expect not alike(written, "José O'Neill")
+}
+
+test "names that look alike" {
+  (a, b) = each(
+    ("Ann Smith", "Tom Smith"),
+    ("Ann Smith", "Jo Smyth"),
+    ("Ali Khan", "Eva Kahn"),
+    ("Ian McKay", "Una MacKay"),
+    ("James Lee", "Lee James"),
+    ("Ann Smith-Jones", "Tom Smith"),
+    ("Rui De Souza", "Rui DeSouza"),
+    ("Ann Lee 14", "Ann Lee 92"),
+    ("王伟", "王芳"),
+  )
+  expect alike(a, b) and alike(b, a)
+}
+
+test "names that don't" {
+  (a, b) = each(
+    ("Ann Smith", "Ann Jones"),
+    ("Ann Brown", "Ann Bryan"),
+    ("Ann B", "Tom C"),
+    ("Ann Lee 14", "Tom Hardy 14"),
+    ("14", "Tom Hardy"),
+  )
+  expect not alike(a, b) and not alike(b, a)
+}
+
+test "looking alike goes both ways" (a: Text, b: Text) { expect alike(a, b) == alike(b, a) }
+
+// Every word of two to four letters from a, b and c.
+fn short_words() -> List<Text> {
+  var words = List<Text>(), stems: List<Text> = ["a", "b", "c"]
+  for _ in 0..3 {
+    stems = stems.flat_map(stem => ["{stem}a", "{stem}b", "{stem}c"])
+    words.extend(stems)
+  }
+
+  words
+}
+
+fn slips_of(word: Str) -> Set<Text> {
+  var slips = Set<Text>()
+  for at in 0..=word.size {
+    for letter in ["", "a", "b", "c"] {
+      slips.add("{word[..at]}{letter}{word[at..]}")
+      if at < word.size { slips.add("{word[..at]}{letter}{word[at + 1..]}") }
+    }
+
+    if at + 2 <= word.size {
+      slips.add("{word[..at]}{word[at + 1..at + 2]}{word[at..at + 1]}{word[at + 2..]}")
+    }
+  }
+
+  slips
+}
+
+test "one slip apart agrees with trying every slip" {
+  words = short_words()
+  for a in words {
+    slips = slips_of(a)
+    for b in words { expect is_one_slip_apart(a, b) == (a != b and slips.has(b)) }
+  }
+}
