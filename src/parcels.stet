@@ -1,0 +1,43 @@
+// Parcels and shelves, and how much room the one takes on the other.
+import time { Date }
+import ./holding { Terms }
+import ./typed { Name, Tag }
+
+pub table ParcelSize | spaces: Spaces {
+  small              | 1
+  medium             | 2
+  large              | 4
+}
+
+type Spaces = Int where 1 <= it <= 4
+
+// How many small parcels a shelf holds.
+pub type Room = Int where 1 <= it <= 10_000
+
+pub data Shelf { room: Room, largest: ParcelSize }
+
+pub fn Shelf.takes(self, size: ParcelSize) -> Bool { size.spaces <= @largest.spaces }
+
+// A parcel has one place, so it can't be in two, or in none.
+pub type Place = shelf(Tag) | overflow | collected(Date) | returned(Date)
+
+// What the shopkeeper reads off a parcel.
+pub data Details { code: Tag, courier: Tag, customer: Name, size: ParcelSize }
+
+pub data Parcel {
+  details: Details,
+  arrived: Date,
+  terms: Terms,    // as they stood when it arrived
+  last_day: Date,  // the last collection day promised to its customer
+  place: Place,
+}
+
+// Whether it's still in the shop.
+pub fn Parcel.is_held(self) -> Bool { @place is :shelf(_) | :overflow }
+
+pub fn Parcel.is_on(self, shelf: Tag) -> Bool { @place is :shelf(name) and name == shelf }
+
+// How many spaces the parcels take on this shelf.
+pub fn load(parcels: [Parcel], shelf: Tag) -> Int {
+  parcels.sum(parcel => if parcel.is_on(shelf) { parcel.details.size.spaces } else { 0 })
+}

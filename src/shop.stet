@@ -1,0 +1,143 @@
+// The shop's record. Only the methods here can change it, and each has to keep its rules.
+import time { Date }
+import ./calendar { Calendar }
+import ./holding { Terms }
+import ./parcels { Details, Parcel, ParcelSize, Place, Shelf, load }
+import ./typed { Tag }
+
+pub type Shop {
+  pub readonly shelves: Map<Tag, Shelf> = Map(),
+  pub readonly couriers: Map<Tag, Terms> = Map(),
+  pub readonly calendar: Calendar = Calendar {},
+  // Every parcel ever received, in the order it was entered. Its position stands for it.
+  pub readonly parcels: List<Parcel> = [],
+}
+  // A shelved parcel is on a shelf that exists, and isn't too big for it.
+  claim every parcel in @parcels {
+    if parcel.place is :shelf(name) {
+      @shelves.get(name) is some(shelf) and parcel.details.size.spaces <= shelf.largest.spaces
+    }
+  },
+    "a parcel is on a shelf that's missing or too small"
+
+  // No shelf is given more than it holds.
+  claim every name, shelf in @shelves {
+    @parcels.sum(parcel => if parcel.place is :shelf(on) and on == name {
+      parcel.details.size.spaces
+    } else {
+      0
+    }) <= shelf.room
+  },
+    "a shelf has more than it holds"
+
+  // No parcel is ever dropped from the record, and no last day is brought forward.
+  claim every method {
+    @parcels.size >= old @parcels.size and every at, was in old @parcels {
+      @parcels[at].arrived == was.arrived and @parcels[at].last_day >= was.last_day
+    }
+  }
+
+pub type Refusal =
+  | unknown_shelf(Tag)
+  | unknown_courier(Tag)
+  | shelf_in_use(Tag)
+  | no_room(shelf: Tag, code: Tag)
+  | already_here(Tag)
+  | not_here(Tag)
+  | before_arrival(code: Tag, arrived: Date)
+
+pub fn Shop.new() -> Shop { Shop {} }
+
+// Adds a shelf, or changes one if what's on it would still fit.
+pub fn Shop.set_shelf(edit self, name: Tag, shelf: Shelf) {
+  if load(@parcels, name) > shelf.room
+      or @parcels.any(parcel => parcel.is_on(name) and not shelf.takes(parcel.details.size)) {
+    fail Refusal.shelf_in_use(name)
+  }
+
+  @shelves[name] = shelf
+}
+
+pub fn Shop.remove_shelf(edit self, name: Tag) {
+  if not @shelves.has(name) { fail Refusal.unknown_shelf(name) }
+  if @parcels.any(parcel => parcel.is_on(name)) { fail Refusal.shelf_in_use(name) }
+  @shelves.retain((other, _) => other != name)
+}
+
+// Adds a courier, or changes its terms for the parcels that arrive from now on.
+pub fn Shop.set_courier(edit self, name: Tag, terms: Terms) { @couriers[name] = terms }
+
+pub fn Shop.terms_of(self, courier: Tag) -> Terms {
+  @couriers.get(courier) else fail Refusal.unknown_courier(courier)
+}
+
+pub fn Shop.has_room(self, name: Tag, size: ParcelSize) -> Bool {
+  @shelves.get(name) is some(shelf)
+    and shelf.takes(size)
+    and load(@parcels, name) + size.spaces <= shelf.room
+}
+
+// Returns the position of the parcel in the shop that has this code.
+pub fn Shop.find_held(self, code: Tag) -> Size {
+  claim if succeeds {
+    result < @parcels.size and @parcels[result].is_held() and @parcels[result].details.code == code
+  }
+
+  @parcels.find_where(parcel => parcel.is_held() and parcel.details.code == code)
+    else fail Refusal.not_here(code)
+}
+
+// A code may be used again, but only once its earlier parcel has left.
+fn Shop.check_code_is_free(self, code: Tag) {
+  if @parcels.any(parcel => parcel.is_held() and parcel.details.code == code) {
+    fail Refusal.already_here(code)
+  }
+}
+
+// Records a parcel, which is in overflow until it's moved to a shelf, and returns its position.
+pub fn Shop.receive(edit self, details: Details, today: Date) -> Size {
+  claim if succeeds {
+    result == old @parcels.size
+      and @parcels.size == result + 1
+      and @parcels[..result] == old @parcels
+      and @parcels[result].details == details
+      and @parcels[result].place == :overflow
+  }
+
+  terms = @terms_of(details.courier)
+  @check_code_is_free(details.code)
+  last_day = terms.last_day(@calendar, today)
+  @parcels.push(Parcel { details, arrived: today, terms, last_day, place: :overflow })
+  @parcels.size - 1
+}
+
+pub fn Shop.move_to_shelf(edit self, at: Size, name: Tag) {
+  require at < @parcels.size and @parcels[at].is_held()
+  claim if (old self).has_room(name, (old @parcels)[at].details.size) { succeeds }
+  claim if succeeds { is_moved(old @parcels, @parcels, at, :shelf(name)) }
+
+  parcel = @parcels[at]
+  if parcel.is_on(name) { return }
+  if not @shelves.has(name) { fail Refusal.unknown_shelf(name) }
+  if not @has_room(name, parcel.details.size) { fail Refusal.no_room(name, parcel.details.code) }
+  @parcels[at].place = :shelf(name)
+}
+
+// A customer may collect a parcel for as long as it's in the shop, even after its last day.
+pub fn Shop.collect(edit self, at: Size, today: Date) {
+  require at < @parcels.size and @parcels[at].is_held()
+  claim succeeds == (today >= (old @parcels)[at].arrived)
+  claim if succeeds { is_moved(old @parcels, @parcels, at, :collected(today)) }
+
+  parcel = @parcels[at]
+  if today < parcel.arrived {
+    fail Refusal.before_arrival(parcel.details.code, parcel.arrived)
+  }
+
+  @parcels[at].place = :collected(today)
+}
+
+// One parcel has gone to this place, and nothing else about any parcel has changed.
+spec fn is_moved(was: [Parcel], now: [Parcel], at: Int, place: Place) -> Bool {
+  0 <= at < was.size and now == was.with_item_at(at, Parcel { ..was[at], place })
+}

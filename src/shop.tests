@@ -1,0 +1,56 @@
+import ./helpers { details, march, shop_with, tag }
+
+// Shelf A holds three spaces, and has the medium parcel P1 on it, which came on 1 March.
+fn shop_with_a_parcel() -> Shop {
+  var shop = shop_with([("A", 3, :medium)])
+  shop.move_to_shelf(shop.receive(details("P1", :medium), march(1)), tag("A"))
+  shop
+}
+
+test "a parcel is promised a last day, and leaves its shelf when it's collected" {
+  var shop = shop_with_a_parcel()
+  expect shop.parcels[0].last_day == march(8) and load(shop.parcels, tag("A")) == 2
+  shop.collect(shop.find_held(tag("p1")), march(20))
+  expect shop.parcels[0].place == :collected(march(20)) and load(shop.parcels, tag("A")) == 0
+  expect shop.find_held(tag("P1")) fails :not_here(_)
+}
+
+test "a shelf can be filled exactly, and no further" {
+  var shop = shop_with_a_parcel()
+  medium = shop.receive(details("P2", :medium), march(1))
+  expect shop.move_to_shelf(medium, tag("A")) fails :no_room(_, _)
+  expect shop.move_to_shelf(medium, tag("B")) fails :unknown_shelf(_)
+  shop.move_to_shelf(shop.receive(details("P3"), march(1)), tag("A"))
+  expect not shop.has_room(tag("A"), :small)
+}
+
+test "a shelf refuses a parcel that's too big, however empty it is" {
+  expect not shop_with([("A", 100, :medium)]).has_room(tag("A"), :large)
+}
+
+test "a shelf can't be shrunk or removed from under its parcels" {
+  var shop = shop_with_a_parcel()
+  expect shop.set_shelf(tag("A"), Shelf { room: 1, largest: :medium }) fails :shelf_in_use(_)
+  expect shop.set_shelf(tag("A"), Shelf { room: 9, largest: :small }) fails :shelf_in_use(_)
+  expect shop.remove_shelf(tag("A")) fails :shelf_in_use(_)
+  shop.set_shelf(tag("A"), Shelf { room: 2, largest: :large })
+  shop.collect(0, march(1))
+  shop.remove_shelf(tag("A"))
+  expect shop.shelves.is_empty()
+}
+
+test "a code can be used again only after its parcel has left" {
+  var shop = shop_with_a_parcel()
+  expect shop.receive(details("P1"), march(2)) fails :already_here(_)
+  shop.collect(0, march(2))
+  expect shop.receive(details("P1"), march(2)) == 1 and shop.find_held(tag("P1")) == 1
+}
+
+test "an unknown courier and a collection before the arrival are refused" {
+  var shop = shop_with([])
+  expect shop.receive(
+    Details { ..details("P1"), courier: tag("x") },
+    march(2),
+  ) fails :unknown_courier(_)
+  expect shop.collect(shop.receive(details("P1"), march(2)), march(1)) fails :before_arrival(_, _)
+}
