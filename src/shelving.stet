@@ -1,0 +1,96 @@
+// Chooses a shelf for a parcel.
+import ./names { NameKey, key_of, look_alike }
+import ./parcels { ParcelSize, Shelf, load }
+import ./shop { Shop }
+import ./typed { Name, Tag }
+
+// The customers who have a parcel on this shelf, each once.
+fn customers_on(shop: Shop, shelf: Tag) -> List<Name> {
+  var customers = List<Name>()
+  for parcel in shop.parcels {
+    if parcel.is_on(shelf) { customers.push_unique(parcel.details.customer) }
+  }
+
+  customers
+}
+
+pub fn lookalikes_on(shop: Shop, shelf: Tag, customer: NameKey) -> List<Name> {
+  customers_on(shop, shelf).filter(other => look_alike(key_of(other.spelling), customer))
+}
+
+fn has_lookalike(shop: Shop, shelf: Tag, customer: NameKey) -> Bool {
+  not lookalikes_on(shop, shelf, customer).is_empty()
+}
+
+fn has_customer(shop: Shop, shelf: Tag, customer: NameKey) -> Bool {
+  customers_on(shop, shelf).any(other => key_of(other.spelling) == customer)
+}
+
+// Ranks a shelf by size alone, and lower is better. The smallest kind of shelf comes first. Parcels
+// spread out over the shelves of their own size, which leaves room for a customer's next one. On
+// shelves for bigger parcels they take the tightest gap, which leaves the wide gaps for those.
+pub fn size_rank(shelf: Shelf, free: Int, size: ParcelSize) -> (Int, Int) {
+  (shelf.largest.spaces, if shelf.largest == size { -free } else { free })
+}
+
+// Returns the best shelf that has room, or none if the parcel has to go in overflow.
+pub fn choose_shelf(shop: Shop, size: ParcelSize, customer: NameKey) -> Tag? {
+  claim if result is some(chosen) { shop.has_room(chosen, size) }
+
+  // A parcel goes in overflow only if no shelf has room for it.
+  claim if result is none {
+    every name, _ in shop.shelves { not shop.has_room(name, size) }
+  }
+
+  // It goes beside a lookalike only if every shelf with room has one.
+  claim if result is some(chosen) and has_lookalike(shop, chosen, customer) {
+    every name, _ in shop.shelves {
+      if shop.has_room(name, size) { has_lookalike(shop, name, customer) }
+    }
+  }
+
+  // It joins its customer's other parcels if their shelf has room and no lookalike.
+  claim if result is some(chosen) and not has_customer(shop, chosen, customer) {
+    every name, _ in shop.shelves {
+      if shop.has_room(name, size) and has_customer(shop, name, customer) {
+        has_lookalike(shop, name, customer)
+      }
+    }
+  }
+
+  with_room = shop.shelves.keys().filter(name => shop.has_room(name, size))
+  apart = preferring(with_room, name => not has_lookalike(shop, name, customer))
+  together = preferring(apart, name => has_customer(shop, name, customer))
+  try together.min_by(name => {
+    shelf = shop.shelves[name]
+    size_rank(shelf, shelf.room - load(shop.parcels, name), size)
+  })
+}
+
+// Narrows the choice to the shelves that are wanted, unless that would leave none.
+fn preferring(shelves: [Tag], is_wanted: fn(Tag) -> Bool) -> List<Tag> {
+  claim every name in result { shelves.has(name) }
+  claim every name in shelves {
+    if is_wanted(name) { result.has(name) and result.all(is_wanted) }
+  }
+
+  claim result.is_empty() == shelves.is_empty()
+
+  wanted = shelves.filter(is_wanted)
+  if wanted.is_empty() { copy shelves } else { wanted }
+}
+
+// Moves a parcel from overflow to the best shelf, if there's room on one.
+pub fn shelve(edit shop: Shop, at: Size) {
+  require at < shop.parcels.size and shop.parcels[at].place == :overflow
+  claim never fails
+  claim shop.parcels.size == old shop.parcels.size
+  claim if shop.parcels[at].place is not :shelf(_) {
+    every name, _ in shop.shelves { not shop.has_room(name, shop.parcels[at].details.size) }
+  }
+
+  details = shop.parcels[at].details
+  if choose_shelf(shop, details.size, key_of(details.customer.spelling)) is some(name) {
+    shop.move_to_shelf(at, name)
+  }
+}
