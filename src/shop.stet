@@ -1,4 +1,5 @@
 // The shop's record. Only the methods here can change it, and each has to keep its rules.
+import json { Json }
 import time { Date }
 import ./calendar { Calendar }
 import ./holding { Terms }
@@ -21,6 +22,7 @@ pub type Shop {
     "a parcel is on a shelf that's missing or too small"
 
   // No shelf is given more than it holds.
+  // allow(slow-guard): it makes one pass for each shelf, and a shop has few.
   claim every name, shelf in @shelves {
     @parcels.sum(parcel => if parcel.place is :shelf(on) and on == name {
       parcel.details.size.spaces
@@ -36,6 +38,8 @@ pub type Shop {
       @parcels[at].arrived == was.arrived and @parcels[at].last_day >= was.last_day
     }
   }
+
+pub Shop is Json { is_saved = true }
 
 pub type Refusal =
   | unknown_shelf(Tag)

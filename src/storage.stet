@@ -1,0 +1,34 @@
+// Keeps the shop in one JSON file.
+import io
+import json
+import ./shop { Shop }
+
+pub type Unusable = missing | damaged(json.Error)
+
+pub fn read(file: Path) -> Shop {
+  saved = io.read(file) catch io.Error { reason: :missing, .. } { fail Unusable.missing }
+  decode(saved)
+}
+
+// Makes one entry, while other runs wait, and returns its message once it's saved. If the entry
+// fails, none of it is saved. Only an entry that `may_start` a shop can create the file.
+pub fn change<E>(
+  file: Path,
+  may_start: Bool = false,
+  entry: pure fn(edit Shop) -> Text fails E,
+) -> Text {
+  var message = ""
+  io.update(file, contents => {
+    if contents is none and not may_start { fail Unusable.missing }
+    var shop = if contents is some(saved) { decode(saved) } else { Shop.new() }
+    message = entry(edit shop)
+    json.encode(shop).into_bytes()
+  })
+
+  message
+}
+
+// This also tests the shop's rules, in case the file was edited by hand.
+fn decode(saved: [u8]) -> Shop {
+  json.decode_saved<Shop>(saved) catch e { fail Unusable.damaged(e) }
+}

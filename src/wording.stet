@@ -1,0 +1,28 @@
+// Phrases that several commands print.
+import time { Date }
+import zone
+import ./holding { Terms }
+import ./shop { Refusal }
+
+pub fn day_text(day: Date) -> Text { zone.format("%a %-d %b %Y", day.start_of_day()) }
+
+pub fn terms_text(terms: Terms) -> Text {
+  days = terms.days.with_noun("{terms.counting} day", "{terms.counting} days")
+  if terms.counts_arrival_day {
+    "{days}, counting the day of arrival"
+  } else {
+    "{days} after arrival"
+  }
+}
+
+pub fn refusal_text(refusal: Refusal) -> Text {
+  match refusal {
+    :unknown_shelf(name) => "there's no shelf {name}"
+    :unknown_courier(name) => "there's no courier {name}"
+    :shelf_in_use(name) => "shelf {name} has parcels that would no longer fit, so move them first"
+    :no_room(shelf, code) => "{code} doesn't fit on shelf {shelf}"
+    :already_here(code) => "{code} is already in the shop"
+    :not_here(code) => "there's no parcel {code} in the shop"
+    :before_arrival(code, arrived) => "{code} didn't arrive until {day_text(arrived)}"
+  }
+}
