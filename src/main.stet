@@ -3,29 +3,40 @@ import cli
 import io
 import settings
 import system
+import time { Date }
+import zone
+import ./calendar { OffCalendar }
+import ./counter
+import ./parcels { Details, ParcelSize }
 import ./reports
 import ./setup { CourierOptions, ShelfOptions }
 import ./shop { Refusal }
 import ./storage { Unusable }
-import ./typed { Tag }
+import ./typed { Name, Tag }
 import ./wording
 
 // Remembers where every parcel sits in a corner shop.
 data Options {
   file: cli.File?,  // the shop's file, in place of $PARCELS_FILE or parcels.json
+  on: Date?,        // enter or show things as of an earlier day, written as 2027-03-01
   command: Command,
 }
 
-Options is cli.Cli { command as "COMMAND" }
+Options is cli.Cli { on as "--on DATE", command as "COMMAND" }
+
+type Codes = List<Tag> where it.size > 0
 
 type Command =
   | status                              // show the shelves, the couriers and the totals
   | shelf(name: Tag, ShelfOptions)      // add a shelf, or change one
   | remove_shelf(name: Tag)             // remove an empty shelf
   | courier(name: Tag, CourierOptions)  // add a courier, or change its terms for new parcels
+  // shelve a parcel, and print its label
+  | arrive(courier: Tag, code: Tag, size: ParcelSize, customer: Name)
+  | collect(codes: Codes)  // give parcels to their customer
 
 // Carries out the command, and returns what to print.
-fn run(command: Command, file: Path) -> Text {
+fn run(command: Command, file: Path, today: Date) -> Text {
   match command {
     :status => reports.status(storage.read(file))
     :shelf(name, options) => storage.change(
@@ -39,6 +50,11 @@ fn run(command: Command, file: Path) -> Text {
       may_start: true,
       (edit shop) => setup.set_courier(edit shop, name, options),
     )
+    :arrive(courier, code, size, customer) => storage.change(
+      file,
+      (edit shop) => counter.arrive(edit shop, Details { code, courier, customer, size }, today),
+    )
+    :collect(codes) => storage.change(file, (edit shop) => counter.collect(edit shop, codes, today))
   }
 }
 
@@ -50,15 +66,31 @@ fn stop(exit_code: u8, message: Str) -> u8 {
   io.report(exit_code, "parcels: {system.unquoted_line(message)}")
 }
 
+data NotYet {}
+
+// A later day is refused, since it would put parcels on a return list while they can be collected.
+fn day_of_entry(asked_for: Date?, today: Date) -> Date {
+  claim if succeeds { result <= today }
+
+  day = asked_for else today
+  if day > today { fail NotYet {} }
+  day
+}
+
+fn local_date() -> Date { zone.local(system.time_zone()).to_local(Clock.now()).date }
+
 fn main() -> u8 {
   options = cli.read<Options>("parcels") catch e { return cli.report(e) }
   file = (options.file?.path() else settings.path("PARCELS_FILE") else "parcels.json") catch e {
     return stop(exit_unusable, "{e}")
   }
 
-  output = run(options.command, file) catch e {
+  output = run(options.command, file, day_of_entry(options.on, local_date())) catch e {
     return match e {
       Refusal(refusal) => stop(exit_refused, wording.refusal_text(refusal))
+      NotYet(_) => stop(exit_refused, "--on can't be later than today")
+      OffCalendar(_) => stop(exit_refused, "that would need a day after the year 9999")
+      zone.UnknownZone(why) => stop(exit_unusable, "{why}")
       Unusable(:missing) =>
         stop(exit_unusable, "there's no shop in {file.display()}; start one by adding a shelf")
       Unusable(:damaged(why)) => stop(exit_unusable, "{file.display()} is damaged: {why}")

@@ -1,5 +1,8 @@
 // These tests run the real main on a simulated machine.
-import server/scenarios { CommandResult, read_file, run_command, write_file }
+import server/scenarios {
+  check_all_or_nothing, check_concurrent, move_clock, read_file, run_command, write_file,
+}
+import ./helpers { march }
 
 // Runs a command that has to succeed, and returns what it printed.
 fn output_of(command: Str) -> Text {
@@ -17,8 +20,11 @@ fn refusal_of(command: Str, exit_code: u8 = 1) -> Text {
   result.stderr.trim_prefix("parcels: ").trim()
 }
 
+fn go_to(day: Date, hours: Duration = 12h) { move_clock(day.start_of_day() + hours - Clock.now()) }
+
 fn with_shop(scene: fn()) {
   scenarios.run(main, autostart: false, () => {
+    go_to(march(1))
     _ = output_of("shelf a --room 2 --largest small")
     _ = output_of("shelf b --room 6")
     _ = output_of("courier swift --days 3")
@@ -71,4 +77,79 @@ test "a damaged file is never saved over" with scenarios {
     write_file("parcels.json", each("", `{"shelves":`, `{"newer":1}`))
     expect refusal_of("shelf c --room 1", 2).starts_with("parcels.json is damaged")
   })
+}
+
+test "an arrival prints its label, and a collection says what's left" with scenarios {
+  with_shop(() => {
+    expect output_of("arrive swift p1 small 'Ann Lee'") == """
+      +---------------------------+
+      | SHELF A                   |
+      +---------------------------+
+      | Ann Lee                   |
+      | P1, SWIFT, small          |
+      | Collect by Thu 4 Mar 2027 |
+      +---------------------------+
+
+      """
+    expect output_of("arrive swift p2 large 'LEE, ANN'")
+      .ends_with("+\nAnn Lee also has P1 here (shelf A).\n")
+    expect output_of("arrive swift p3 medium 'Tom Lea'")
+      .ends_with("+\nTake care: shelf B also has LEE, ANN.\n")
+    expect output_of("arrive swift p4 large 'Bo Hardy'").contains("| OVERFLOW ")
+    expect output_of("collect p1 p4") == """
+      Ann Lee collected P1 from shelf A.
+      Bo Hardy collected P4 from overflow.
+      LEE, ANN also has P2 here (shelf B).
+
+      """
+  })
+}
+
+test "a wrong entry changes nothing" with scenarios {
+  with_shop(() => {
+    _ = output_of("arrive swift p1 small Ann")
+    expect refusal_of("arrive swift P1 small Bo") == "P1 is already in the shop"
+    expect refusal_of("arrive kite p2 small Bo") == "there's no courier KITE"
+    expect refusal_of("collect p1 p2") == "there's no parcel P2 in the shop"
+    expect refusal_of("collect p1 --on 2027-02-28") == "P1 didn't arrive until Mon 1 Mar 2027"
+    expect refusal_of("collect p1 --on 2027-03-02") == "--on can't be later than today"
+  })
+}
+
+test "the day is the local one, unless an earlier one is given" with scenarios {
+  with_shop(() => {
+    go_to(march(1), 23h)
+    expect output_of("arrive swift p1 small Ann").contains("Thu 4 Mar")
+    expect output_of("TZ=JST-9 arrive swift p2 small Bo").contains("Fri 5 Mar")
+    expect output_of("arrive swift p3 small Cy --on 2027-02-27").contains("Tue 2 Mar")
+  })
+}
+
+test "a file whose shelf was overfilled by hand is refused" with scenarios {
+  with_shop(() => {
+    _ = output_of("arrive swift p1 large Ann")
+    saved = read_file("parcels.json") else panic("it was saved")
+    write_file("parcels.json", saved.replace(`"room":6`, `"room":3`))
+    expect refusal_of("status", 2).contains("a shelf has more than it holds")
+  })
+}
+
+table Concurrent | arguments: Str {
+  arrive_ann     | "arrive swift p2 medium Ann"
+  arrive_bo      | "arrive swift p3 medium Bo"
+  collect        | "collect p1"
+  status         | "status"
+}
+
+test "two entries at once act as if one came after the other" with scenarios {
+  first = each(Concurrent.all)
+  second = each(Concurrent.all)
+  with_shop(() => {
+    _ = output_of("arrive swift p1 large Cyril")  // This leaves room for one medium parcel.
+    check_concurrent(first.arguments, second.arguments)
+  })
+}
+
+test "whatever fails, an arrival is saved whole or not at all" with scenarios {
+  with_shop(() => check_all_or_nothing("arrive swift p1 small Ann", reads: ["status"]))
 }

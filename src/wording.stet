@@ -2,9 +2,19 @@
 import time { Date }
 import zone
 import ./holding { Terms }
+import ./parcels { Place }
 import ./shop { Refusal }
 
 pub fn day_text(day: Date) -> Text { zone.format("%a %-d %b %Y", day.start_of_day()) }
+
+pub fn place_text(place: Place) -> Text {
+  match place {
+    :shelf(name) => "shelf {name}"
+    :overflow => "overflow"
+    :collected(day) => "collected {day_text(day)}"
+    :returned(day) => "returned {day_text(day)}"
+  }
+}
 
 pub fn terms_text(terms: Terms) -> Text {
   days = terms.days.with_noun("{terms.counting} day", "{terms.counting} days")

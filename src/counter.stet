@@ -1,0 +1,53 @@
+// The commands for parcels that come and go over the counter. Each returns what to print.
+import time { Date }
+import ./labels
+import ./names { key_of }
+import ./parcels { Details, Parcel }
+import ./shelving
+import ./shop { Shop }
+import ./typed { Tag }
+import ./wording { place_text }
+
+pub fn arrive(edit shop: Shop, details: Details, today: Date) -> Text {
+  at = shop.receive(details, today)
+  shelving.shelve(edit shop, at)
+  label_with_notes(shop, shop.parcels[at])
+}
+
+fn label_with_notes(shop: Shop, parcel: Parcel) -> Text {
+  labels.for_parcel(parcel) + lookalike_warning(shop, parcel) + customers_others(shop, [parcel])
+}
+
+fn lookalike_warning(shop: Shop, parcel: Parcel) -> Text {
+  :shelf(shelf) = parcel.place else return ""
+  others = shelving.lookalikes_on(shop, shelf, key_of(parcel.details.customer.spelling))
+  others.map(other => "Take care: shelf {shelf} also has {other}.\n").join("")
+}
+
+// Lists what else is in the shop for these parcels' customers.
+fn customers_others(shop: Shop, parcels: [Parcel]) -> Text {
+  customers = Set.of(parcels.map(parcel => key_of(parcel.details.customer.spelling)))
+  var lines = ""
+  for other in shop.parcels {
+    if not other.is_held() or parcels.has(other) { continue }
+    Details { code, customer, .. } = other.details
+    if customers.has(key_of(customer.spelling)) {
+      lines.add("{customer} also has {code} here ({place_text(other.place)}).\n")
+    }
+  }
+
+  lines
+}
+
+pub fn collect(edit shop: Shop, codes: [Tag], today: Date) -> Text {
+  var lines = "", collected = List<Parcel>()
+  for code in codes {
+    at = shop.find_held(code)
+    parcel = shop.parcels[at]
+    shop.collect(at, today)
+    lines.add("{parcel.details.customer} collected {code} from {place_text(parcel.place)}.\n")
+    collected.push(parcel)
+  }
+
+  lines + customers_others(shop, collected)
+}
