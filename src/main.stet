@@ -5,7 +5,8 @@ import settings
 import system
 import time { Date }
 import zone
-import ./calendar { OffCalendar }
+import ./calendar { OffCalendar, Weekday }
+import ./closures { CloseOptions }
 import ./counter
 import ./parcels { Details, ParcelSize }
 import ./reports
@@ -27,18 +28,21 @@ Options is cli.Cli { on as "--on DATE", command as "COMMAND" }
 type Codes = List<Tag> where it.size > 0
 
 type Command =
-  | status                              // show the shelves, the couriers and the totals
+  | status                              // show the shelves, couriers, closed days and totals
   | shelf(name: Tag, ShelfOptions)      // add a shelf, or change one
   | remove_shelf(name: Tag)             // remove an empty shelf
   | courier(name: Tag, CourierOptions)  // add a courier, or change its terms for new parcels
   // shelve a parcel, and print its label
   | arrive(courier: Tag, code: Tag, size: ParcelSize, customer: Name)
-  | collect(codes: Codes)  // give parcels to their customer
+  | collect(codes: Codes)                          // give parcels to their customer
+  | close(first: Date, last: Date?, CloseOptions)  // enter a closed day, or several in a row
+  | reopen(first: Date, last: Date?)               // cancel closed days
+  | closed_weekly(days: List<Weekday>)             // set all the days that are closed every week
 
 // Carries out the command, and returns what to print.
 fn run(command: Command, file: Path, today: Date) -> Text {
   match command {
-    :status => reports.status(storage.read(file))
+    :status => reports.status(storage.read(file), today)
     :shelf(name, options) => storage.change(
       file,
       may_start: true,
@@ -55,6 +59,12 @@ fn run(command: Command, file: Path, today: Date) -> Text {
       (edit shop) => counter.arrive(edit shop, Details { code, courier, customer, size }, today),
     )
     :collect(codes) => storage.change(file, (edit shop) => counter.collect(edit shop, codes, today))
+    :close(first, last, options) =>
+      storage.change(file, (edit shop) => closures.close(edit shop, first, last, options))
+    :reopen(first, last) =>
+      storage.change(file, (edit shop) => closures.reopen(edit shop, first, last))
+    :closed_weekly(days) =>
+      storage.change(file, (edit shop) => closures.close_weekly(edit shop, days))
   }
 }
 
@@ -88,6 +98,7 @@ fn main() -> u8 {
   output = run(options.command, file, day_of_entry(options.on, local_date())) catch e {
     return match e {
       Refusal(refusal) => stop(exit_refused, wording.refusal_text(refusal))
+      closures.Mistake(mistake) => stop(exit_refused, mistake.message)
       NotYet(_) => stop(exit_refused, "--on can't be later than today")
       OffCalendar(_) => stop(exit_refused, "that would need a day after the year 9999")
       zone.UnknownZone(why) => stop(exit_unusable, "{why}")

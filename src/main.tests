@@ -47,6 +47,8 @@ test "shelves and couriers are remembered" with scenarios {
       SWIFT    3 calendar days after arrival
       KITE     5 working days, counting the day of arrival
 
+      Open all week.
+
       Received 0: 0 on shelves, 0 in overflow, 0 collected, 0 returned.
 
       """
@@ -134,10 +136,46 @@ test "a file whose shelf was overfilled by hand is refused" with scenarios {
   })
 }
 
+test "closed days extend the parcels that they affect" with scenarios {
+  with_shop(() => {
+    _ = output_of("courier kite --days 3 --counting open")
+    _ = output_of("arrive swift p1 small Ann")
+    _ = output_of("arrive kite p2 large Bo")
+    expect output_of("close 2027-03-02 2027-03-03") == """
+      Closed from Tue 2 Mar 2027 to Wed 3 Mar 2027.
+      Now held for longer:
+        shelf B  Bo  P2  until Sat 6 Mar 2027
+
+      """
+    expect output_of("closed-weekly sun sat") == """
+      Closed every sat, sun.
+      Now held for longer:
+        shelf B  Bo  P2  until Mon 8 Mar 2027
+
+      """
+    expect output_of("reopen 2027-03-02")
+      == "Usual opening on Tue 2 Mar 2027. The last days that were promised still stand.\n"
+    expect output_of("status").contains("\nClosed every sat, sun.\nClosed on Wed 3 Mar 2027.\n\n")
+    expect output_of("closed-weekly") == "Open all week.\n"
+  })
+}
+
+test "a closure that looks like a slip is refused" with scenarios {
+  with_shop(() => {
+    expect refusal_of("close 2027-03-05 2027-03-04") == "the last day is before the first"
+    expect refusal_of("close 2027-03-01 2027-04-01").contains("--long")
+    expect refusal_of("reopen 2027-03-05").starts_with("no closure was entered")
+    expect refusal_of("closed-weekly mon tue wed thu fri sat sun").contains("has to open")
+    _ = output_of("close 2027-03-01 2027-03-31")
+    _ = output_of("close 2027-03-01 2027-04-01 --long")
+  })
+}
+
 table Concurrent | arguments: Str {
   arrive_ann     | "arrive swift p2 medium Ann"
   arrive_bo      | "arrive swift p3 medium Bo"
   collect        | "collect p1"
+  close          | "close 2027-03-04"
   status         | "status"
 }
 

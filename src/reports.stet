@@ -1,10 +1,11 @@
 // What the shopkeeper can look up or print. Nothing here changes the shop.
+import time { Date }
 import unicode
 import ./parcels { load }
 import ./shop { Shop }
-import ./wording { terms_text }
+import ./wording { day_text, terms_text, weekdays_text }
 
-pub fn status(shop: Shop) -> Text {
+pub fn status(shop: Shop, today: Date) -> Text {
   var shelves: List<List<Text>> = [["Shelf", "Up to", "Parcels", "Spaces used"]]
   for name, shelf in shop.shelves {
     count = shop.parcels.count(parcel => parcel.is_on(name))
@@ -22,8 +23,15 @@ pub fn status(shop: Shop) -> Text {
   [
     unicode.format_table(shelves, [:left, :left, :right, :right]),
     unicode.format_table(couriers, []),
+    closed_days(shop, today),
     totals(shop),
   ].join("\n")
+}
+
+fn closed_days(shop: Shop, today: Date) -> Text {
+  to_come = shop.calendar.closed_days.keys().filter(day => day >= today).sorted()
+  weekdays_text(shop.calendar.closed_weekdays)
+    + to_come.map(day => "Closed on {day_text(day)}.\n").join("")
 }
 
 fn totals(shop: Shop) -> Text {

@@ -75,6 +75,29 @@ pub fn Shop.terms_of(self, courier: Tag) -> Terms {
   @couriers.get(courier) else fail Refusal.unknown_courier(courier)
 }
 
+// Changes the closed days, and counts the period of each parcel in the shop again.
+pub fn Shop.set_calendar(edit self, take calendar: Calendar) {
+  claim if succeeds {
+    every parcel in @parcels {
+      if parcel.is_held() { @calendar.is_open(parcel.last_day) }
+    }
+  }
+
+  for edit parcel in @parcels {
+    if parcel.is_held() { parcel.last_day = recounted(parcel, calendar) }
+  }
+
+  @calendar = calendar
+}
+
+// The last day under this calendar, or the one already promised if that's later. A promised day
+// that has since been closed gives way to the next open one.
+fn recounted(parcel: Parcel, calendar: Calendar) -> Date {
+  claim if succeeds { result >= parcel.last_day and calendar.is_open(result) }
+
+  calendar.first_open_from(max(parcel.last_day, parcel.terms.last_day(calendar, parcel.arrived)))
+}
+
 pub fn Shop.has_room(self, name: Tag, size: ParcelSize) -> Bool {
   @shelves.get(name) is some(shelf)
     and shelf.takes(size)

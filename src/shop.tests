@@ -54,3 +54,24 @@ test "an unknown courier and a collection before the arrival are refused" {
   ) fails :unknown_courier(_)
   expect shop.collect(shop.receive(details("P1"), march(2)), march(1)) fails :before_arrival(_, _)
 }
+
+fn closed_on(days: [Int]) -> Calendar {
+  Calendar { closed_days: Set.of(days.map(day => march(day))) }
+}
+
+test "a closure extends a promise, and reopening doesn't take that back" {
+  var shop = shop_with_a_parcel()
+  shop.set_calendar(closed_on([8]))
+  expect shop.parcels[0].last_day == march(9)
+  shop.set_calendar(closed_on([]))
+  expect shop.parcels[0].last_day == march(9)
+  shop.set_calendar(closed_on([9]))
+  expect shop.parcels[0].last_day == march(10)
+}
+
+test "a parcel is counted by the terms that it arrived under" {
+  var shop = shop_with_a_parcel()
+  shop.set_courier(tag("swift"), Terms { days: 20, counting: :open, counts_arrival_day: false })
+  shop.set_calendar(closed_on([3]))
+  expect shop.parcels[0].last_day == march(8)
+}

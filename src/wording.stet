@@ -1,11 +1,17 @@
 // Phrases that several commands print.
 import time { Date }
 import zone
+import ./calendar { Weekday }
 import ./holding { Terms }
 import ./parcels { Place }
 import ./shop { Refusal }
 
 pub fn day_text(day: Date) -> Text { zone.format("%a %-d %b %Y", day.start_of_day()) }
+
+pub fn weekdays_text(closed: Set<Weekday>) -> Text {
+  names = Weekday.all.filter(day => closed.has(day)).map(day => "{day}")
+  if names.is_empty() { "Open all week.\n" } else { "Closed every {names.join(", ")}.\n" }
+}
 
 pub fn place_text(place: Place) -> Text {
   match place {

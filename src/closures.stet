@@ -1,0 +1,75 @@
+// The commands for closed days. Each returns what to print.
+import cli
+import time { Date }
+import unicode
+import ./calendar { Calendar, ClosedWeekdays, Weekday }
+import ./shop { Shop }
+import ./wording { day_text, place_text, weekdays_text }
+
+pub data CloseOptions {
+  long: Bool,  // confirm a closure of more than 31 days
+}
+
+pub CloseOptions is cli.Cli
+
+// The last days that a closure moves can't be moved back, so a slip in the year would be costly.
+const longest_unconfirmed_days = 31
+
+pub table Mistake | message: Str {
+  backwards       | "the last day is before the first"
+  too_long        | "that's more than 31 days, so add --long if it's right"
+  not_closed      | "no closure was entered for then; closed-weekly sets the weekly ones"
+  never_open      | "the shop has to open on some day of the week"
+}
+
+fn days_from(first: Date, last: Date?) -> List<Date> {
+  end = last else first
+  if end < first { fail Mistake.backwards }
+  first.through(end)
+}
+
+fn span_text(first: Date, last: Date?) -> Text {
+  if last is some(end) {
+    "from {day_text(first)} to {day_text(end)}"
+  } else {
+    "on {day_text(first)}"
+  }
+}
+
+pub fn close(edit shop: Shop, first: Date, last: Date?, options: CloseOptions) -> Text {
+  days = days_from(first, last)
+  if days.size > longest_unconfirmed_days and not options.long { fail Mistake.too_long }
+  closed_days = shop.calendar.closed_days.union(Set.of(days))
+  "Closed {span_text(first, last)}.\n" + apply(edit shop, Calendar { ..shop.calendar, closed_days })
+}
+
+pub fn reopen(edit shop: Shop, first: Date, last: Date?) -> Text {
+  days = Set.of(days_from(first, last))
+  if not shop.calendar.closed_days.has_any(days) { fail Mistake.not_closed }
+  closed_days = shop.calendar.closed_days.difference(days)
+  "Usual opening {span_text(first, last)}. The last days that were promised still stand.\n"
+    + apply(edit shop, Calendar { ..shop.calendar, closed_days })
+}
+
+pub fn close_weekly(edit shop: Shop, weekdays: [Weekday]) -> Text {
+  closed_weekdays = ClosedWeekdays.of(Set.of(weekdays)) else fail Mistake.never_open
+  weekdays_text(closed_weekdays) + apply(edit shop, Calendar { ..shop.calendar, closed_weekdays })
+}
+
+// Changes the calendar, and lists the parcels whose labels are now out of date.
+fn apply(edit shop: Shop, take calendar: Calendar) -> Text {
+  promised = shop.parcels.map(parcel => parcel.last_day)
+  shop.set_calendar(calendar)
+  var rows = List<List<Text>>()
+  for at, parcel in shop.parcels {
+    if parcel.last_day == promised[at] { continue }
+    rows.push([
+      "  {place_text(parcel.place)}",
+      "{parcel.details.customer}",
+      "{parcel.details.code}",
+      "until {day_text(parcel.last_day)}",
+    ])
+  }
+
+  if rows.is_empty() { "" } else { "Now held for longer:\n{unicode.format_table(rows, [])}" }
+}
