@@ -10,6 +10,7 @@ import ./closures { CloseOptions }
 import ./counter
 import ./parcels { Details, ParcelSize }
 import ./reports
+import ./returns
 import ./setup { CourierOptions, ShelfOptions }
 import ./shop { Refusal }
 import ./storage { Unusable }
@@ -34,10 +35,12 @@ type Command =
   | courier(name: Tag, CourierOptions)  // add a courier, or change its terms for new parcels
   // shelve a parcel, and print its label
   | arrive(courier: Tag, code: Tag, size: ParcelSize, customer: Name)
-  | collect(codes: Codes)                          // give parcels to their customer
+  | collect(codes: Codes)  // give parcels to their customer
   | close(first: Date, last: Date?, CloseOptions)  // enter a closed day, or several in a row
-  | reopen(first: Date, last: Date?)               // cancel closed days
-  | closed_weekly(days: List<Weekday>)             // set all the days that are closed every week
+  | reopen(first: Date, last: Date?)  // cancel closed days
+  | closed_weekly(days: List<Weekday>)  // set all the days that are closed every week
+  | returns(courier: Tag?)  // print the return pile for each van, or for one
+  | hand_over(courier: Tag, codes: List<Tag>)  // give a van its whole pile, or just these parcels
 
 // Carries out the command, and returns what to print.
 fn run(command: Command, file: Path, today: Date) -> Text {
@@ -65,6 +68,9 @@ fn run(command: Command, file: Path, today: Date) -> Text {
       storage.change(file, (edit shop) => closures.reopen(edit shop, first, last))
     :closed_weekly(days) =>
       storage.change(file, (edit shop) => closures.close_weekly(edit shop, days))
+    :returns(courier) => returns.list_piles(storage.read(file), courier, today)
+    :hand_over(courier, codes) =>
+      storage.change(file, (edit shop) => returns.hand_over(edit shop, courier, codes, today))
   }
 }
 

@@ -171,6 +171,57 @@ test "a closure that looks like a slip is refused" with scenarios {
   })
 }
 
+test "a parcel joins its van's pile only when its last day has ended" with scenarios {
+  with_shop(() => {
+    _ = output_of("courier kite --days 9")
+    _ = output_of("arrive swift p1 large Ann")
+    _ = output_of("arrive swift p2 small Bo")
+    _ = output_of("arrive kite p3 small Cy")
+    go_to(march(4), 23h + 59m)
+    expect output_of("returns swift") == "SWIFT van, Thu 4 Mar 2027: 0 parcels to return\n"
+    expect refusal_of("hand-over swift p1") == "P1 can be collected until the end of Thu 4 Mar 2027"
+    go_to(march(5), 0s)
+    expect output_of("returns") == """
+      SWIFT van, Fri 5 Mar 2027: 2 parcels to return
+      [ ] shelf A  P2  Bo   small  last day Thu 4 Mar 2027
+      [ ] shelf B  P1  Ann  large  last day Thu 4 Mar 2027
+
+      KITE van, Fri 5 Mar 2027: 0 parcels to return
+
+      """
+  })
+}
+
+test "a van takes some of its pile, or all of it" with scenarios {
+  with_shop(() => {
+    _ = output_of("courier kite --days 1")
+    for code in ["p1", "p2", "p3"] { _ = output_of("arrive swift {code} small Ann") }
+
+    go_to(march(5))
+    expect refusal_of("hand-over kite p1") == "P1 belongs to SWIFT"
+    expect refusal_of("hand-over swift p1 p1") == "there's no parcel P1 in the shop"
+    expect refusal_of("{each("returns", "hand-over")} owl") == "there's no courier OWL"
+    expect output_of("hand-over swift p2") == """
+      SWIFT van, Fri 5 Mar 2027: 1 parcel handed over
+      [x] shelf A  P2  Ann  small  last day Thu 4 Mar 2027
+
+      """
+    _ = output_of("collect p1")  // The customer got there before the second van.
+    expect output_of("hand-over swift").contains("1 parcel handed over\n[x] shelf B  P3")
+    expect output_of("status").ends_with("0 on shelves, 0 in overflow, 1 collected, 2 returned.\n")
+  })
+}
+
+test "a closure that's entered afterward takes a parcel off the pile" with scenarios {
+  with_shop(() => {
+    _ = output_of("arrive swift p1 small Ann")
+    go_to(march(5))
+    expect output_of("returns").contains("P1")
+    _ = output_of("close 2027-03-04")
+    expect not output_of("returns").contains("P1")
+  })
+}
+
 table Concurrent | arguments: Str {
   arrive_ann     | "arrive swift p2 medium Ann"
   arrive_bo      | "arrive swift p3 medium Bo"

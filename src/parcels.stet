@@ -35,6 +35,8 @@ pub data Parcel {
 // Whether it's still in the shop.
 pub fn Parcel.is_held(self) -> Bool { @place is :shelf(_) | :overflow }
 
+pub fn Parcel.is_due_back(self, today: Date) -> Bool { @is_held() and today > @last_day }
+
 pub fn Parcel.is_on(self, shelf: Tag) -> Bool { @place is :shelf(name) and name == shelf }
 
 // How many spaces the parcels take on this shelf.

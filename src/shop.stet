@@ -32,6 +32,12 @@ pub type Shop {
   },
     "a shelf has more than it holds"
 
+  // No parcel went back to its van before its last day had ended.
+  claim every parcel in @parcels {
+    if parcel.place is :returned(day) { day > parcel.last_day }
+  },
+    "a parcel was returned before its last day had ended"
+
   // No parcel is ever dropped from the record, and no last day is brought forward.
   claim every method {
     @parcels.size >= old @parcels.size and every at, was in old @parcels {
@@ -49,6 +55,8 @@ pub type Refusal =
   | already_here(Tag)
   | not_here(Tag)
   | before_arrival(code: Tag, arrived: Date)
+  | wrong_van(code: Tag, courier: Tag)
+  | not_due(code: Tag, last_day: Date)
 
 pub fn Shop.new() -> Shop { Shop {} }
 
@@ -162,6 +170,19 @@ pub fn Shop.collect(edit self, at: Size, today: Date) {
   }
 
   @parcels[at].place = :collected(today)
+}
+
+pub fn Shop.send_back(edit self, at: Size, van: Tag, today: Date) {
+  require at < @parcels.size and @parcels[at].is_held()
+  claim succeeds
+    == (van == (old @parcels)[at].details.courier and today > (old @parcels)[at].last_day)
+  claim if succeeds { is_moved(old @parcels, @parcels, at, :returned(today)) }
+
+  parcel = @parcels[at]
+  Details { code, courier, .. } = parcel.details
+  if courier != van { fail Refusal.wrong_van(code, courier) }
+  if not parcel.is_due_back(today) { fail Refusal.not_due(code, parcel.last_day) }
+  @parcels[at].place = :returned(today)
 }
 
 // One parcel has gone to this place, and nothing else about any parcel has changed.

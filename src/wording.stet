@@ -40,5 +40,7 @@ pub fn refusal_text(refusal: Refusal) -> Text {
     :already_here(code) => "{code} is already in the shop"
     :not_here(code) => "there's no parcel {code} in the shop"
     :before_arrival(code, arrived) => "{code} didn't arrive until {day_text(arrived)}"
+    :wrong_van(code, courier) => "{code} belongs to {courier}"
+    :not_due(code, last_day) => "{code} can be collected until the end of {day_text(last_day)}"
   }
 }

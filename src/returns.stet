@@ -1,0 +1,78 @@
+// The return pile for each courier's van.
+import time { Date }
+import unicode
+import ./parcels { Parcel }
+import ./shop { Shop }
+import ./typed { Tag }
+import ./wording { day_text, place_text }
+
+// Returns the positions of the parcels that go back with this courier today.
+fn pile(shop: Shop, courier: Tag, today: Date) -> List<Size> {
+  // Nothing is listed before its last day has ended, or for the wrong van, or once it has left.
+  claim every at in result {
+    at < shop.parcels.size
+      and shop.parcels[at].last_day < today
+      and shop.parcels[at].details.courier == courier
+      and shop.parcels[at].is_held()
+  }
+
+  // Nothing that's due is left off.
+  claim every at, parcel in shop.parcels {
+    if parcel.is_held() and parcel.details.courier == courier and parcel.last_day < today {
+      result.has(at)
+    }
+  }
+
+  var due = List<Size>()
+  for at, parcel in shop.parcels {
+    if parcel.details.courier == courier and parcel.is_due_back(today) { due.push(at) }
+  }
+
+  due
+}
+
+// Lists the pile for one courier, or for each of them.
+pub fn list_piles(shop: Shop, only: Tag?, today: Date) -> Text {
+  if only is some(courier) { return list_pile(shop, courier, today) }
+  if shop.couriers.is_empty() { return "There are no couriers yet.\n" }
+  shop.couriers.keys().map(courier => list_pile(shop, courier, today)).join("\n")
+}
+
+fn list_pile(shop: Shop, courier: Tag, today: Date) -> Text {
+  _ = shop.terms_of(courier)
+  due = pile(shop, courier, today).map(at => shop.parcels[at])
+  "{courier} van, {day_text(today)}: {due.size.with_noun("parcel", "parcels")} to return\n"
+    + checklist(due, "[ ]")
+}
+
+// Records that the van took these parcels, or its whole pile if no codes are given.
+pub fn hand_over(edit shop: Shop, courier: Tag, codes: [Tag], today: Date) -> Text {
+  _ = shop.terms_of(courier)
+  all_codes = if codes.is_empty() {
+    pile(shop, courier, today).map(at => shop.parcels[at].details.code)
+  } else {
+    copy codes
+  }
+
+  var taken = List<Parcel>()
+  for code in all_codes {
+    at = shop.find_held(code)
+    taken.push(shop.parcels[at])
+    shop.send_back(at, courier, today)
+  }
+
+  "{courier} van, {day_text(today)}: {taken.size.with_noun("parcel", "parcels")} handed over\n"
+    + checklist(taken, "[x]")
+}
+
+// One line for each parcel, grouped by where to fetch it from.
+fn checklist(parcels: [Parcel], tick_box: Str) -> Text {
+  rows: List<List<Text>> = parcels.map(parcel => [
+    "{tick_box} {place_text(parcel.place)}",
+    "{parcel.details.code}",
+    "{parcel.details.customer}",
+    "{parcel.details.size}",
+    "last day {day_text(parcel.last_day)}",
+  ])
+  unicode.format_table(rows.sorted(), [])
+}
