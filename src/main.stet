@@ -8,6 +8,7 @@ import zone
 import ./calendar { OffCalendar, Weekday }
 import ./closures { CloseOptions }
 import ./counter
+import ./labels
 import ./parcels { Details, ParcelSize }
 import ./reports
 import ./returns
@@ -20,7 +21,7 @@ import ./wording
 // Remembers where every parcel sits in a corner shop.
 data Options {
   file: cli.File?,  // the shop's file, in place of $PARCELS_FILE or parcels.json
-  on: Date?,        // enter or show things as of an earlier day, written as 2027-03-01
+  on: Date?,        // take an earlier day as today, written as 2027-03-01
   command: Command,
 }
 
@@ -41,6 +42,8 @@ type Command =
   | closed_weekly(days: List<Weekday>)  // set all the days that are closed every week
   | returns(courier: Tag?)  // print the return pile for each van, or for one
   | hand_over(courier: Tag, codes: List<Tag>)  // give a van its whole pile, or just these parcels
+  | find(name_or_code: Name)  // say where parcels are, by part of a name or a code
+  | labels(shelf: Tag?)  // print the label for each shelf, or for one
 
 // Carries out the command, and returns what to print.
 fn run(command: Command, file: Path, today: Date) -> Text {
@@ -71,6 +74,8 @@ fn run(command: Command, file: Path, today: Date) -> Text {
     :returns(courier) => returns.list_piles(storage.read(file), courier, today)
     :hand_over(courier, codes) =>
       storage.change(file, (edit shop) => returns.hand_over(edit shop, courier, codes, today))
+    :find(query) => reports.find(storage.read(file), query.spelling, today)
+    :labels(shelf) => labels.for_shelves(storage.read(file), shelf)
   }
 }
 

@@ -222,6 +222,59 @@ test "a closure that's entered afterward takes a parcel off the pile" with scena
   })
 }
 
+test "parcels are found by part of a name or a code" with scenarios {
+  with_shop(() => {
+    _ = output_of("arrive swift sw100 small 'Zoë Smith'")
+    _ = output_of("arrive swift sw200 small 'Zoë Smith'")
+    _ = output_of("arrive swift sw300 small 'Jo Smyth'")
+    _ = output_of("collect sw100")
+    expect output_of("find 'smith zoe'").contains("SW200")
+    expect output_of("find smith") == """
+      shelf A                   Zoë Smith  SW200  SWIFT  small  until Thu 4 Mar 2027
+      collected Mon 1 Mar 2027  Zoë Smith  SW100  SWIFT  small
+      Similar names:
+      shelf B  Jo Smyth  SW300  SWIFT  small  until Thu 4 Mar 2027
+
+      """
+    go_to(march(31), 24h)
+    expect output_of("find 300")
+      == "shelf B  Jo Smyth  SW300  SWIFT  small  due back, last day was Thu 4 Mar 2027\n"
+    expect output_of("find 100") == "Nothing matches 100.\n"
+    expect output_of("find sw100").starts_with("collected Mon 1 Mar 2027")
+  })
+}
+
+test "shelf labels list what's there, and flag lookalikes" with scenarios {
+  with_shop(() => {
+    _ = output_of("arrive swift p1 large 'Zoë Smith'")
+    _ = output_of("arrive swift p2 medium 'Jo Smyth'")
+    _ = output_of("arrive swift p3 large 王伟")
+    expect output_of("labels") == """
+      +----------------------+
+      | SHELF A, up to small |
+      +----------------------+
+      | empty                |
+      +----------------------+
+
+      +----------------------------------------------------------------+
+      | SHELF B, up to large                                           |
+      +----------------------------------------------------------------+
+      | Jo Smyth   P2  SWIFT  medium  until Thu 4 Mar 2027  CHECK NAME |
+      | Zoë Smith  P1  SWIFT  large   until Thu 4 Mar 2027  CHECK NAME |
+      +----------------------------------------------------------------+
+
+      +----------------------------------------------+
+      | OVERFLOW                                     |
+      +----------------------------------------------+
+      | 王伟  P3  SWIFT  large  until Thu 4 Mar 2027 |
+      +----------------------------------------------+
+
+      """
+    expect output_of("labels a").lines().size == 5
+    expect refusal_of("labels z") == "there's no shelf Z"
+  })
+}
+
 table Concurrent | arguments: Str {
   arrive_ann     | "arrive swift p2 medium Ann"
   arrive_bo      | "arrive swift p3 medium Bo"

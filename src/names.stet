@@ -22,6 +22,11 @@ fn NameKey.surname(self) -> Str? {
   try @words.last_where(word => not word.bytes.all(byte => byte.is_digit()))
 }
 
+// Whether each word of the query is somewhere in this name, in any order.
+pub fn NameKey.has_parts(self, query: NameKey) -> Bool {
+  not query.words.is_empty() and query.words.all(part => @words.any(word => word.contains(part)))
+}
+
 // Whether these are different customers whose parcels could be mixed up in a hurry.
 pub fn look_alike(a: NameKey, b: NameKey) -> Bool {
   claim if a == b { not result }

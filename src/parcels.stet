@@ -35,6 +35,14 @@ pub data Parcel {
 // Whether it's still in the shop.
 pub fn Parcel.is_held(self) -> Bool { @place is :shelf(_) | :overflow }
 
+// The day it was collected or returned.
+pub fn Parcel.left_on(self) -> Date? {
+  match @place {
+    :collected(day) | :returned(day) => day
+    :shelf(_) | :overflow => none
+  }
+}
+
 pub fn Parcel.is_due_back(self, today: Date) -> Bool { @is_held() and today > @last_day }
 
 pub fn Parcel.is_on(self, shelf: Tag) -> Bool { @place is :shelf(name) and name == shelf }

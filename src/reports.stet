@@ -1,9 +1,10 @@
 // What the shopkeeper can look up or print. Nothing here changes the shop.
 import time { Date }
 import unicode
-import ./parcels { load }
+import ./names { key_of, look_alike }
+import ./parcels { Parcel, load }
 import ./shop { Shop }
-import ./wording { day_text, terms_text, weekdays_text }
+import ./wording { day_text, place_text, terms_text, weekdays_text }
 
 pub fn status(shop: Shop, today: Date) -> Text {
   var shelves: List<List<Text>> = [["Shelf", "Up to", "Parcels", "Spaces used"]]
@@ -47,4 +48,51 @@ fn totals(shop: Shop) -> Text {
 
   "Received {shop.parcels.size}: {shelved} on shelves, {overflow} in overflow, "
     + "{collected} collected, {returned} returned.\n"
+}
+
+// How long a parcel that has left is still found by a name or by part of its code.
+const recent_days = 30
+
+// Lists the parcels that match, with those in the shop first, and then any under a similar name.
+pub fn find(shop: Shop, query: Str, today: Date) -> Text {
+  code = unicode.upper(query)
+  name = key_of(query)
+  var held = List<List<Text>>(), gone = List<List<Text>>(), similar = List<List<Text>>()
+  for parcel in shop.parcels {
+    is_old = parcel.left_on() is some(day) and time.days_between(day, today) > recent_days
+    if is_old and parcel.details.code.capitals != code { continue }
+    customer = key_of(parcel.details.customer.spelling)
+    if parcel.details.code.capitals.contains(code) or customer.has_parts(name) {
+      edit rows = if parcel.is_held() { held } else { gone }
+      rows.push(whereabouts(parcel, today))
+    } else if parcel.is_held() and look_alike(customer, name) {
+      similar.push(whereabouts(parcel, today))
+    }
+  }
+
+  var found = unicode.format_table(held + gone, [])
+  if found.is_empty() { found = "Nothing matches {query}.\n" }
+  if not similar.is_empty() {
+    found.add("Similar names:\n{unicode.format_table(similar, [])}")
+  }
+
+  found
+}
+
+fn whereabouts(parcel: Parcel, today: Date) -> List<Text> {
+  details = parcel.details
+  var row: List<Text> = [
+    place_text(parcel.place),
+    "{details.customer}",
+    "{details.code}",
+    "{details.courier}",
+    "{details.size}",
+  ]
+  if parcel.is_due_back(today) {
+    row.push("due back, last day was {day_text(parcel.last_day)}")
+  } else if parcel.is_held() {
+    row.push("until {day_text(parcel.last_day)}")
+  }
+
+  row
 }
