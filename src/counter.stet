@@ -2,7 +2,7 @@
 import time { Date }
 import ./labels
 import ./names { key_of }
-import ./parcels { Details, Parcel }
+import ./parcels { Details, Parcel, names_overflow }
 import ./shelving
 import ./shop { Shop }
 import ./typed { Tag }
@@ -49,5 +49,44 @@ pub fn collect(edit shop: Shop, codes: [Tag], today: Date) -> Text {
     collected.push(parcel)
   }
 
-  lines + customers_others(shop, collected)
+  lines + customers_others(shop, collected) + tidy_hint(shop, today)
+}
+
+pub fn move(edit shop: Shop, code: Tag, to: Tag) -> Text {
+  at = shop.find_held(code)
+  if names_overflow(to) { shop.move_to_overflow(at) } else { shop.move_to_shelf(at, to) }
+  label_with_notes(shop, shop.parcels[at])
+}
+
+// A parcel that's due back is about to leave, so it isn't worth moving.
+fn waits_for_shelf(parcel: Parcel, today: Date) -> Bool {
+  parcel.place is :overflow and not parcel.is_due_back(today)
+}
+
+// This is a command of its own, so that a parcel only moves in the record when someone carries it.
+pub fn tidy(edit shop: Shop, today: Date) -> Text {
+  var moves = ""
+  for at in 0..shop.parcels.size {
+    if not waits_for_shelf(shop.parcels[at], today) { continue }
+    shelving.shelve(edit shop, at)
+    parcel = shop.parcels[at]
+    :shelf(shelf) = parcel.place else continue
+    moves.add("Move {parcel.details.code} ({parcel.details.customer}) to shelf {shelf}.\n")
+    moves.add(lookalike_warning(shop, parcel))
+  }
+
+  if moves.is_empty() { "Nothing to move.\n" } else { moves }
+}
+
+pub fn tidy_hint(shop: Shop, today: Date) -> Text {
+  can_move = shop.parcels.any(parcel => {
+    waits_for_shelf(parcel, today)
+      and shop.shelves.any((name, _) => shop.has_room(name, parcel.details.size))
+  })
+
+  if can_move {
+    "There's shelf room for something in overflow: run `parcels tidy`.\n"
+  } else {
+    ""
+  }
 }

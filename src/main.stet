@@ -44,6 +44,8 @@ type Command =
   | hand_over(courier: Tag, codes: List<Tag>)  // give a van its whole pile, or just these parcels
   | find(name_or_code: Name)  // say where parcels are, by part of a name or a code
   | labels(shelf: Tag?)  // print the label for each shelf, or for one
+  | move(code: Tag, shelf: Tag)  // put a parcel on a shelf of your choice, or in overflow
+  | tidy  // move parcels from overflow to shelves that now have room
 
 // Carries out the command, and returns what to print.
 fn run(command: Command, file: Path, today: Date) -> Text {
@@ -76,6 +78,8 @@ fn run(command: Command, file: Path, today: Date) -> Text {
       storage.change(file, (edit shop) => returns.hand_over(edit shop, courier, codes, today))
     :find(query) => reports.find(storage.read(file), query.spelling, today)
     :labels(shelf) => labels.for_shelves(storage.read(file), shelf)
+    :move(code, shelf) => storage.change(file, (edit shop) => counter.move(edit shop, code, shelf))
+    :tidy => storage.change(file, (edit shop) => counter.tidy(edit shop, today))
   }
 }
 

@@ -58,6 +58,7 @@ test "shelves and couriers are remembered" with scenarios {
 test "a wrong setup is refused" with scenarios {
   with_shop(() => {
     expect refusal_of("remove-shelf z") == "there's no shelf Z"
+    expect refusal_of("shelf overflow --room 9") == "a shelf can't be called overflow"
     expect refusal_of("shelf c --room 0", 2).contains("--room")
     expect refusal_of("courier kite --days 0", 2).contains("has to be at least 1")
     expect refusal_of("shelf ' ' --room 1", 2).contains("isn't blank")
@@ -272,6 +273,35 @@ test "shelf labels list what's there, and flag lookalikes" with scenarios {
       """
     expect output_of("labels a").lines().size == 5
     expect refusal_of("labels z") == "there's no shelf Z"
+  })
+}
+
+test "overflow goes onto the shelves, oldest first, when the shopkeeper tidies" with scenarios {
+  with_shop(() => {
+    for parcel in ["p1 large Ann", "p2 large Bo", "p3 large Cy"] {
+      _ = output_of("arrive swift {parcel}")
+    }
+
+    expect output_of("tidy") == "Nothing to move.\n"
+    expect output_of("collect p1").ends_with("run `parcels tidy`.\n")
+    expect output_of("find p2").starts_with("overflow")
+    expect output_of("tidy") == "Move P2 (Bo) to shelf B.\n"
+
+    go_to(march(5))
+    expect not output_of("hand-over swift p2").contains("tidy")  // P3 is due back too.
+    expect output_of("tidy") == "Nothing to move.\n"
+  })
+}
+
+test "the shopkeeper can move a parcel to anywhere that it fits" with scenarios {
+  with_shop(() => {
+    _ = output_of("arrive swift p1 small 'Ann Lee'")
+    _ = output_of("arrive swift p2 large 'Tom Lea'")
+    expect refusal_of("move p2 a") == "P2 doesn't fit on shelf A"
+    expect refusal_of("move p2 z") == "there's no shelf Z"
+    expect output_of("move p2 b").contains("| SHELF B ")
+    expect output_of("move p1 b").ends_with("Take care: shelf B also has Tom Lea.\n")
+    expect output_of("move p1 overflow").contains("| OVERFLOW ")
   })
 }
 

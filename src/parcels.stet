@@ -21,6 +21,9 @@ pub fn Shelf.takes(self, size: ParcelSize) -> Bool { size.spaces <= @largest.spa
 // A parcel has one place, so it can't be in two, or in none.
 pub type Place = shelf(Tag) | overflow | collected(Date) | returned(Date)
 
+// Overflow can be named wherever a parcel is moved, so no shelf may take its name.
+pub fn names_overflow(name: Tag) -> Bool { name.capitals == "OVERFLOW" }
+
 // What the shopkeeper reads off a parcel.
 pub data Details { code: Tag, courier: Tag, customer: Name, size: ParcelSize }
 

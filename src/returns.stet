@@ -1,6 +1,7 @@
 // The return pile for each courier's van.
 import time { Date }
 import unicode
+import ./counter { tidy_hint }
 import ./parcels { Parcel }
 import ./shop { Shop }
 import ./typed { Tag }
@@ -63,6 +64,7 @@ pub fn hand_over(edit shop: Shop, courier: Tag, codes: [Tag], today: Date) -> Te
 
   "{courier} van, {day_text(today)}: {taken.size.with_noun("parcel", "parcels")} handed over\n"
     + checklist(taken, "[x]")
+    + tidy_hint(shop, today)
 }
 
 // One line for each parcel, grouped by where to fetch it from.

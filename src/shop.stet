@@ -3,7 +3,7 @@ import json { Json }
 import time { Date }
 import ./calendar { Calendar }
 import ./holding { Terms }
-import ./parcels { Details, Parcel, ParcelSize, Place, Shelf, load }
+import ./parcels { Details, Parcel, ParcelSize, Place, Shelf, load, names_overflow }
 import ./typed { Tag }
 
 pub type Shop {
@@ -50,6 +50,7 @@ pub Shop is Json { is_saved = true }
 pub type Refusal =
   | unknown_shelf(Tag)
   | unknown_courier(Tag)
+  | shelf_named_overflow
   | shelf_in_use(Tag)
   | no_room(shelf: Tag, code: Tag)
   | already_here(Tag)
@@ -62,6 +63,7 @@ pub fn Shop.new() -> Shop { Shop {} }
 
 // Adds a shelf, or changes one if what's on it would still fit.
 pub fn Shop.set_shelf(edit self, name: Tag, shelf: Shelf) {
+  if names_overflow(name) { fail Refusal.shelf_named_overflow }
   if load(@parcels, name) > shelf.room
       or @parcels.any(parcel => parcel.is_on(name) and not shelf.takes(parcel.details.size)) {
     fail Refusal.shelf_in_use(name)
@@ -156,6 +158,13 @@ pub fn Shop.move_to_shelf(edit self, at: Size, name: Tag) {
   if not @shelves.has(name) { fail Refusal.unknown_shelf(name) }
   if not @has_room(name, parcel.details.size) { fail Refusal.no_room(name, parcel.details.code) }
   @parcels[at].place = :shelf(name)
+}
+
+pub fn Shop.move_to_overflow(edit self, at: Size) {
+  require at < @parcels.size and @parcels[at].is_held()
+  claim is_moved(old @parcels, @parcels, at, :overflow)
+
+  @parcels[at].place = :overflow
 }
 
 // A customer may collect a parcel for as long as it's in the shop, even after its last day.

@@ -35,6 +35,7 @@ pub fn refusal_text(refusal: Refusal) -> Text {
   match refusal {
     :unknown_shelf(name) => "there's no shelf {name}"
     :unknown_courier(name) => "there's no courier {name}"
+    :shelf_named_overflow => "a shelf can't be called overflow"
     :shelf_in_use(name) => "shelf {name} has parcels that would no longer fit, so move them first"
     :no_room(shelf, code) => "{code} doesn't fit on shelf {shelf}"
     :already_here(code) => "{code} is already in the shop"
