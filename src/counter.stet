@@ -14,7 +14,7 @@ pub fn arrive(edit shop: Shop, details: Details, today: Date) -> Text {
   label_with_notes(shop, shop.parcels[at])
 }
 
-fn label_with_notes(shop: Shop, parcel: Parcel) -> Text {
+pub fn label_with_notes(shop: Shop, parcel: Parcel) -> Text {
   labels.for_parcel(parcel) + lookalike_warning(shop, parcel) + customers_others(shop, [parcel])
 }
 

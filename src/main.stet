@@ -7,6 +7,7 @@ import time { Date }
 import zone
 import ./calendar { OffCalendar, Weekday }
 import ./closures { CloseOptions }
+import ./corrections { Corrections }
 import ./counter
 import ./labels
 import ./parcels { Details, ParcelSize }
@@ -46,6 +47,8 @@ type Command =
   | labels(shelf: Tag?)  // print the label for each shelf, or for one
   | move(code: Tag, shelf: Tag)  // put a parcel on a shelf of your choice, or in overflow
   | tidy  // move parcels from overflow to shelves that now have room
+  | correct(code: Tag, Corrections)  // mend a parcel's details, or hold it for longer
+  | put_back(code: Tag)  // undo a collection or a return that was entered by mistake
 
 // Carries out the command, and returns what to print.
 fn run(command: Command, file: Path, today: Date) -> Text {
@@ -80,6 +83,9 @@ fn run(command: Command, file: Path, today: Date) -> Text {
     :labels(shelf) => labels.for_shelves(storage.read(file), shelf)
     :move(code, shelf) => storage.change(file, (edit shop) => counter.move(edit shop, code, shelf))
     :tidy => storage.change(file, (edit shop) => counter.tidy(edit shop, today))
+    :correct(code, changes) =>
+      storage.change(file, (edit shop) => corrections.correct(edit shop, code, changes))
+    :put_back(code) => storage.change(file, (edit shop) => corrections.put_back(edit shop, code))
   }
 }
 

@@ -305,6 +305,45 @@ test "the shopkeeper can move a parcel to anywhere that it fits" with scenarios 
   })
 }
 
+test "a parcel's details can be corrected, but its promise never shrinks" with scenarios {
+  with_shop(() => {
+    _ = output_of("courier kite --days 9")
+    _ = output_of("arrive swift p1 small Ann")
+    _ = output_of("arrive swift p2 small Bo")
+    expect output_of("correct p1 --name Anna").contains("| SHELF A ")
+    expect output_of("correct p1 --code p9 --size large --courier kite") == """
+      +----------------------------+
+      | SHELF B                    |
+      +----------------------------+
+      | Anna                       |
+      | P9, KITE, large            |
+      | Collect by Wed 10 Mar 2027 |
+      +----------------------------+
+
+      """
+    expect output_of("correct p9 --courier swift").contains("Wed 10 Mar")
+    expect refusal_of("correct p9 --until 2027-03-09")
+      == "P9 is already promised until Wed 10 Mar 2027"
+    _ = output_of("closed-weekly sun")
+    expect output_of("correct p9 --until 2027-03-14").contains("Mon 15 Mar")
+    expect refusal_of("correct p9 --code p2") == "P2 is already in the shop"
+    expect refusal_of("correct p9", 2).contains("say what to correct")
+  })
+}
+
+test "a parcel that's put back gets a shelf, and the closures that it missed" with scenarios {
+  with_shop(() => {
+    _ = output_of("arrive swift p1 small Ann")
+    expect refusal_of("put-back p1") == "P1 is already in the shop"
+    expect refusal_of("put-back p2") == "no parcel P2 was ever received"
+    go_to(march(5))
+    _ = output_of(each("collect p1", "hand-over swift"))
+    _ = output_of("close 2027-03-04")
+    _ = output_of("put-back p1")
+    expect output_of("find p1") == "shelf A  Ann  P1  SWIFT  small  until Fri 5 Mar 2027\n"
+  })
+}
+
 table Concurrent | arguments: Str {
   arrive_ann     | "arrive swift p2 medium Ann"
   arrive_bo      | "arrive swift p3 medium Bo"

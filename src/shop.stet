@@ -58,6 +58,8 @@ pub type Refusal =
   | before_arrival(code: Tag, arrived: Date)
   | wrong_van(code: Tag, courier: Tag)
   | not_due(code: Tag, last_day: Date)
+  | never_received(Tag)
+  | promised_longer(code: Tag, last_day: Date)
 
 pub fn Shop.new() -> Shop { Shop {} }
 
@@ -192,6 +194,44 @@ pub fn Shop.send_back(edit self, at: Size, van: Tag, today: Date) {
   if courier != van { fail Refusal.wrong_van(code, courier) }
   if not parcel.is_due_back(today) { fail Refusal.not_due(code, parcel.last_day) }
   @parcels[at].place = :returned(today)
+}
+
+// Brings the latest parcel that had this code back into overflow, and returns its position.
+pub fn Shop.put_back(edit self, code: Tag) -> Size {
+  @check_code_is_free(code)
+  at = @parcels.find_last_where(parcel => parcel.details.code == code)
+    else fail Refusal.never_received(code)
+  last_day = recounted(@parcels[at], @calendar)
+  @parcels[at] = Parcel { ..@parcels[at], last_day, place: :overflow }
+  at
+}
+
+// The parcel has to be in overflow, since its new size may not fit on its shelf.
+pub fn Shop.correct(edit self, at: Size, details: Details) {
+  require at < @parcels.size and @parcels[at].place == :overflow
+
+  was = @parcels[at]
+  if details.code != was.details.code { @check_code_is_free(details.code) }
+  terms = if details.courier == was.details.courier {
+    was.terms
+  } else {
+    @terms_of(details.courier)
+  }
+
+  corrected = Parcel { ..was, details, terms }
+  @parcels[at] = Parcel { ..corrected, last_day: recounted(corrected, @calendar) }
+}
+
+// Promises a later last day, or the next open day after it.
+pub fn Shop.extend(edit self, at: Size, until: Date) {
+  require at < @parcels.size and @parcels[at].is_held()
+
+  parcel = @parcels[at]
+  if until < parcel.last_day {
+    fail Refusal.promised_longer(parcel.details.code, parcel.last_day)
+  }
+
+  @parcels[at].last_day = @calendar.first_open_from(until)
 }
 
 // One parcel has gone to this place, and nothing else about any parcel has changed.

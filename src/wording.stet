@@ -41,6 +41,8 @@ pub fn refusal_text(refusal: Refusal) -> Text {
     :already_here(code) => "{code} is already in the shop"
     :not_here(code) => "there's no parcel {code} in the shop"
     :before_arrival(code, arrived) => "{code} didn't arrive until {day_text(arrived)}"
+    :never_received(code) => "no parcel {code} was ever received"
+    :promised_longer(code, last_day) => "{code} is already promised until {day_text(last_day)}"
     :wrong_van(code, courier) => "{code} belongs to {courier}"
     :not_due(code, last_day) => "{code} can be collected until the end of {day_text(last_day)}"
   }
