@@ -58,16 +58,11 @@ pub fn move(edit shop: Shop, code: Tag, to: Tag) -> Text {
   label_with_notes(shop, shop.parcels[at])
 }
 
-// A parcel that's due back is about to leave, so it isn't worth moving.
-fn waits_for_shelf(parcel: Parcel, today: Date) -> Bool {
-  parcel.place is :overflow and not parcel.is_due_back(today)
-}
-
 // This is a command of its own, so that a parcel only moves in the record when someone carries it.
 pub fn tidy(edit shop: Shop, today: Date) -> Text {
   var moves = ""
   for at in 0..shop.parcels.size {
-    if not waits_for_shelf(shop.parcels[at], today) { continue }
+    if not shop.parcels[at].waits_for_shelf(today) { continue }
     shelving.shelve(edit shop, at)
     parcel = shop.parcels[at]
     :shelf(shelf) = parcel.place else continue
@@ -80,7 +75,7 @@ pub fn tidy(edit shop: Shop, today: Date) -> Text {
 
 pub fn tidy_hint(shop: Shop, today: Date) -> Text {
   can_move = shop.parcels.any(parcel => {
-    waits_for_shelf(parcel, today)
+    parcel.waits_for_shelf(today)
       and shop.shelves.any((name, _) => shop.has_room(name, parcel.details.size))
   })
 

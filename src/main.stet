@@ -9,6 +9,7 @@ import ./calendar { OffCalendar, Weekday }
 import ./closures { CloseOptions }
 import ./corrections { Corrections }
 import ./counter
+import ./forecast
 import ./labels
 import ./parcels { Details, ParcelSize }
 import ./reports
@@ -49,6 +50,7 @@ type Command =
   | tidy  // move parcels from overflow to shelves that now have room
   | correct(code: Tag, Corrections)  // mend a parcel's details, or hold it for longer
   | put_back(code: Tag)  // undo a collection or a return that was entered by mistake
+  | tomorrow  // say how many parcels to accept tomorrow
 
 // Carries out the command, and returns what to print.
 fn run(command: Command, file: Path, today: Date) -> Text {
@@ -86,6 +88,7 @@ fn run(command: Command, file: Path, today: Date) -> Text {
     :correct(code, changes) =>
       storage.change(file, (edit shop) => corrections.correct(edit shop, code, changes))
     :put_back(code) => storage.change(file, (edit shop) => corrections.put_back(edit shop, code))
+    :tomorrow => forecast.for_tomorrow(storage.read(file), today)
   }
 }
 

@@ -344,6 +344,18 @@ test "a parcel that's put back gets a shelf, and the closures that it missed" wi
   })
 }
 
+test "when the shop is closed tomorrow, the advice is for its next open day" with scenarios {
+  with_shop(() => {
+    _ = output_of("close 2027-03-02")
+    expect output_of("tomorrow") == """
+      The shop is closed tomorrow, so accept none.
+      Wed 3 Mar 2027: accept 4 parcels (about 2 small, 1 medium, 1 large).
+      There's no history yet, so nothing is expected to leave.
+
+      """
+  })
+}
+
 table Concurrent | arguments: Str {
   arrive_ann     | "arrive swift p2 medium Ann"
   arrive_bo      | "arrive swift p3 medium Bo"

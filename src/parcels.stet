@@ -48,6 +48,11 @@ pub fn Parcel.left_on(self) -> Date? {
 
 pub fn Parcel.is_due_back(self, today: Date) -> Bool { @is_held() and today > @last_day }
 
+// A parcel that's due back is about to leave, so it isn't worth moving out of overflow.
+pub fn Parcel.waits_for_shelf(self, today: Date) -> Bool {
+  @place is :overflow and not @is_due_back(today)
+}
+
 pub fn Parcel.is_on(self, shelf: Tag) -> Bool { @place is :shelf(name) and name == shelf }
 
 // How many spaces the parcels take on this shelf.

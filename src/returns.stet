@@ -5,7 +5,7 @@ import ./counter { tidy_hint }
 import ./parcels { Parcel }
 import ./shop { Shop }
 import ./typed { Tag }
-import ./wording { day_text, place_text }
+import ./wording { count_text, day_text, place_text }
 
 // Returns the positions of the parcels that go back with this courier today.
 fn pile(shop: Shop, courier: Tag, today: Date) -> List<Size> {
@@ -42,8 +42,7 @@ pub fn list_piles(shop: Shop, only: Tag?, today: Date) -> Text {
 fn list_pile(shop: Shop, courier: Tag, today: Date) -> Text {
   _ = shop.terms_of(courier)
   due = pile(shop, courier, today).map(at => shop.parcels[at])
-  "{courier} van, {day_text(today)}: {due.size.with_noun("parcel", "parcels")} to return\n"
-    + checklist(due, "[ ]")
+  "{courier} van, {day_text(today)}: {count_text(due.size)} to return\n" + checklist(due, "[ ]")
 }
 
 // Records that the van took these parcels, or its whole pile if no codes are given.
@@ -62,7 +61,7 @@ pub fn hand_over(edit shop: Shop, courier: Tag, codes: [Tag], today: Date) -> Te
     shop.send_back(at, courier, today)
   }
 
-  "{courier} van, {day_text(today)}: {taken.size.with_noun("parcel", "parcels")} handed over\n"
+  "{courier} van, {day_text(today)}: {count_text(taken.size)} handed over\n"
     + checklist(taken, "[x]")
     + tidy_hint(shop, today)
 }

@@ -8,6 +8,8 @@ import ./shop { Refusal }
 
 pub fn day_text(day: Date) -> Text { zone.format("%a %-d %b %Y", day.start_of_day()) }
 
+pub fn count_text(parcels: Int) -> Text { parcels.with_noun("parcel", "parcels") }
+
 pub fn weekdays_text(closed: Set<Weekday>) -> Text {
   names = Weekday.all.filter(day => closed.has(day)).map(day => "{day}")
   if names.is_empty() { "Open all week.\n" } else { "Closed every {names.join(", ")}.\n" }
