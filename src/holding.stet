@@ -18,11 +18,48 @@ fn Terms.counts(self, calendar: Calendar, day: Date) -> Bool {
   }
 }
 
+// How many days of the period a customer has had by the end of this one. Only claims use it.
+spec fn days_given(terms: Terms, calendar: Calendar, arrived: Date, through: Date) -> Int {
+  decreases max(through.day_number() - arrived.day_number(), 0)
+  claim result >= 0
+
+  is_counted = terms.counting == :calendar
+    or (calendar.is_open(through) and (terms.counting == :open or through.weekday() <= 5))
+  if through.day_number() <= arrived.day_number() {
+    return if through == arrived and terms.counts_arrival_day and is_counted { 1 } else { 0 }
+  }
+
+  day_before = Date.from_day_number(through.day_number() - 1)
+  days_given(terms, calendar, arrived, day_before) + if is_counted { 1 } else { 0 }
+}
+
+proof fn more_days_later(terms: Terms, calendar: Calendar, arrived: Date, early: Date, late: Date) {
+  require arrived <= early <= late
+  decreases late.day_number() - early.day_number()
+  claim days_given(terms, calendar, arrived, early) <= days_given(terms, calendar, arrived, late)
+
+  if early < late {
+    more_days_later(terms, calendar, arrived, early, Date.from_day_number(late.day_number() - 1))
+  }
+}
+
 // Returns the day on which the courier's count runs out, which may be a closed one.
 fn Terms.end_of_count(self, calendar: Calendar, arrived: Date) -> Date {
+  claim if succeeds {
+    result >= arrived and days_given(self, calendar, arrived, result) == @days
+  }
+
+  claim if succeeds {
+    time.days_between(arrived, result) + (if @counts_arrival_day { 1 } else { 0 }) >= @days
+  }
+
   var day = arrived
   var counted = if @counts_arrival_day and @counts(calendar, arrived) { 1 } else { 0 }
   while counted < @days {
+    invariant day >= arrived
+      and counted <= @days
+      and counted == days_given(self, calendar, arrived, day)
+
     day = day_after(day)
     if @counts(calendar, day) { counted += 1 }
   }
@@ -32,6 +69,9 @@ fn Terms.end_of_count(self, calendar: Calendar, arrived: Date) -> Date {
 
 // A period that runs out on a closed day goes on until the next open one.
 pub fn Terms.last_day(self, calendar: Calendar, arrived: Date) -> Date {
+  // The customer gets every day that the courier's terms give.
+  claim if succeeds { days_given(self, calendar, arrived, result) >= @days }
+
   // Whatever the terms, the customer can come on the last day, and the parcel is there by then.
   claim if succeeds { calendar.is_open(result) and result >= arrived }
 
@@ -40,5 +80,8 @@ pub fn Terms.last_day(self, calendar: Calendar, arrived: Date) -> Date {
     time.days_between(arrived, result) + (if @counts_arrival_day { 1 } else { 0 }) >= @days
   }
 
-  calendar.first_open_from(@end_of_count(calendar, arrived))
+  end = @end_of_count(calendar, arrived)
+  last = calendar.first_open_from(end)
+  proof more_days_later(self, calendar, arrived, end, last)
+  last
 }

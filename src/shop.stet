@@ -143,6 +143,12 @@ pub fn Shop.receive(edit self, details: Details, today: Date) -> Size {
       and @parcels[result].place == :overflow
   }
 
+  // It's promised the last day that its own courier's terms give.
+  claim if succeeds {
+    @couriers.get(details.courier) is some(terms)
+      and @parcels[result].last_day == terms.last_day(@calendar, today)
+  }
+
   terms = @terms_of(details.courier)
   @check_code_is_free(details.code)
   last_day = terms.last_day(@calendar, today)
