@@ -1,0 +1,63 @@
+#!/usr/bin/env python3
+"""Runs each command of the built program on ten years of a busy shop: 50 parcels a day."""
+import datetime
+import json
+import os
+import subprocess
+import time
+
+TODAY = datetime.date(2025, 6, 2)
+DAYS, PER_DAY, SHELVES = 3650, 50, 40
+
+
+def run(*arguments):
+    start = time.monotonic()
+    command = [os.environ["PROGRAM"], "--on", str(TODAY), *arguments]
+    output = subprocess.run(command, check=True, stdout=subprocess.PIPE, text=True).stdout
+    print(f"{time.monotonic() - start:5.2f} s  {' '.join(arguments)}")
+    return output
+
+
+def day(days_ago):
+    return str(TODAY - datetime.timedelta(days_ago))
+
+
+def parcel(age, number):
+    """One in ten waits nine days for the van, and the rest are collected within five."""
+    stay, fate = (9, "returned") if number % 10 == 0 else (1 + number % 5, "collected")
+    return {
+        "details": {
+            "code": f"P{age}-{number}",
+            "courier": "SWIFT",
+            "customer": f"Zoë Customer{age * PER_DAY + number}",
+            "size": "small",
+        },
+        "arrived": day(age),
+        "terms": {"days": 7, "counting": "calendar", "counts_arrival_day": False},
+        "last_day": day(age - 7),
+        "place": {fate: day(age - stay)} if stay <= age else {"shelf": f"S{number % SHELVES}"},
+    }
+
+
+run("courier", "swift", "--days", "7")
+for shelf in range(SHELVES):
+    run("shelf", f"S{shelf}", "--room", "20")
+with open("parcels.json") as file:
+    shop = json.load(file)
+shop["parcels"] = [parcel(age, n) for age in reversed(range(DAYS)) for n in range(PER_DAY)]
+with open("parcels.json", "w") as file:
+    json.dump(shop, file)
+
+assert "| SHELF S" in run("arrive", "swift", "new", "large", "Ann Lee")
+assert "NEW" in run("find", "lee")
+assert "| OVERFLOW" in run("move", "new", "overflow")
+assert "Move NEW" in run("tidy")
+assert "Anne Lee" in run("correct", "new", "--name", "Anne Lee")
+assert "collected NEW" in run("collect", "new")
+assert "| SHELF S" in run("put-back", "new")
+assert run("labels").count("| SHELF ") == SHELVES
+assert ": accept " in run("tomorrow")
+assert "5 parcels to return" in run("returns")
+assert "5 parcels handed over" in run("hand-over", "swift")
+assert "Now held for longer" in run("close", day(-1))
+assert f"Received {DAYS * PER_DAY + 1}:" in run("status")
