@@ -12,8 +12,8 @@ pub data CloseOptions {
 
 pub CloseOptions is cli.Cli
 
-// The last days that a closure moves can't be moved back, so a slip in the year would be costly.
-const longest_unconfirmed_days = 31
+// A last day that has been put off can't be brought back, so a slip in the year would be costly.
+pub const longest_unconfirmed_days = 31
 
 pub table Mistake | message: Str {
   backwards       | "the last day is before the first"

@@ -1,6 +1,7 @@
 // The commands that mend a wrong entry. Each returns the parcel's new label.
 import cli
 import time { Date }
+import ./closures { Mistake, longest_unconfirmed_days }
 import ./counter { label_with_notes }
 import ./parcels { Details, ParcelSize }
 import ./shelving
@@ -13,6 +14,7 @@ pub data Corrections {
   name: Name?,        // the right customer
   size: ParcelSize?,  // the right size
   until: Date?,       // a later last day, such as one that the courier has agreed to
+  long: Bool,         // confirm holding it for more than 31 extra days
 }
   where code is not none
       or courier is not none
@@ -35,7 +37,12 @@ pub fn correct(edit shop: Shop, code: Tag, corrections: Corrections) -> Text {
 
   shop.move_to_overflow(at)
   shop.correct(at, details)
-  if corrections.until is some(day) { shop.extend(at, day) }
+  if corrections.until is some(day) {
+    extra_days = time.days_between(shop.parcels[at].last_day, day)
+    if extra_days > longest_unconfirmed_days and not corrections.long { fail Mistake.too_long }
+    shop.extend(at, day)
+  }
+
   if was.place is :shelf(name) {
     if shop.has_room(name, details.size) {
       shop.move_to_shelf(at, name)

@@ -94,6 +94,7 @@ fn enter(edit shop: Shop, step: Step, today: Int) -> Text {
       name: none,
       size,
       until: none,
+      long: false,
     })
     :tidy => tidy(edit shop, date_of(today))
     :night => ""

@@ -326,6 +326,8 @@ test "a parcel's details can be corrected, but its promise never shrinks" with s
       == "P9 is already promised until Wed 10 Mar 2027"
     _ = output_of("closed-weekly sun")
     expect output_of("correct p9 --until 2027-03-14").contains("Mon 15 Mar")
+    expect refusal_of("correct p9 --until 2028-03-16").contains("--long")
+    expect output_of("correct p9 --until 2028-03-16 --long").contains("Thu 16 Mar 2028")
     expect refusal_of("correct p9 --code p2") == "P2 is already in the shop"
     expect refusal_of("correct p9", 2).contains("say what to correct")
   })
