@@ -8,6 +8,9 @@
 - **May lookalike names ever share a shelf?** We let them, with a warning, when the only other place
   is overflow. Keeping them apart comes before keeping one customer's parcels together.
 - **Who is one customer?** Labels give only a name, so two people with the same name count as one.
+  Adding a door number, as in "Ann Lee 14", tells them apart.
+- **Can a parcel go back early,** if the courier recalls it or the customer refuses it? We read the
+  spec as saying no, so it can't be handed over until its last day has ended.
 
 ## Rules that must always hold
 1. No parcel is lost: every parcel received is on exactly one shelf, in overflow, collected or
@@ -19,3 +22,28 @@
 6. A parcel isn't sent to overflow while a shelf has room for it, or put beside a lookalike name
    while a shelf without one has room.
 7. An entry is saved whole or not at all, even if the power fails or two are made at once.
+
+## Other rules
+- Codes, shelves and couriers ignore case and print in capitals. No shelf may be called overflow.
+- A shelf has 1 to 10,000 spaces. It can't be shrunk or removed from under its parcels.
+- Overflow has no limit. Parcels leave it for a shelf only by `tidy` or `move`. `tidy` takes them in
+  the order they were entered, and skips those that are due back.
+- Two parcels in the shop can't share a code, but a code can be used again once its parcel has left.
+- Names are one customer if they differ only in case, accents, punctuation or "Surname, First" order.
+- Names look alike if their surnames are one slip apart (a letter changed, added, dropped or swapped),
+  if one's surname is a word of the other, or if they differ only in spacing. The surname is the last
+  word that isn't a number.
+- Among equally good shelves, a parcel takes the smallest kind that fits. It takes the emptiest of
+  those if they're meant for its size, and the fullest if they're meant for bigger parcels.
+- A parcel keeps the terms that it arrived under, even if its courier's terms change.
+- A closure can be entered after the day, and may then take a parcel off a return pile. A change to
+  the weekly closed days counts for the whole stay of each parcel in the shop, past days included.
+- Closing for more than 31 days, or holding a parcel more than 31 days longer, needs `--long`.
+- Arrivals, collections and returns can be entered on a closed day.
+- A parcel can be collected after its last day, until it's handed to the van.
+- Today is the machine's local date. `--on` can't be later than that.
+- A command that names several parcels is refused as a whole if one of them is wrong.
+- `find` shows a parcel that has left for 30 days, and after that only by its whole code.
+- `tomorrow` learns from the last eight weeks how likely a parcel is to leave on each open day of its
+  stay. It frees the room of those expected to leave, gives overflow its share, and then counts
+  arrivals in the recent mix of sizes until one wouldn't fit. Sizes that no shelf takes are left out.

@@ -36,7 +36,7 @@ type Command =
   | shelf(name: Tag, ShelfOptions)      // add a shelf, or change one
   | remove_shelf(name: Tag)             // remove an empty shelf
   | courier(name: Tag, CourierOptions)  // add a courier, or change its terms for new parcels
-  // shelve a parcel, and print its label
+  // shelve a small, medium or large parcel, and print its label
   | arrive(courier: Tag, code: Tag, size: ParcelSize, customer: Name)
   | collect(codes: Codes)  // give parcels to their customer
   | close(first: Date, last: Date?, CloseOptions)  // enter a closed day, or several in a row
