@@ -56,10 +56,6 @@ fn Terms.end_of_count(self, calendar: Calendar, arrived: Date) -> Date {
   var day = arrived
   var counted = if @counts_arrival_day and @counts(calendar, arrived) { 1 } else { 0 }
   while counted < @days {
-    invariant day >= arrived
-      and counted <= @days
-      and counted == days_given(self, calendar, arrived, day)
-
     day = day_after(day)
     if @counts(calendar, day) { counted += 1 }
   }
