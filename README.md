@@ -53,7 +53,8 @@ nothing, 2 for a wrong command line or a file that can't be used, and 3 if the o
   their last day, and all of them. No parcel is recorded as returned on or before its last day.
 - No change brings a parcel's last day forward.
 - The last day promised on arrival gives the customer every day of the courier's terms, and is a day
-  when the shop is open. After closed days are changed, it's still an open day.
+  when the shop is open. After closed days are changed, each parcel in the shop still has an open
+  last day.
 - The shelf chosen for a parcel has room, and overflow is chosen only if none has. It has a lookalike
   name only if every shelf with room has one. If a shelf with room and no lookalike has the same
   customer's parcels, the parcel joins that customer's.
@@ -63,8 +64,8 @@ nothing, 2 for a wrong command line or a file that can't be used, and 3 if the o
 - That a holding period is no longer than it should be, and that later closures add the right days.
 - Choosing by size among equally good shelves, learning how quickly shelves empty, and the advice for
   tomorrow, which is an estimate.
-- Working out today's date, reading the command line and all that's printed, including the text of
-  labels and return lists.
+- Working out today's date, whether a date is closed, reading the command line and all that's
+  printed, including the text of labels and return lists.
 - Saving, under simulated kills, power cuts, disk failures and two entries at once.
 
 Each time the file is read, it's checked for overfull shelves and early returns, in case it was

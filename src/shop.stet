@@ -111,6 +111,16 @@ fn recounted(parcel: Parcel, calendar: Calendar) -> Date {
 }
 
 pub fn Shop.has_room(self, name: Tag, size: ParcelSize) -> Bool {
+  // The shelving claims rest on this, so it's stated without the helpers that the code uses.
+  claim result
+    == (@shelves.get(name) is some(shelf)
+      and size.spaces <= shelf.largest.spaces
+      and @parcels.sum(parcel => if parcel.place == :shelf(name) {
+        parcel.details.size.spaces
+      } else {
+        0
+      }) + size.spaces <= shelf.room)
+
   @shelves.get(name) is some(shelf)
     and shelf.takes(size)
     and load(@parcels, name) + size.spaces <= shelf.room
