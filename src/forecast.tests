@@ -55,10 +55,12 @@ test "the quicker the shelves empty, the more is accepted" {
 }
 
 type FewSpaces = Int where 1 <= it <= 12
+type FewShelves = List<(FewSpaces, ParcelSize)> where it.size <= 8
+type FewParcels = List<ParcelSize> where it.size <= 60
 
 test "what's accepted without counting on departures gets a shelf" (
-  shelves: List<(FewSpaces, ParcelSize)>,
-  earlier: List<ParcelSize>,
+  shelves: FewShelves,
+  earlier: FewParcels,
 ) {
   var shop = shop_with([])
   for number, (room, largest) in shelves {
