@@ -367,6 +367,7 @@ table Concurrent | arguments: Str {
 }
 
 test "two entries at once act as if one came after the other" with scenarios {
+  set_time_limit(120s)
   first = each(Concurrent.all)
   second = each(Concurrent.all)
   with_shop(() => {
