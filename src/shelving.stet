@@ -6,6 +6,16 @@ import ./typed { Name, Tag }
 
 // The customers who have a parcel on this shelf, each once.
 fn customers_on(shop: Shop, shelf: Tag) -> List<Name> {
+  claim every parcel in shop.parcels {
+    if parcel.place == :shelf(shelf) { result.has(parcel.details.customer) }
+  }
+
+  claim every name in result {
+    any parcel in shop.parcels {
+      parcel.place == :shelf(shelf) and parcel.details.customer == name
+    }
+  }
+
   var customers = List<Name>()
   for parcel in shop.parcels {
     if parcel.is_on(shelf) { customers.push_unique(parcel.details.customer) }
@@ -14,15 +24,37 @@ fn customers_on(shop: Shop, shelf: Tag) -> List<Name> {
   customers
 }
 
+// The names to warn about.
 pub fn lookalikes_on(shop: Shop, shelf: Tag, customer: NameKey) -> List<Name> {
+  claim every parcel in shop.parcels {
+    if parcel.place == :shelf(shelf) {
+      result.has(parcel.details.customer)
+        == look_alike(key_of(parcel.details.customer.spelling), customer)
+    }
+  }
+
+  claim every name in result {
+    any parcel in shop.parcels {
+      parcel.place == :shelf(shelf) and parcel.details.customer == name
+    }
+  }
+
   customers_on(shop, shelf).filter(other => look_alike(key_of(other.spelling), customer))
 }
 
 fn has_lookalike(shop: Shop, shelf: Tag, customer: NameKey) -> Bool {
+  claim result == any parcel in shop.parcels {
+    parcel.place == :shelf(shelf) and look_alike(key_of(parcel.details.customer.spelling), customer)
+  }
+
   not lookalikes_on(shop, shelf, customer).is_empty()
 }
 
 fn has_customer(shop: Shop, shelf: Tag, customer: NameKey) -> Bool {
+  claim result == any parcel in shop.parcels {
+    parcel.place == :shelf(shelf) and key_of(parcel.details.customer.spelling) == customer
+  }
+
   customers_on(shop, shelf).any(other => key_of(other.spelling) == customer)
 }
 

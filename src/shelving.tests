@@ -47,3 +47,30 @@ test "each lookalike on a shelf is named once" {
 
   expect "{lookalikes_on(shop, tag("A"), key_of("Ann Smith"))}" == "[Jo Smyth]"
 }
+
+// Twenty customers whose names look like nobody else's.
+fn crowd() -> List<Text> { List.filled_by(20, number => "{number}") }
+
+// Shelf A has the crowd, with this customer at one position among them. Shelf B is empty.
+fn busy_shop(customer: Str, position: Int) -> Shop {
+  var shop = shop_with([("A", 30, :small), ("B", 30, :large)]), customers = crowd()
+  customers.insert(position, customer)
+  for number, name in customers {
+    shop.move_to_shelf(shop.receive(details("P{number}", :small, name), march(1)), tag("A"))
+  }
+
+  shop
+}
+
+test "a lookalike is noticed anywhere on a busy shelf" {
+  shop = busy_shop("Jo Smyth", each(0..=20))
+  expect choose_shelf(shop, :small, key_of("Ann Smith")) == tag("B")
+  expect "{lookalikes_on(shop, tag("A"), key_of("Ann Smith"))}" == "[Jo Smyth]"
+}
+
+test "a customer is noticed anywhere on a busy shelf" {
+  var shop = busy_shop("Ann Lee", each(0..=20))
+  shop.set_shelf(tag("B"), Shelf { room: 30, largest: :small })
+  expect choose_shelf(shop, :small, key_of("Bo Hardy")) == tag("B")
+  expect choose_shelf(shop, :small, key_of("Ann Lee")) == tag("A")
+}
