@@ -129,6 +129,10 @@ fn main() -> u8 {
       Unusable(:missing) =>
         stop(exit_unusable, "there's no shop in {file.display()}; start one by adding a shelf")
       Unusable(:damaged(why)) => stop(exit_unusable, "{file.display()} is damaged: {why}")
+      Unusable(:shared_code(code)) => stop(
+        exit_unusable,
+        "{file.display()} is damaged: two parcels in the shop have the code {code}",
+      )
       io.Error(why) => stop(exit_unusable, "{why}")
     }
   }

@@ -128,12 +128,38 @@ test "the day is the local one, unless an earlier one is given" with scenarios {
   })
 }
 
+fn edit_by_hand(was: Str, now: Str) {
+  saved = read_file("parcels.json") else panic("it was saved")
+  expect saved.contains(was)
+  write_file("parcels.json", saved.replace(was, now))
+}
+
 test "a file whose shelf was overfilled by hand is refused" with scenarios {
   with_shop(() => {
     _ = output_of("arrive swift p1 large Ann")
-    saved = read_file("parcels.json") else panic("it was saved")
-    write_file("parcels.json", saved.replace(`"room":6`, `"room":3`))
+    edit_by_hand(`"room":6`, `"room":3`)
     expect refusal_of("status", 2).contains("a shelf has more than it holds")
+  })
+}
+
+test "a file in which two parcels in the shop share a code is refused" with scenarios {
+  with_shop(() => {
+    _ = output_of("arrive swift p1 small Ann")
+    _ = output_of("arrive swift p2 small Bo --on 2027-02-20")
+    edit_by_hand(`"P2"`, each(`"P1"`, `"p1"`))
+    expect refusal_of(each("returns", "hand-over swift"), 2)
+      == "parcels.json is damaged: two parcels in the shop have the code P1"
+  })
+}
+
+test "a file in which a code was used again is read" with scenarios {
+  with_shop(() => {
+    for entry in ["arrive swift p1 small Ann", "collect p1", "arrive swift p1 small Bo"] {
+      _ = output_of(entry)
+    }
+
+    expect output_of("collect p1") == "Bo collected P1 from shelf A.\n"
+    expect output_of("status").ends_with("2 collected, 0 returned.\n")
   })
 }
 

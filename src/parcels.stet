@@ -36,7 +36,12 @@ pub data Parcel {
 }
 
 // Whether it's still in the shop.
-pub fn Parcel.is_held(self) -> Bool { @place is :shelf(_) | :overflow }
+pub fn Parcel.is_held(self) -> Bool {
+  // Many claims rest on this, so it's stated from the other side too.
+  claim result == (@place is not :collected(_) | :returned(_))
+
+  @place is :shelf(_) | :overflow
+}
 
 // The day it was collected or returned.
 pub fn Parcel.left_on(self) -> Date? {
@@ -58,4 +63,36 @@ pub fn Parcel.is_on(self, shelf: Tag) -> Bool { @place is :shelf(name) and name 
 // How many spaces the parcels take on this shelf.
 pub fn load(parcels: [Parcel], shelf: Tag) -> Int {
   parcels.sum(parcel => if parcel.is_on(shelf) { parcel.details.size.spaces } else { 0 })
+}
+
+// No two parcels that are still in the shop share a code.
+pub spec fn codes_are_distinct(parcels: [Parcel]) -> Bool {
+  every a, first in parcels {
+    every b, second in parcels {
+      if a != b and first.is_held() and second.is_held() {
+        first.details.code != second.details.code
+      }
+    }
+  }
+}
+
+// Finds a code that two parcels in the shop share. Every command runs this, so it makes one pass.
+pub fn shared_code(parcels: [Parcel]) -> Tag? {
+  claim (result is none) == codes_are_distinct(parcels)
+
+  var seen = Set<Tag>()
+  for at, parcel in parcels {
+    invariant codes_are_distinct(parcels[..at])
+    invariant every earlier in parcels[..at] {
+      if earlier.is_held() { seen.has(earlier.details.code) }
+    }
+
+    invariant every code in seen {
+      any earlier in parcels[..at] { earlier.is_held() and earlier.details.code == code }
+    }
+
+    if parcel.is_held() and not seen.add(parcel.details.code) { return parcel.details.code }
+  }
+
+  none
 }

@@ -3,7 +3,9 @@ import json { Json }
 import time { Date }
 import ./calendar { Calendar }
 import ./holding { Terms }
-import ./parcels { Details, Parcel, ParcelSize, Place, Shelf, load, names_overflow }
+import ./parcels {
+  Details, Parcel, ParcelSize, Place, Shelf, codes_are_distinct, load, names_overflow,
+}
 import ./typed { Tag }
 
 pub type Shop {
@@ -43,6 +45,11 @@ pub type Shop {
     @parcels.size >= old @parcels.size and every at, was in old @parcels {
       @parcels[at].arrived == was.arrived and @parcels[at].last_day >= was.last_day
     }
+  }
+
+  // No change leaves two parcels in the shop with one code. Storage refuses a file that has two.
+  claim every method {
+    if codes_are_distinct(old @parcels) { codes_are_distinct(@parcels) }
   }
 
 pub Shop is Json { is_saved = true }

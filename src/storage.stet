@@ -1,9 +1,11 @@
 // Keeps the shop in one JSON file.
 import io
 import json
+import ./parcels { codes_are_distinct, shared_code }
 import ./shop { Shop }
+import ./typed { Tag }
 
-pub type Unusable = missing | damaged(json.Error)
+pub type Unusable = missing | damaged(json.Error) | shared_code(Tag)
 
 pub fn read(file: Path) -> Shop {
   saved = io.read(file) catch io.Error { reason: :missing, .. } { fail Unusable.missing }
@@ -30,5 +32,9 @@ pub fn change<E>(
 
 // This also tests the shop's rules, in case the file was edited by hand.
 fn decode(saved: [u8]) -> Shop {
-  json.decode_saved<Shop>(saved) catch e { fail Unusable.damaged(e) }
+  claim if succeeds { codes_are_distinct(result.parcels) }
+
+  shop = json.decode_saved<Shop>(saved) catch e { fail Unusable.damaged(e) }
+  if shared_code(shop.parcels) is some(code) { fail Unusable.shared_code(code) }
+  shop
 }
