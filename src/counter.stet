@@ -2,7 +2,7 @@
 import time { Date }
 import ./labels
 import ./names { key_of }
-import ./parcels { Details, Parcel, names_overflow }
+import ./parcels { Details, Parcel, named_have_left, names_overflow }
 import ./shelving
 import ./shop { Shop }
 import ./typed { Tag }
@@ -40,8 +40,14 @@ fn customers_others(shop: Shop, parcels: [Parcel]) -> Text {
 }
 
 pub fn collect(edit shop: Shop, codes: [Tag], today: Date) -> Text {
+  claim if succeeds {
+    named_have_left(old shop.parcels, shop.parcels, codes, :collected(today))
+  }
+
   var lines = "", collected = List<Parcel>()
-  for code in codes {
+  for done, code in codes {
+    invariant named_have_left(old shop.parcels, shop.parcels, codes[..done], :collected(today))
+
     at = shop.find_held(code)
     parcel = shop.parcels[at]
     shop.collect(at, today)

@@ -2,7 +2,7 @@
 import time { Date }
 import unicode
 import ./counter { tidy_hint }
-import ./parcels { Parcel }
+import ./parcels { Parcel, named_have_left }
 import ./shop { Shop }
 import ./typed { Tag }
 import ./wording { count_text, day_text, place_text }
@@ -24,8 +24,14 @@ fn pile(shop: Shop, courier: Tag, today: Date) -> List<Size> {
     }
   }
 
+  // Nothing is listed twice.
+  claim result.all_distinct(at => at)
+
   var due = List<Size>()
   for at, parcel in shop.parcels {
+    // Positions only rise, which is why they're distinct.
+    invariant due.all_distinct(listed => listed) and every listed in due { listed < at }
+
     if parcel.details.courier == courier and parcel.is_due_back(today) { due.push(at) }
   }
 
@@ -47,23 +53,71 @@ fn list_pile(shop: Shop, courier: Tag, today: Date) -> Text {
 
 // Records that the van took these parcels, or its whole pile if no codes are given.
 pub fn hand_over(edit shop: Shop, courier: Tag, codes: [Tag], today: Date) -> Text {
-  _ = shop.terms_of(courier)
-  all_codes = if codes.is_empty() {
-    pile(shop, courier, today).map(at => shop.parcels[at].details.code)
-  } else {
-    copy codes
+  claim if codes.is_empty() and (old shop).couriers.has(courier) {
+    succeeds and pile_has_left(old shop.parcels, shop.parcels, courier, today)
   }
 
-  var taken = List<Parcel>()
-  for code in all_codes {
-    at = shop.find_held(code)
-    taken.push(shop.parcels[at])
-    shop.send_back(at, courier, today)
+  claim if succeeds and not codes.is_empty() {
+    named_have_left(old shop.parcels, shop.parcels, codes, :returned(today))
+  }
+
+  _ = shop.terms_of(courier)
+  taken = if codes.is_empty() {
+    send_pile(edit shop, courier, today)
+  } else {
+    send_named(edit shop, courier, codes, today)
   }
 
   "{courier} van, {day_text(today)}: {count_text(taken.size)} handed over\n"
     + checklist(taken, "[x]")
     + tidy_hint(shop, today)
+}
+
+// Just the courier's parcels that were past their last day have gone, and nothing else has changed.
+spec fn pile_has_left(was: [Parcel], now: [Parcel], courier: Tag, today: Date) -> Bool {
+  now.size == was.size and every at, parcel in was {
+    if parcel.is_held() and parcel.details.courier == courier and parcel.last_day < today {
+      now[at] == Parcel { ..parcel, place: :returned(today) }
+    } else {
+      now[at] == parcel
+    }
+  }
+}
+
+// This and `send_named` return the parcels as they were, to say where each is fetched from.
+fn send_pile(edit shop: Shop, courier: Tag, today: Date) -> List<Parcel> {
+  claim succeeds and pile_has_left(old shop.parcels, shop.parcels, courier, today)
+
+  due = pile(shop, courier, today)
+  taken = due.map(at => shop.parcels[at])
+  for done, at in due {
+    invariant shop.parcels.size == old shop.parcels.size
+    invariant every other, was in old shop.parcels {
+      shop.parcels[other]
+        == if due[..done].has(other) { Parcel { ..was, place: :returned(today) } } else { was }
+    }
+
+    shop.send_back(at, courier, today)
+  }
+
+  taken
+}
+
+fn send_named(edit shop: Shop, courier: Tag, codes: [Tag], today: Date) -> List<Parcel> {
+  claim if succeeds {
+    named_have_left(old shop.parcels, shop.parcels, codes, :returned(today))
+  }
+
+  var taken = List<Parcel>()
+  for done, code in codes {
+    invariant named_have_left(old shop.parcels, shop.parcels, codes[..done], :returned(today))
+
+    at = shop.find_held(code)
+    taken.push(shop.parcels[at])
+    shop.send_back(at, courier, today)
+  }
+
+  taken
 }
 
 // One line for each parcel, grouped by where to fetch it from.
