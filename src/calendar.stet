@@ -5,6 +5,19 @@ pub type Weekday = mon | tue | wed | thu | fri | sat | sun
 
 pub fn weekday_of(day: Date) -> Weekday { Weekday.all[day.weekday() - 1] }
 
+// The number that a Date gives its weekday.
+spec fn Weekday.number(self) -> Int {
+  match self {
+    :mon => 1
+    :tue => 2
+    :wed => 3
+    :thu => 4
+    :fri => 5
+    :sat => 6
+    :sun => 7
+  }
+}
+
 pub type ClosedWeekdays = Set<Weekday>
   where it.size < 7, "the shop has to open on some day of the week"
 
@@ -20,6 +33,11 @@ pub fn day_after(day: Date) -> Date {
 }
 
 pub fn Calendar.is_open(self, day: Date) -> Bool {
+  // The claims about holding periods rest on this, so it's stated without `weekday_of`.
+  claim result
+    == not (@closed_days.has(day)
+      or any closed in @closed_weekdays { closed.number() == day.weekday() })
+
   not @closed_days.has(day) and not @closed_weekdays.has(weekday_of(day))
 }
 

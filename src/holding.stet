@@ -33,7 +33,20 @@ spec fn days_given(terms: Terms, calendar: Calendar, arrived: Date, through: Dat
   days_given(terms, calendar, arrived, day_before) + if is_counted { 1 } else { 0 }
 }
 
-proof fn more_days_later(terms: Terms, calendar: Calendar, arrived: Date, early: Date, late: Date) {
+// Whether a customer who's promised this last day gets the whole period, and can come on that day.
+pub spec fn Terms.is_fair(self, calendar: Calendar, arrived: Date, last_day: Date) -> Bool {
+  last_day >= arrived
+    and calendar.is_open(last_day)
+    and days_given(self, calendar, arrived, last_day) >= @days
+}
+
+pub proof fn more_days_later(
+  terms: Terms,
+  calendar: Calendar,
+  arrived: Date,
+  early: Date,
+  late: Date,
+) {
   require arrived <= early <= late
   decreases late.day_number() - early.day_number()
   claim days_given(terms, calendar, arrived, early) <= days_given(terms, calendar, arrived, late)
@@ -51,6 +64,12 @@ fn Terms.end_of_count(self, calendar: Calendar, arrived: Date) -> Date {
 
   claim if succeeds {
     time.days_between(arrived, result) + (if @counts_arrival_day { 1 } else { 0 }) >= @days
+  }
+
+  claim if succeeds {
+    every earlier: Date {
+      if arrived <= earlier < result { days_given(self, calendar, arrived, earlier) < @days }
+    }
   }
 
   var day = arrived
@@ -74,6 +93,13 @@ pub fn Terms.last_day(self, calendar: Calendar, arrived: Date) -> Date {
   // A period of so many days is never over sooner than that many days on the calendar.
   claim if succeeds {
     time.days_between(arrived, result) + (if @counts_arrival_day { 1 } else { 0 }) >= @days
+  }
+
+  // No earlier day would be fair, so a parcel isn't held for longer than it has to be.
+  claim if succeeds {
+    every earlier: Date {
+      if earlier < result { not @is_fair(calendar, arrived, earlier) }
+    }
   }
 
   end = @end_of_count(calendar, arrived)

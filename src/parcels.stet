@@ -1,5 +1,6 @@
 // Parcels and shelves, and how much room the one takes on the other.
 import time { Date }
+import ./calendar { Calendar }
 import ./holding { Terms }
 import ./typed { Name, Tag }
 
@@ -56,6 +57,11 @@ pub fn Parcel.is_due_back(self, today: Date) -> Bool { @is_held() and today > @l
 // A parcel that's due back is about to leave, so it isn't worth moving out of overflow.
 pub fn Parcel.waits_for_shelf(self, today: Date) -> Bool {
   @place is :overflow and not @is_due_back(today)
+}
+
+// Its customer has the whole holding period, and the shop is open on the last day.
+pub spec fn Parcel.has_whole_period(self, calendar: Calendar) -> Bool {
+  @terms.is_fair(calendar, @arrived, @last_day)
 }
 
 pub fn Parcel.is_on(self, shelf: Tag) -> Bool { @place is :shelf(name) and name == shelf }

@@ -2,7 +2,7 @@
 import json { Json }
 import time { Date }
 import ./calendar { Calendar }
-import ./holding { Terms }
+import ./holding { Terms, more_days_later }
 import ./parcels {
   Details, Parcel, ParcelSize, Place, Shelf, codes_are_distinct, load, names_overflow,
 }
@@ -50,6 +50,13 @@ pub type Shop {
   // No change leaves two parcels in the shop with one code. Storage refuses a file that has two.
   claim every method {
     if codes_are_distinct(old @parcels) { codes_are_distinct(@parcels) }
+  }
+
+  // Every parcel in the shop has its whole holding period, after any change that goes through.
+  claim every method {
+    if succeeds and all_have_whole_period(old @parcels, old @calendar) {
+      all_have_whole_period(@parcels, @calendar)
+    }
   }
 
 pub Shop is Json { is_saved = true }
@@ -112,9 +119,12 @@ pub fn Shop.set_calendar(edit self, take calendar: Calendar) {
 // The last day under this calendar, or the one already promised if that's later. A promised day
 // that has since been closed gives way to the next open one.
 fn recounted(parcel: Parcel, calendar: Calendar) -> Date {
-  claim if succeeds { result >= parcel.last_day and calendar.is_open(result) }
+  claim if succeeds { is_first_fair_day(result, parcel, calendar) }
 
-  calendar.first_open_from(max(parcel.last_day, parcel.terms.last_day(calendar, parcel.arrived)))
+  end = parcel.terms.last_day(calendar, parcel.arrived)
+  last_day = calendar.first_open_from(max(parcel.last_day, end))
+  proof more_days_later(parcel.terms, calendar, parcel.arrived, end, last_day)
+  last_day
 }
 
 pub fn Shop.has_room(self, name: Tag, size: ParcelSize) -> Bool {
@@ -254,10 +264,32 @@ pub fn Shop.extend(edit self, at: Size, until: Date) {
     fail Refusal.promised_longer(parcel.details.code, parcel.last_day)
   }
 
-  @parcels[at].last_day = @calendar.first_open_from(until)
+  last_day = @calendar.first_open_from(until)
+  proof if parcel.arrived <= parcel.last_day {
+    more_days_later(parcel.terms, @calendar, parcel.arrived, parcel.last_day, last_day)
+  }
+
+  @parcels[at].last_day = last_day
 }
 
 // One parcel has gone to this place, and nothing else about any parcel has changed.
 spec fn is_moved(was: [Parcel], now: [Parcel], at: Int, place: Place) -> Bool {
   0 <= at < was.size and now == was.with_item_at(at, Parcel { ..was[at], place })
+}
+
+pub spec fn all_have_whole_period(parcels: [Parcel], calendar: Calendar) -> Bool {
+  every parcel in parcels {
+    if parcel.is_held() { parcel.has_whole_period(calendar) }
+  }
+}
+
+// It's the first day, from the one that was promised, that gives the customer the whole period.
+spec fn is_first_fair_day(day: Date, parcel: Parcel, calendar: Calendar) -> Bool {
+  day >= parcel.last_day
+    and parcel.terms.is_fair(calendar, parcel.arrived, day)
+    and every earlier: Date {
+      if parcel.last_day <= earlier < day {
+        not parcel.terms.is_fair(calendar, parcel.arrived, earlier)
+      }
+    }
 }
