@@ -59,6 +59,30 @@ pub type Shop {
     }
   }
 
+  // Every parcel has a van to go back in, since no courier is unknown or forgotten.
+  claim every method {
+    if all_have_a_courier(old self) { all_have_a_courier(self) }
+  }
+
+  // Only a correction changes what a parcel is, or the terms that it arrived under.
+  claim every method except [correct] {
+    every at, was in old @parcels {
+      @parcels[at].details == was.details and @parcels[at].terms == was.terms
+    }
+  }
+
+  // The record of a parcel that has left is final, unless it's put back.
+  claim every method except [put_back] {
+    every at, was in old @parcels {
+      if not was.is_held() { @parcels[at] == was }
+    }
+  }
+
+  // The shelves, the couriers and the closed days are changed only by the methods for them.
+  claim every method except [set_shelf, remove_shelf] { identical(@shelves, old @shelves) }
+  claim every method except [set_courier] { identical(@couriers, old @couriers) }
+  claim every method except [set_calendar] { identical(@calendar, old @calendar) }
+
 pub Shop is Json { is_saved = true }
 
 pub type Refusal =
@@ -79,6 +103,8 @@ pub fn Shop.new() -> Shop { Shop {} }
 
 // Adds a shelf, or changes one if what's on it would still fit.
 pub fn Shop.set_shelf(edit self, name: Tag, shelf: Shelf) {
+  claim @parcels == old @parcels
+
   if names_overflow(name) { fail Refusal.shelf_named_overflow }
   if load(@parcels, name) > shelf.room
       or @parcels.any(parcel => parcel.is_on(name) and not shelf.takes(parcel.details.size)) {
@@ -89,13 +115,19 @@ pub fn Shop.set_shelf(edit self, name: Tag, shelf: Shelf) {
 }
 
 pub fn Shop.remove_shelf(edit self, name: Tag) {
+  claim @parcels == old @parcels
+
   if not @shelves.has(name) { fail Refusal.unknown_shelf(name) }
   if @parcels.any(parcel => parcel.is_on(name)) { fail Refusal.shelf_in_use(name) }
   @shelves.retain((other, _) => other != name)
 }
 
 // Adds a courier, or changes its terms for the parcels that arrive from now on.
-pub fn Shop.set_courier(edit self, name: Tag, terms: Terms) { @couriers[name] = terms }
+pub fn Shop.set_courier(edit self, name: Tag, terms: Terms) {
+  claim @parcels == old @parcels and @couriers.get(name) == terms
+
+  @couriers[name] = terms
+}
 
 pub fn Shop.terms_of(self, courier: Tag) -> Terms {
   @couriers.get(courier) else fail Refusal.unknown_courier(courier)
@@ -107,6 +139,14 @@ pub fn Shop.set_calendar(edit self, take calendar: Calendar) {
     every parcel in @parcels {
       if parcel.is_held() { @calendar.is_open(parcel.last_day) }
     }
+  }
+
+  claim if succeeds {
+    @calendar == old calendar
+      and @parcels.size == old @parcels.size
+      and every at, was in old @parcels {
+        if was.is_held() { is_recounted(was, @parcels[at], @calendar) }
+      }
   }
 
   for edit parcel in @parcels {
@@ -173,6 +213,8 @@ pub fn Shop.receive(edit self, details: Details, today: Date) -> Size {
   // It's promised the last day that its own courier's terms give.
   claim if succeeds {
     @couriers.get(details.courier) is some(terms)
+      and @parcels[result].terms == terms
+      and @parcels[result].arrived == today
       and @parcels[result].last_day == terms.last_day(@calendar, today)
   }
 
@@ -231,6 +273,19 @@ pub fn Shop.send_back(edit self, at: Size, van: Tag, today: Date) {
 
 // Brings the latest parcel that had this code back into overflow, and returns its position.
 pub fn Shop.put_back(edit self, code: Tag) -> Size {
+  claim if succeeds {
+    is_latest_with(code, old @parcels, result) and not (old @parcels)[result].is_held()
+  }
+
+  claim if succeeds {
+    others_are_unchanged(old @parcels, @parcels, result)
+      and is_recounted(
+        Parcel { ..(old @parcels)[result], place: :overflow },
+        @parcels[result],
+        @calendar,
+      )
+  }
+
   @check_code_is_free(code)
   at = @parcels.find_last_where(parcel => parcel.details.code == code)
     else fail Refusal.never_received(code)
@@ -242,6 +297,10 @@ pub fn Shop.put_back(edit self, code: Tag) -> Size {
 // The parcel has to be in overflow, since its new size may not fit on its shelf.
 pub fn Shop.correct(edit self, at: Size, details: Details) {
   require at < @parcels.size and @parcels[at].place == :overflow
+  claim others_are_unchanged(old @parcels, @parcels, at)
+  claim if succeeds {
+    is_recounted(relabeled((old @parcels)[at], details, @couriers), @parcels[at], @calendar)
+  }
 
   was = @parcels[at]
   if details.code != was.details.code { @check_code_is_free(details.code) }
@@ -258,6 +317,15 @@ pub fn Shop.correct(edit self, at: Size, details: Details) {
 // Promises a later last day, or the next open day after it.
 pub fn Shop.extend(edit self, at: Size, until: Date) {
   require at < @parcels.size and @parcels[at].is_held()
+  claim others_are_unchanged(old @parcels, @parcels, at)
+  claim @parcels[at] == Parcel { ..(old @parcels)[at], last_day: @parcels[at].last_day }
+  claim if succeeds {
+    @parcels[at].last_day >= until
+      and @calendar.is_open(@parcels[at].last_day)
+      and every day: Date {
+        if until <= day < @parcels[at].last_day { not @calendar.is_open(day) }
+      }
+  }
 
   parcel = @parcels[at]
   if until < parcel.last_day {
@@ -292,4 +360,34 @@ spec fn is_first_fair_day(day: Date, parcel: Parcel, calendar: Calendar) -> Bool
         not parcel.terms.is_fair(calendar, parcel.arrived, earlier)
       }
     }
+}
+
+// Only its last day has changed, and by no more than the customer is owed.
+pub spec fn is_recounted(was: Parcel, now: Parcel, calendar: Calendar) -> Bool {
+  now == Parcel { ..was, last_day: now.last_day } and is_first_fair_day(now.last_day, was, calendar)
+}
+
+// A parcel keeps the terms that it arrived under, unless it turns out to be another courier's.
+pub spec fn relabeled(was: Parcel, details: Details, couriers: Map<Tag, Terms>) -> Parcel {
+  if details.courier != was.details.courier and couriers.get(details.courier) is some(terms) {
+    Parcel { ..was, details, terms }
+  } else {
+    Parcel { ..was, details }
+  }
+}
+
+pub spec fn others_are_unchanged(was: [Parcel], now: [Parcel], at: Int) -> Bool {
+  now.size == was.size and every other, parcel in was {
+    if other != at { now[other] == parcel }
+  }
+}
+
+pub spec fn is_latest_with(code: Tag, parcels: [Parcel], at: Int) -> Bool {
+  0 <= at < parcels.size
+    and parcels[at].details.code == code
+    and every later in at + 1..parcels.size { parcels[later].details.code != code }
+}
+
+spec fn all_have_a_courier(shop: Shop) -> Bool {
+  every parcel in shop.parcels { shop.couriers.has(parcel.details.courier) }
 }

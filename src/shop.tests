@@ -75,3 +75,30 @@ test "a parcel is counted by the terms that it arrived under" {
   shop.set_calendar(closed_on([3]))
   expect shop.parcels[0].last_day == march(8)
 }
+
+const twenty_open_days = Terms { days: 20, counting: :open, counts_arrival_day: false }
+
+test "a correction keeps the terms that the parcel arrived under, unless its courier was wrong" {
+  var shop = shop_with([])
+  at = shop.receive(details("P1"), march(1))
+  was = shop.parcels[at]
+  for courier in ["swift", "kite"] { shop.set_courier(tag(courier), twenty_open_days) }
+
+  right = details("P2", :large, "Bo Hardy")
+  shop.correct(at, right)
+  expect shop.parcels[at] == Parcel { ..was, details: right }
+  shop.correct(at, Details { ..right, courier: tag("kite") })
+  expect shop.parcels[at].terms == twenty_open_days and shop.parcels[at].last_day == march(21)
+}
+
+test "of the parcels that have had a code, the latest is put back, under its own terms" {
+  var shop = shop_with([])
+  for day in 1..=3 {
+    shop.collect(shop.receive(details("P1"), march(day)), march(day))
+  }
+
+  shop.set_courier(tag("swift"), twenty_open_days)
+  was = shop.parcels
+  expect shop.put_back(tag("P1")) == 2
+  expect shop.parcels == [was[0], was[1], Parcel { ..was[2], place: :overflow }]
+}
