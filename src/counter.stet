@@ -2,13 +2,32 @@
 import time { Date }
 import ./labels
 import ./names { key_of }
-import ./parcels { Details, Parcel, named_have_left, names_overflow }
+import ./parcels { Details, Parcel, named_are_moved, names_overflow }
 import ./shelving
-import ./shop { Shop }
+import ./shop { Refusal, Shop }
 import ./typed { Tag }
 import ./wording { place_text }
 
 pub fn arrive(edit shop: Shop, details: Details, today: Date) -> Text {
+  // The parcel is added as it was described, and no other is touched.
+  claim if succeeds {
+    shop.parcels.size == old shop.parcels.size + 1
+      and shop.parcels[..old shop.parcels.size] == old shop.parcels
+      and shop.parcels.last() is some(parcel)
+      and parcel.details == details
+      and parcel.arrived == today
+      and shop.couriers.get(details.courier) == parcel.terms
+      and parcel.has_whole_period(shop.calendar)
+  }
+
+  claim if succeeds { shelving.is_well_placed(shop, old shop.parcels.size) }
+
+  // It's refused only for an unknown courier, or a code that's in use.
+  claim (fails Refusal)
+    == (not (old shop).couriers.has(details.courier) or any parcel in old shop.parcels {
+      parcel.is_held() and parcel.details.code == details.code
+    })
+
   at = shop.receive(details, today)
   shelving.shelve(edit shop, at)
   label_with_notes(shop, shop.parcels[at])
@@ -41,12 +60,12 @@ fn customers_others(shop: Shop, parcels: [Parcel]) -> Text {
 
 pub fn collect(edit shop: Shop, codes: [Tag], today: Date) -> Text {
   claim if succeeds {
-    named_have_left(old shop.parcels, shop.parcels, codes, :collected(today))
+    named_are_moved(old shop.parcels, shop.parcels, codes, :collected(today))
   }
 
   var lines = "", collected = List<Parcel>()
   for done, code in codes {
-    invariant named_have_left(old shop.parcels, shop.parcels, codes[..done], :collected(today))
+    invariant named_are_moved(old shop.parcels, shop.parcels, codes[..done], :collected(today))
 
     at = shop.find_held(code)
     parcel = shop.parcels[at]
@@ -59,6 +78,15 @@ pub fn collect(edit shop: Shop, codes: [Tag], today: Date) -> Text {
 }
 
 pub fn move(edit shop: Shop, code: Tag, to: Tag) -> Text {
+  claim if succeeds {
+    named_are_moved(
+      old shop.parcels,
+      shop.parcels,
+      [code],
+      if names_overflow(to) { :overflow } else { :shelf(to) },
+    )
+  }
+
   at = shop.find_held(code)
   if names_overflow(to) { shop.move_to_overflow(at) } else { shop.move_to_shelf(at, to) }
   label_with_notes(shop, shop.parcels[at])
@@ -66,8 +94,28 @@ pub fn move(edit shop: Shop, code: Tag, to: Tag) -> Text {
 
 // This is a command of its own, so that a parcel only moves in the record when someone carries it.
 pub fn tidy(edit shop: Shop, today: Date) -> Text {
+  claim never fails
+  claim only_waiting_have_moved(old shop.parcels, shop.parcels, today)
+
+  // Nothing is left waiting while a shelf has room for it.
+  claim every parcel in shop.parcels {
+    if parcel.place == :overflow and parcel.last_day >= today {
+      every name, _ in shop.shelves { not shop.has_room(name, parcel.details.size) }
+    }
+  }
+
+  // Each shelf is chosen as it would be for an arrival.
+  claim never uses Shop.move_to_shelf except [shelving.shelve]
+
   var moves = ""
   for at in 0..shop.parcels.size {
+    invariant only_waiting_have_moved(old shop.parcels, shop.parcels, today)
+    invariant every done in 0..at {
+      if shop.parcels[done].place == :overflow and shop.parcels[done].last_day >= today {
+        every name, _ in shop.shelves { not shop.has_room(name, shop.parcels[done].details.size) }
+      }
+    }
+
     if not shop.parcels[at].waits_for_shelf(today) { continue }
     shelving.shelve(edit shop, at)
     parcel = shop.parcels[at]
@@ -77,6 +125,17 @@ pub fn tidy(edit shop: Shop, today: Date) -> Text {
   }
 
   if moves.is_empty() { "Nothing to move.\n" } else { moves }
+}
+
+// Only parcels in overflow that aren't due back have changed, and only by going onto a shelf.
+spec fn only_waiting_have_moved(was: [Parcel], now: [Parcel], today: Date) -> Bool {
+  now.size == was.size and every at, parcel in was {
+    now[at] == parcel
+      or (parcel.place == :overflow
+        and parcel.last_day >= today
+        and now[at].place is :shelf(_)
+        and now[at] == Parcel { ..parcel, place: now[at].place })
+  }
 }
 
 pub fn tidy_hint(shop: Shop, today: Date) -> Text {

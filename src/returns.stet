@@ -2,7 +2,7 @@
 import time { Date }
 import unicode
 import ./counter { tidy_hint }
-import ./parcels { Parcel, named_have_left }
+import ./parcels { Parcel, named_are_moved }
 import ./shop { Shop }
 import ./typed { Tag }
 import ./wording { count_text, day_text, place_text }
@@ -58,7 +58,7 @@ pub fn hand_over(edit shop: Shop, courier: Tag, codes: [Tag], today: Date) -> Te
   }
 
   claim if succeeds and not codes.is_empty() {
-    named_have_left(old shop.parcels, shop.parcels, codes, :returned(today))
+    named_are_moved(old shop.parcels, shop.parcels, codes, :returned(today))
   }
 
   _ = shop.terms_of(courier)
@@ -105,12 +105,12 @@ fn send_pile(edit shop: Shop, courier: Tag, today: Date) -> List<Parcel> {
 
 fn send_named(edit shop: Shop, courier: Tag, codes: [Tag], today: Date) -> List<Parcel> {
   claim if succeeds {
-    named_have_left(old shop.parcels, shop.parcels, codes, :returned(today))
+    named_are_moved(old shop.parcels, shop.parcels, codes, :returned(today))
   }
 
   var taken = List<Parcel>()
   for done, code in codes {
-    invariant named_have_left(old shop.parcels, shop.parcels, codes[..done], :returned(today))
+    invariant named_are_moved(old shop.parcels, shop.parcels, codes[..done], :returned(today))
 
     at = shop.find_held(code)
     taken.push(shop.parcels[at])

@@ -1,7 +1,7 @@
 // Chooses a shelf for a parcel.
 import ./names { NameKey, key_of, look_alike }
-import ./parcels { ParcelSize, Shelf, load }
-import ./shop { Shop }
+import ./parcels { Parcel, ParcelSize, Shelf, load }
+import ./shop { Shop, is_moved }
 import ./typed { Name, Tag }
 
 // The customers who have a parcel on this shelf, each once.
@@ -42,10 +42,14 @@ pub fn lookalikes_on(shop: Shop, shelf: Tag, customer: NameKey) -> List<Name> {
   customers_on(shop, shelf).filter(other => look_alike(key_of(other.spelling), customer))
 }
 
-fn has_lookalike(shop: Shop, shelf: Tag, customer: NameKey) -> Bool {
-  claim result == any parcel in shop.parcels {
+spec fn holds_lookalike(parcels: [Parcel], shelf: Tag, customer: NameKey) -> Bool {
+  any parcel in parcels {
     parcel.place == :shelf(shelf) and look_alike(key_of(parcel.details.customer.spelling), customer)
   }
+}
+
+fn has_lookalike(shop: Shop, shelf: Tag, customer: NameKey) -> Bool {
+  claim result == holds_lookalike(shop.parcels, shelf, customer)
 
   not lookalikes_on(shop, shelf, customer).is_empty()
 }
@@ -75,9 +79,9 @@ pub fn choose_shelf(shop: Shop, size: ParcelSize, customer: NameKey) -> Tag? {
   }
 
   // It goes beside a lookalike only if every shelf with room has one.
-  claim if result is some(chosen) and has_lookalike(shop, chosen, customer) {
+  claim if result is some(chosen) and holds_lookalike(shop.parcels, chosen, customer) {
     every name, _ in shop.shelves {
-      if shop.has_room(name, size) { has_lookalike(shop, name, customer) }
+      if shop.has_room(name, size) { holds_lookalike(shop.parcels, name, customer) }
     }
   }
 
@@ -121,8 +125,53 @@ pub fn shelve(edit shop: Shop, at: Size) {
     every name, _ in shop.shelves { not shop.has_room(name, shop.parcels[at].details.size) }
   }
 
+  claim is_well_placed(shop, at)
+  claim is_moved(old shop.parcels, shop.parcels, at, shop.parcels[at].place)
+
+  // No shelf gains room.
+  claim every name, _ in shop.shelves {
+    every any_size: ParcelSize {
+      if shop.has_room(name, any_size) { (old shop).has_room(name, any_size) }
+    }
+  }
+
   details = shop.parcels[at].details
-  if choose_shelf(shop, details.size, key_of(details.customer.spelling)) is some(name) {
+  size = details.size
+  customer = key_of(details.customer.spelling)
+  if choose_shelf(shop, size, customer) is some(name) {
     shop.move_to_shelf(at, name)
+    prove every other, _ in shop.shelves {
+      if shop.has_room(other, size) { (old shop).has_room(other, size) }
+    }
+
+    prove if holds_lookalike(shop.parcels, name, customer) {
+      holds_lookalike(old shop.parcels, name, customer)
+    }
+
+    prove every other, _ in shop.shelves {
+      if holds_lookalike(old shop.parcels, other, customer) {
+        holds_lookalike(shop.parcels, other, customer)
+      }
+    }
+
+    prove if holds_lookalike(old shop.parcels, name, customer) {
+      every other, _ in shop.shelves {
+        if (old shop).has_room(other, size) { holds_lookalike(old shop.parcels, other, customer) }
+      }
+    }
+  }
+}
+
+// The parcel is in overflow only if no shelf has room for it, and beside a lookalike only if every
+// shelf with room has one.
+pub spec fn is_well_placed(shop: Shop, at: Int) -> Bool {
+  parcel = shop.parcels.get(at) else return false
+  customer = key_of(parcel.details.customer.spelling)
+  parcel.is_held() and every name, _ in shop.shelves {
+    if shop.has_room(name, parcel.details.size) {
+      parcel.place is :shelf(chosen)
+        and (not holds_lookalike(shop.parcels, chosen, customer)
+          or holds_lookalike(shop.parcels, name, customer))
+    }
   }
 }

@@ -341,7 +341,7 @@ pub fn Shop.extend(edit self, at: Size, until: Date) {
 }
 
 // One parcel has gone to this place, and nothing else about any parcel has changed.
-spec fn is_moved(was: [Parcel], now: [Parcel], at: Int, place: Place) -> Bool {
+pub spec fn is_moved(was: [Parcel], now: [Parcel], at: Int, place: Place) -> Bool {
   0 <= at < was.size and now == was.with_item_at(at, Parcel { ..was[at], place })
 }
 
