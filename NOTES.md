@@ -35,7 +35,11 @@
   word that isn't a number.
 - Among equally good shelves, a parcel takes the smallest kind that fits. It takes the emptiest of
   those if they're meant for its size, and the fullest if they're meant for bigger parcels.
-- A parcel keeps the terms that it arrived under, even if its courier's terms change.
+- A parcel keeps the terms that it arrived under, even if its courier's terms change. Correcting it to
+  another courier gives it that courier's present terms, counted from its arrival.
+- A corrected parcel stays where it is, even in overflow, or beside a name that it now looks like,
+  which gets a warning. Only one whose new size doesn't fit on its shelf is placed afresh.
+- `put-back` takes the parcel with that code whose arrival was entered last, and places it afresh.
 - A closure can be entered after the day, and may then take a parcel off a return pile. A change to
   the weekly closed days counts for the whole stay of each parcel in the shop, past days included.
 - Closing for more than 31 days, or holding a parcel more than 31 days longer, needs `--long`.

@@ -3,9 +3,9 @@ import cli
 import time { Date }
 import ./closures { Mistake, longest_unconfirmed_days }
 import ./counter { label_with_notes }
-import ./parcels { Details, ParcelSize }
+import ./parcels { Details, Parcel, ParcelSize }
 import ./shelving
-import ./shop { Shop }
+import ./shop { Shop, is_latest_with, is_moved, is_recounted, others_are_unchanged }
 import ./typed { Name, Tag }
 
 pub data Corrections {
@@ -26,6 +26,25 @@ pub Corrections is cli.Cli { size as "--size", until as "--until DATE" }
 
 // The parcel stays where it is, unless it no longer fits there.
 pub fn correct(edit shop: Shop, code: Tag, corrections: Corrections) -> Text {
+  // Only the parcel with this code changes, and only in what was corrected.
+  claim if succeeds and (old shop).find_held(code) returns at {
+    others_are_unchanged(old shop.parcels, shop.parcels, at)
+      and is_corrected((old shop.parcels)[at], shop.parcels[at], corrections, old shop)
+  }
+
+  // The record never moves a parcel that nobody has a reason to carry.
+  claim if succeeds and (old shop).find_held(code) returns at {
+    if corrections.size is none { shop.parcels[at].place == (old shop.parcels)[at].place }
+  }
+
+  claim if succeeds and (old shop).find_held(code) returns at {
+    if still_fits(old shop, (old shop.parcels)[at], shop.parcels[at].details.size) {
+      shop.parcels[at].place == (old shop.parcels)[at].place
+    } else {
+      shelving.is_well_placed(shop, at)
+    }
+  }
+
   at = shop.find_held(code)
   was = shop.parcels[at]
   details = Details {
@@ -44,18 +63,81 @@ pub fn correct(edit shop: Shop, code: Tag, corrections: Corrections) -> Text {
   }
 
   if was.place is :shelf(name) {
-    if shop.has_room(name, details.size) {
-      shop.move_to_shelf(at, name)
-    } else {
-      shelving.shelve(edit shop, at)
-    }
+    prove shop.has_room(name, details.size)
+      == still_fits(old shop, (old shop.parcels)[at], details.size)
+    prove if corrections.size is none { shop.has_room(name, details.size) }
+    reshelve(edit shop, at, name)
   }
 
   label_with_notes(shop, shop.parcels[at])
 }
 
+// Moves a parcel from overflow back to this shelf, or to another if it doesn't fit there.
+fn reshelve(edit shop: Shop, at: Size, name: Tag) {
+  require at < shop.parcels.size and shop.parcels[at].place == :overflow
+  claim never fails
+  claim is_moved(old shop.parcels, shop.parcels, at, shop.parcels[at].place)
+    and shop.parcels[at].is_held()
+  claim if (old shop).has_room(name, (old shop.parcels)[at].details.size) {
+    shop.parcels[at].place == :shelf(name)
+  } else {
+    shelving.is_well_placed(shop, at)
+  }
+
+  if shop.has_room(name, shop.parcels[at].details.size) {
+    shop.move_to_shelf(at, name)
+  } else {
+    shelving.shelve(edit shop, at)
+  }
+}
+
+spec fn is_corrected(was: Parcel, now: Parcel, corrections: Corrections, shop: Shop) -> Bool {
+  now.details.code == (corrections.code else was.details.code)
+    and now.details.courier == (corrections.courier else was.details.courier)
+    and now.details.customer == (corrections.name else was.details.customer)
+    and now.details.size == (corrections.size else was.details.size)
+    and now.arrived == was.arrived
+    and now.is_held()
+    and now.last_day >= max(was.last_day, corrections.until else was.last_day)
+    and now.has_whole_period(shop.calendar)
+    and if now.details.courier == was.details.courier {
+      now.terms == was.terms
+    } else {
+      shop.couriers.get(now.details.courier) == now.terms
+    }
+}
+
+// Whether the parcel could stay where it is if it had this size. Overflow takes anything.
+spec fn still_fits(shop: Shop, parcel: Parcel, size: ParcelSize) -> Bool {
+  :shelf(name) = parcel.place else return true
+  shop.shelves.get(name) is some(shelf)
+    and size.spaces <= shelf.largest.spaces
+    and shop.parcels.sum(other => if other.place == parcel.place {
+      other.details.size.spaces
+    } else {
+      0
+    })
+        - parcel.details.size.spaces
+        + size.spaces
+      <= shelf.room
+}
+
 // Undoes a collection or a return. The parcel's space may have been taken, so it's shelved afresh.
 pub fn put_back(edit shop: Shop, code: Tag) -> Text {
+  claim if succeeds {
+    every at, was in old shop.parcels {
+      if is_latest_with(code, old shop.parcels, at) {
+        others_are_unchanged(old shop.parcels, shop.parcels, at)
+          and is_recounted(
+            Parcel { ..was, place: shop.parcels[at].place },
+            shop.parcels[at],
+            shop.calendar,
+          )
+          and shelving.is_well_placed(shop, at)
+      }
+    }
+  }
+
   at = shop.put_back(code)
   shelving.shelve(edit shop, at)
   label_with_notes(shop, shop.parcels[at])

@@ -359,6 +359,37 @@ test "a parcel's details can be corrected, but its promise never shrinks" with s
   })
 }
 
+test "a corrected parcel stays where it is, though a new arrival would go elsewhere"
+    with scenarios {
+  with_shop(() => {
+    _ = output_of("courier kite --days 9")
+    _ = output_of("arrive swift p1 medium Ann")
+    _ = output_of("correct p1 --size small")  // Shelf A is for small parcels, and is empty.
+    place = each("b", "overflow")
+    _ = output_of("move p1 {place}")
+    correction = each(
+      "--name Bo",
+      "--code p2",
+      "--courier kite",
+      "--until 2027-03-09",
+      "--size small",
+      "--size large",
+    )
+    expect output_of("correct p1 {correction}")
+      .contains(if place == "b" { "| SHELF B " } else { "| OVERFLOW " })
+  })
+}
+
+test "a name that's corrected to a lookalike stays on its shelf, with a warning" with scenarios {
+  with_shop(() => {
+    _ = output_of("arrive swift p1 small 'Ann Smith'")
+    _ = output_of("arrive swift p2 small 'Jo Hardy'")
+    label = output_of("correct p2 --name 'Jo Smyth'")
+    expect label.contains("| SHELF A ")
+      and label.ends_with("Take care: shelf A also has Ann Smith.\n")
+  })
+}
+
 test "a parcel that's put back gets a shelf, and the closures that it missed" with scenarios {
   with_shop(() => {
     _ = output_of("arrive swift p1 small Ann")

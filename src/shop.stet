@@ -319,6 +319,10 @@ pub fn Shop.extend(edit self, at: Size, until: Date) {
   require at < @parcels.size and @parcels[at].is_held()
   claim others_are_unchanged(old @parcels, @parcels, at)
   claim @parcels[at] == Parcel { ..(old @parcels)[at], last_day: @parcels[at].last_day }
+  claim if succeeds and (old @parcels)[at].has_whole_period(@calendar) {
+    @parcels[at].has_whole_period(@calendar)
+  }
+
   claim if succeeds {
     @parcels[at].last_day >= until
       and @calendar.is_open(@parcels[at].last_day)
