@@ -4,7 +4,7 @@ import ./labels
 import ./names { key_of }
 import ./parcels { Details, Parcel, named_are_moved, names_overflow }
 import ./shelving
-import ./shop { Refusal, Shop }
+import ./shop { Refusal, Shop, keeps_whole_periods }
 import ./typed { Tag }
 import ./wording { place_text }
 
@@ -63,8 +63,11 @@ pub fn collect(edit shop: Shop, codes: [Tag], today: Date) -> Text {
     named_are_moved(old shop.parcels, shop.parcels, codes, :collected(today))
   }
 
+  claim if succeeds { keeps_whole_periods(old shop, shop) }
+
   var lines = "", collected = List<Parcel>()
   for done, code in codes {
+    invariant keeps_whole_periods(old shop, shop)
     invariant named_are_moved(old shop.parcels, shop.parcels, codes[..done], :collected(today))
 
     at = shop.find_held(code)
@@ -106,9 +109,11 @@ pub fn tidy(edit shop: Shop, today: Date) -> Text {
 
   // Each shelf is chosen as it would be for an arrival.
   claim never uses Shop.move_to_shelf except [shelving.shelve]
+  claim if succeeds { keeps_whole_periods(old shop, shop) }
 
   var moves = ""
   for at in 0..shop.parcels.size {
+    invariant keeps_whole_periods(old shop, shop)
     invariant only_waiting_have_moved(old shop.parcels, shop.parcels, today)
     invariant every done in 0..at {
       if shop.parcels[done].place == :overflow and shop.parcels[done].last_day >= today {

@@ -13,9 +13,9 @@ import ./forecast
 import ./labels
 import ./parcels { Details, ParcelSize }
 import ./reports
-import ./returns
+import ./returns { hand_over, list_piles }
 import ./setup { CourierOptions, ShelfOptions }
-import ./shop { Refusal }
+import ./shop { Refusal, Shop }
 import ./storage { Unusable }
 import ./typed { Name, Tag }
 import ./wording
@@ -54,6 +54,10 @@ type Command =
 
 // Carries out the command, and returns what to print.
 fn run(command: Command, file: Path, today: Date) -> Text {
+  // A return list is worked out, and a van is given parcels, for that day and no other.
+  claim before list_piles(_, _, day) { day == today }
+  claim before Shop.send_back(_, _, _, day) { day == today }
+
   match command {
     :status => reports.status(storage.read(file), today)
     :shelf(name, options) => storage.change(
@@ -78,9 +82,9 @@ fn run(command: Command, file: Path, today: Date) -> Text {
       storage.change(file, (edit shop) => closures.reopen(edit shop, first, last))
     :closed_weekly(days) =>
       storage.change(file, (edit shop) => closures.close_weekly(edit shop, days))
-    :returns(courier) => returns.list_piles(storage.read(file), courier, today)
+    :returns(courier) => list_piles(storage.read(file), courier, today)
     :hand_over(courier, codes) =>
-      storage.change(file, (edit shop) => returns.hand_over(edit shop, courier, codes, today))
+      storage.change(file, (edit shop) => hand_over(edit shop, courier, codes, today))
     :find(query) => reports.find(storage.read(file), query.spelling, today)
     :labels(shelf) => labels.for_shelves(storage.read(file), shelf)
     :move(code, shelf) => storage.change(file, (edit shop) => counter.move(edit shop, code, shelf))
@@ -105,6 +109,8 @@ data NotYet {}
 // A later day is refused, since it would put parcels on a return list while they can be collected.
 fn day_of_entry(asked_for: Date?, today: Date) -> Date {
   claim if succeeds { result <= today }
+  claim succeeds == ((asked_for else today) <= today)
+  claim if succeeds { result == (asked_for else today) }
 
   day = asked_for else today
   if day > today { fail NotYet {} }
@@ -114,6 +120,9 @@ fn day_of_entry(asked_for: Date?, today: Date) -> Date {
 fn local_date() -> Date { zone.local(system.time_zone()).to_local(Clock.now()).date }
 
 fn main() -> u8 {
+  // No command takes a later day than the machine's as today.
+  claim before run(_, _, day) { last local_date returned today and day <= today }
+
   options = cli.read<Options>("parcels") catch e { return cli.report(e) }
   file = (options.file?.path() else settings.path("PARCELS_FILE") else "parcels.json") catch e {
     return stop(exit_unusable, "{e}")

@@ -3,7 +3,7 @@ import time { Date }
 import unicode
 import ./counter { tidy_hint }
 import ./parcels { Parcel, named_are_moved }
-import ./shop { Shop }
+import ./shop { Shop, keeps_whole_periods }
 import ./typed { Tag }
 import ./wording { count_text, day_text, place_text }
 
@@ -40,6 +40,8 @@ fn pile(shop: Shop, courier: Tag, today: Date) -> List<Size> {
 
 // Lists the pile for one courier, or for each of them.
 pub fn list_piles(shop: Shop, only: Tag?, today: Date) -> Text {
+  claim before pile(_, _, day) { day == today }
+
   if only is some(courier) { return list_pile(shop, courier, today) }
   if shop.couriers.is_empty() { return "There are no couriers yet.\n" }
   shop.couriers.keys().map(courier => list_pile(shop, courier, today)).join("\n")
@@ -87,10 +89,12 @@ spec fn pile_has_left(was: [Parcel], now: [Parcel], courier: Tag, today: Date) -
 // This and `send_named` return the parcels as they were, to say where each is fetched from.
 fn send_pile(edit shop: Shop, courier: Tag, today: Date) -> List<Parcel> {
   claim succeeds and pile_has_left(old shop.parcels, shop.parcels, courier, today)
+  claim if succeeds { keeps_whole_periods(old shop, shop) }
 
   due = pile(shop, courier, today)
   taken = due.map(at => shop.parcels[at])
   for done, at in due {
+    invariant keeps_whole_periods(old shop, shop)
     invariant shop.parcels.size == old shop.parcels.size
     invariant every other, was in old shop.parcels {
       shop.parcels[other]
@@ -108,8 +112,11 @@ fn send_named(edit shop: Shop, courier: Tag, codes: [Tag], today: Date) -> List<
     named_are_moved(old shop.parcels, shop.parcels, codes, :returned(today))
   }
 
+  claim if succeeds { keeps_whole_periods(old shop, shop) }
+
   var taken = List<Parcel>()
   for done, code in codes {
+    invariant keeps_whole_periods(old shop, shop)
     invariant named_are_moved(old shop.parcels, shop.parcels, codes[..done], :returned(today))
 
     at = shop.find_held(code)

@@ -54,9 +54,7 @@ pub type Shop {
 
   // Every parcel in the shop has its whole holding period, after any change that goes through.
   claim every method {
-    if succeeds and all_have_whole_period(old @parcels, old @calendar) {
-      all_have_whole_period(@parcels, @calendar)
-    }
+    if succeeds { keeps_whole_periods(old self, self) }
   }
 
   // Every parcel has a van to go back in, since no courier is unknown or forgotten.
@@ -349,9 +347,14 @@ pub spec fn is_moved(was: [Parcel], now: [Parcel], at: Int, place: Place) -> Boo
   0 <= at < was.size and now == was.with_item_at(at, Parcel { ..was[at], place })
 }
 
-pub spec fn all_have_whole_period(parcels: [Parcel], calendar: Calendar) -> Bool {
-  every parcel in parcels {
-    if parcel.is_held() { parcel.has_whole_period(calendar) }
+// If every parcel in the shop had its whole period before a change, every one has it afterward.
+pub spec fn keeps_whole_periods(was: Shop, now: Shop) -> Bool {
+  not all_have_whole_period(was) or all_have_whole_period(now)
+}
+
+spec fn all_have_whole_period(shop: Shop) -> Bool {
+  every parcel in shop.parcels {
+    if parcel.is_held() { parcel.has_whole_period(shop.calendar) }
   }
 }
 

@@ -2,7 +2,7 @@
 import io
 import json
 import ./parcels { codes_are_distinct, shared_code }
-import ./shop { Shop }
+import ./shop { Shop, keeps_whole_periods }
 import ./typed { Tag }
 
 pub type Unusable = missing | damaged(json.Error) | shared_code(Tag)
@@ -23,11 +23,25 @@ pub fn change<E>(
   io.update(file, contents => {
     if contents is none and not may_start { fail Unusable.missing }
     var shop = if contents is some(saved) { decode(saved) } else { Shop.new() }
-    message = entry(edit shop)
+    message = make(edit shop, entry)
     json.encode(shop).into_bytes()
   })
 
   message
+}
+
+// Every command that saves comes through here, so these hold even for one that replaces the shop.
+fn make<E>(edit shop: Shop, entry: pure fn(edit Shop) -> Text fails E) -> Text {
+  claim if succeeds {
+    shop.parcels.size >= old shop.parcels.size and every at, was in old shop.parcels {
+      shop.parcels[at].arrived == was.arrived and shop.parcels[at].last_day >= was.last_day
+    }
+  }
+
+  claim if succeeds and codes_are_distinct(old shop.parcels) { codes_are_distinct(shop.parcels) }
+  claim if succeeds { keeps_whole_periods(old shop, shop) }
+
+  entry(edit shop)
 }
 
 // This also tests the shop's rules, in case the file was edited by hand.
