@@ -3,7 +3,7 @@ import cli
 import time { Date }
 import unicode
 import ./calendar { Calendar, ClosedWeekdays, Weekday }
-import ./shop { Shop }
+import ./shop { Shop, is_recounted }
 import ./wording { day_text, place_text, weekdays_text }
 
 pub data CloseOptions {
@@ -37,6 +37,14 @@ fn span_text(first: Date, last: Date?) -> Text {
 }
 
 pub fn close(edit shop: Shop, first: Date, last: Date?, options: CloseOptions) -> Text {
+  // Just these days are closed besides, since a day that's missed would cut a holding period short.
+  claim if succeeds {
+    every day: Date {
+      shop.calendar.is_open(day)
+        == ((old shop).calendar.is_open(day) and not (first <= day <= (last else first)))
+    }
+  }
+
   days = days_from(first, last)
   if days.size > longest_unconfirmed_days and not options.long { fail Mistake.too_long }
   closed_days = shop.calendar.closed_days.union(Set.of(days))
@@ -44,6 +52,13 @@ pub fn close(edit shop: Shop, first: Date, last: Date?, options: CloseOptions) -
 }
 
 pub fn reopen(edit shop: Shop, first: Date, last: Date?) -> Text {
+  claim if succeeds {
+    shop.calendar.closed_weekdays == old shop.calendar.closed_weekdays and every day: Date {
+      shop.calendar.closed_days.has(day)
+        == ((old shop).calendar.closed_days.has(day) and not (first <= day <= (last else first)))
+    }
+  }
+
   days = Set.of(days_from(first, last))
   if not shop.calendar.closed_days.has_any(days) { fail Mistake.not_closed }
   closed_days = shop.calendar.closed_days.difference(days)
@@ -52,12 +67,30 @@ pub fn reopen(edit shop: Shop, first: Date, last: Date?) -> Text {
 }
 
 pub fn close_weekly(edit shop: Shop, weekdays: [Weekday]) -> Text {
+  claim if succeeds {
+    shop.calendar.closed_days == old shop.calendar.closed_days and every weekday: Weekday {
+      shop.calendar.closed_weekdays.has(weekday) == weekdays.has(weekday)
+    }
+  }
+
   closed_weekdays = ClosedWeekdays.of(Set.of(weekdays)) else fail Mistake.never_open
   weekdays_text(closed_weekdays) + apply(edit shop, Calendar { ..shop.calendar, closed_weekdays })
 }
 
 // Changes the calendar, and lists the parcels whose labels are now out of date.
 fn apply(edit shop: Shop, take calendar: Calendar) -> Text {
+  claim if succeeds {
+    shop.calendar == old calendar
+      and shop.parcels.size == old shop.parcels.size
+      and every at, was in old shop.parcels {
+        if was.is_held() {
+          is_recounted(was, shop.parcels[at], shop.calendar)
+        } else {
+          shop.parcels[at] == was
+        }
+      }
+  }
+
   promised = shop.parcels.map(parcel => parcel.last_day)
   shop.set_calendar(calendar)
   var rows = List<List<Text>>()
