@@ -42,7 +42,8 @@
 - `put-back` takes the parcel with that code whose arrival was entered last, and places it afresh.
 - A closure can be entered after the day, and may then take a parcel off a return pile. A change to
   the weekly closed days counts for the whole stay of each parcel in the shop, past days included.
-- Closing for more than 31 days, or holding a parcel more than 31 days longer, needs `--long`.
+- Closing for more than 31 days needs `--long`. So does a correction that holds a parcel more than 31
+  days longer, whether by `--until` or by another courier's terms.
 - Arrivals, collections and returns can be entered on a closed day.
 - A parcel can be collected after its last day, until it's handed to the van.
 - Today is the machine's local date. `--on` can't be later than that.

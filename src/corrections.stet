@@ -45,31 +45,54 @@ pub fn correct(edit shop: Shop, code: Tag, corrections: Corrections) -> Text {
     }
   }
 
+  // A promise can't be taken back, so a slip can't add more than 31 days to one.
+  claim if succeeds and not corrections.long and (old shop).find_held(code) returns at {
+    time.days_between((old shop.parcels)[at].last_day, shop.parcels[at].last_day) <= 31
+  }
+
   at = shop.find_held(code)
   was = shop.parcels[at]
-  details = Details {
-    code: corrections.code else code,
+  shop.move_to_overflow(at)
+  prove if was.place is :shelf(name) {
+    shop.has_room(name, was.details.size)
+      and every size: ParcelSize { shop.has_room(name, size) == still_fits(old shop, was, size) }
+  }
+
+  amend(edit shop, at, corrections)
+  if was.place is :shelf(name) { reshelve(edit shop, at, name) }
+  label_with_notes(shop, shop.parcels[at])
+}
+
+// Makes the corrections to a parcel that's in overflow.
+fn amend(edit shop: Shop, at: Size, corrections: Corrections) {
+  require at < shop.parcels.size and shop.parcels[at].place == :overflow
+  claim if succeeds {
+    others_are_unchanged(old shop.parcels, shop.parcels, at)
+      and is_corrected((old shop.parcels)[at], shop.parcels[at], corrections, old shop)
+      and shop.parcels[at].place == :overflow
+  }
+
+  claim if succeeds {
+    every name: Tag {
+      every size: ParcelSize { shop.has_room(name, size) == (old shop).has_room(name, size) }
+    }
+  }
+
+  claim if succeeds and not corrections.long {
+    time.days_between((old shop.parcels)[at].last_day, shop.parcels[at].last_day) <= 31
+  }
+
+  was = shop.parcels[at]
+  shop.correct(at, Details {
+    code: corrections.code else was.details.code,
     courier: corrections.courier else was.details.courier,
     customer: corrections.name else was.details.customer,
     size: corrections.size else was.details.size,
-  }
+  })
 
-  shop.move_to_overflow(at)
-  shop.correct(at, details)
-  if corrections.until is some(day) {
-    extra_days = time.days_between(shop.parcels[at].last_day, day)
-    if extra_days > longest_unconfirmed_days and not corrections.long { fail Mistake.too_long }
-    shop.extend(at, day)
-  }
-
-  if was.place is :shelf(name) {
-    prove shop.has_room(name, details.size)
-      == still_fits(old shop, (old shop.parcels)[at], details.size)
-    prove if corrections.size is none { shop.has_room(name, details.size) }
-    reshelve(edit shop, at, name)
-  }
-
-  label_with_notes(shop, shop.parcels[at])
+  if corrections.until is some(day) { shop.extend(at, day) }
+  extra_days = time.days_between(was.last_day, shop.parcels[at].last_day)
+  if extra_days > longest_unconfirmed_days and not corrections.long { fail Mistake.too_long }
 }
 
 // Moves a parcel from overflow back to this shelf, or to another if it doesn't fit there.

@@ -359,6 +359,20 @@ test "a parcel's details can be corrected, but its promise never shrinks" with s
   })
 }
 
+test "a correction that adds more than 31 days needs --long, however it adds them" with scenarios {
+  with_shop(() => {
+    _ = output_of("courier kite --days 34")
+    _ = output_of("courier owl --days 35")
+    _ = output_of("arrive swift p1 small Ann")
+    _ = output_of("arrive swift p2 small Bo")
+    expect output_of("correct p1 {each("--until 2027-04-04", "--courier kite")}")
+      .contains("Sun 4 Apr")
+    too_long = each("--until 2027-04-05", "--courier owl", "--courier kite --until 2027-04-05")
+    expect refusal_of("correct p2 {too_long}").contains("--long")
+    expect output_of("correct p2 {too_long} --long").contains("Mon 5 Apr")
+  })
+}
+
 test "a corrected parcel stays where it is, though a new arrival would go elsewhere"
     with scenarios {
   with_shop(() => {
