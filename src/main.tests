@@ -60,6 +60,8 @@ test "a wrong setup is refused" with scenarios {
     expect refusal_of("remove-shelf z") == "there's no shelf Z"
     expect refusal_of("shelf overflow --room 9") == "a shelf can't be called overflow"
     expect refusal_of("shelf c --room 0", 2).contains("--room")
+    expect refusal_of("shelf c --room 10001", 2).contains("--room")
+    _ = output_of("shelf c --room 10000")
     expect refusal_of("courier kite --days 0", 2).contains("has to be at least 1")
     expect refusal_of("shelf ' ' --room 1", 2).contains("isn't blank")
   })
@@ -142,6 +144,19 @@ test "a file whose shelf was overfilled by hand is refused" with scenarios {
   })
 }
 
+test "a file with a missing shelf or an early return is refused" with scenarios {
+  with_shop(() => {
+    _ = output_of("arrive swift p1 large Ann")
+    (place, reason) = each(
+      (`{"shelf":"Z"}`, "a shelf that's missing or too small"),
+      (`{"shelf":"A"}`, "a shelf that's missing or too small"),
+      (`{"returned":"2027-03-04"}`, "returned before its last day had ended"),
+    )
+    edit_by_hand(`{"shelf":"B"}`, place)
+    expect refusal_of("status", 2).contains(reason)
+  })
+}
+
 test "a file in which two parcels in the shop share a code is refused" with scenarios {
   with_shop(() => {
     _ = output_of("arrive swift p1 small Ann")
@@ -219,6 +234,32 @@ test "a parcel joins its van's pile only when its last day has ended" with scena
   })
 }
 
+test "the pile goes by the shop's own midnight, and never by a later day" with scenarios {
+  with_shop(() => {
+    _ = output_of("arrive swift p1 small Ann")
+    go_to(march(5), 4h + 59m)  // It's still the 4th in New York.
+    command = each("returns", "hand-over swift")
+    expect not output_of("TZ=EST5 {command}").contains("P1")
+    expect refusal_of("TZ=EST5 {command} --on 2027-03-05") == "--on can't be later than today"
+    go_to(march(5), 5h)
+    expect not output_of("TZ=EST5 {command} --on 2027-03-04").contains("P1")
+    expect output_of("TZ=EST5 {command}").contains("P1")
+  })
+}
+
+test "entries can be made on a closed day" with scenarios {
+  with_shop(() => {
+    _ = output_of("close 2027-03-01")
+    _ = output_of("close 2027-03-05")
+    for code in ["p1", "p2"] { _ = output_of("arrive swift {code} small Ann") }
+
+    _ = output_of("collect p1")
+    go_to(march(5))
+    _ = output_of("hand-over swift")
+    expect output_of("find p2").starts_with("returned Fri 5 Mar 2027")
+  })
+}
+
 test "a van takes some of its pile, or all of it" with scenarios {
   with_shop(() => {
     _ = output_of("courier kite --days 1")
@@ -263,6 +304,8 @@ test "parcels are found by part of a name or a code" with scenarios {
       shelf B  Jo Smyth  SW300  SWIFT  small  until Thu 4 Mar 2027
 
       """
+    go_to(march(31))
+    expect output_of("find 100").starts_with("collected Mon 1 Mar 2027")
     go_to(march(31), 24h)
     expect output_of("find 300")
       == "shelf B  Jo Smyth  SW300  SWIFT  small  due back, last day was Thu 4 Mar 2027\n"
@@ -316,6 +359,30 @@ test "overflow goes onto the shelves, oldest first, when the shopkeeper tidies" 
     go_to(march(5))
     expect not output_of("hand-over swift p2").contains("tidy")  // P3 is due back too.
     expect output_of("tidy") == "Nothing to move.\n"
+  })
+}
+
+test "tidying or putting back a parcel beside a lookalike gives a warning" with scenarios {
+  with_shop(() => {
+    _ = output_of("arrive swift p1 large 'Ann Smith'")
+    _ = output_of("arrive swift p2 medium 'Jo Smyth'")
+    (away, back) = each(("move p2 overflow", "tidy"), ("collect p2", "put-back p2"))
+    _ = output_of(away)
+    expect output_of(back).ends_with("\nTake care: shelf B also has Ann Smith.\n")
+  })
+}
+
+test "the totals account for every parcel" with scenarios {
+  with_shop(() => {
+    for number in 1..=10 { _ = output_of("arrive swift p{number} medium Ann") }
+
+    go_to(march(5))
+    _ = output_of("collect p4")
+    _ = output_of("hand-over swift p5 p6")
+    expect output_of("status")
+      .ends_with("Received 10: 3 on shelves, 4 in overflow, 1 collected, 2 returned.\n")
+    expect refusal_of("shelf b --room 5")
+      == "shelf B has parcels that would no longer fit, so move them first"
   })
 }
 
@@ -449,4 +516,33 @@ test "two entries at once act as if one came after the other" with scenarios {
 
 test "whatever fails, an arrival is saved whole or not at all" with scenarios {
   with_shop(() => check_all_or_nothing("arrive swift p1 small Ann", reads: ["status"]))
+}
+
+test "a van and another entry at once act as if one came after the other" with scenarios {
+  set_time_limit(120s)
+  with_shop(() => {
+    _ = output_of("arrive swift p1 small Ann")
+    go_to(march(5))
+    check_concurrent(
+      "hand-over swift",
+      each("collect p1", "close 2027-03-04", "correct p1 --until 2027-03-09"),
+    )
+  })
+}
+
+test "whatever fails, a van's pile is handed over whole or not at all" with scenarios {
+  with_shop(() => {
+    for code in ["p1", "p2"] { _ = output_of("arrive swift {code} small Ann") }
+
+    go_to(march(5))
+    check_all_or_nothing("hand-over swift", reads: ["status"])
+  })
+}
+
+test "two entries that start a shop at once are both kept" with scenarios {
+  scenarios.run(
+    main,
+    autostart: false,
+    () => check_concurrent("shelf a --room 2", "courier swift --days 3"),
+  )
 }
