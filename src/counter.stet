@@ -67,7 +67,6 @@ pub fn collect(edit shop: Shop, codes: [Tag], today: Date) -> Text {
 
   var lines = "", collected = List<Parcel>()
   for done, code in codes {
-    invariant keeps_whole_periods(old shop, shop)
     invariant named_are_moved(old shop.parcels, shop.parcels, codes[..done], :collected(today))
 
     at = shop.find_held(code)
@@ -113,14 +112,6 @@ pub fn tidy(edit shop: Shop, today: Date) -> Text {
 
   var moves = ""
   for at in 0..shop.parcels.size {
-    invariant keeps_whole_periods(old shop, shop)
-    invariant only_waiting_have_moved(old shop.parcels, shop.parcels, today)
-    invariant every done in 0..at {
-      if shop.parcels[done].place == :overflow and shop.parcels[done].last_day >= today {
-        every name, _ in shop.shelves { not shop.has_room(name, shop.parcels[done].details.size) }
-      }
-    }
-
     if not shop.parcels[at].waits_for_shelf(today) { continue }
     shelving.shelve(edit shop, at)
     parcel = shop.parcels[at]

@@ -88,7 +88,6 @@ pub fn shared_code(parcels: [Parcel]) -> Tag? {
 
   var seen = Set<Tag>()
   for at, parcel in parcels {
-    invariant codes_are_distinct(parcels[..at])
     invariant every earlier in parcels[..at] {
       if earlier.is_held() { seen.has(earlier.details.code) }
     }

@@ -94,8 +94,6 @@ fn send_pile(edit shop: Shop, courier: Tag, today: Date) -> List<Parcel> {
   due = pile(shop, courier, today)
   taken = due.map(at => shop.parcels[at])
   for done, at in due {
-    invariant keeps_whole_periods(old shop, shop)
-    invariant shop.parcels.size == old shop.parcels.size
     invariant every other, was in old shop.parcels {
       shop.parcels[other]
         == if due[..done].has(other) { Parcel { ..was, place: :returned(today) } } else { was }
@@ -116,7 +114,6 @@ fn send_named(edit shop: Shop, courier: Tag, codes: [Tag], today: Date) -> List<
 
   var taken = List<Parcel>()
   for done, code in codes {
-    invariant keeps_whole_periods(old shop, shop)
     invariant named_are_moved(old shop.parcels, shop.parcels, codes[..done], :returned(today))
 
     at = shop.find_held(code)
