@@ -110,6 +110,25 @@ test "an arrival prints its label, and a collection says what's left" with scena
   })
 }
 
+test "a label names every lookalike on the shelf, and all the customer's other parcels"
+    with scenarios {
+  with_shop(() => {
+    _ = output_of("remove-shelf a")
+    for number, name in ["Jo Smyth", "Bo Hardy", "Ann Smith", "Cy Smith", "Di Smit"] {
+      _ = output_of("arrive swift p{number} small '{name}'")
+    }
+
+    _ = output_of("arrive swift p5 large 'Ann Smith'")
+    expect output_of("arrive swift p6 small 'Ann Smith'").lines()[7..].join("\n") == """
+      Take care: shelf B also has Jo Smyth.
+      Take care: shelf B also has Cy Smith.
+      Take care: shelf B also has Di Smit.
+      Ann Smith also has P2 here (shelf B).
+      Ann Smith also has P5 here (overflow).
+      """
+  })
+}
+
 test "a wrong entry changes nothing" with scenarios {
   with_shop(() => {
     _ = output_of("arrive swift p1 small Ann")
@@ -199,6 +218,24 @@ test "closed days extend the parcels that they affect" with scenarios {
       == "Usual opening on Tue 2 Mar 2027. The last days that were promised still stand.\n"
     expect output_of("status").contains("\nClosed every sat, sun.\nClosed on Wed 3 Mar 2027.\n\n")
     expect output_of("closed-weekly") == "Open all week.\n"
+  })
+}
+
+test "a closure lists each parcel whose label is out of date, wherever it is" with scenarios {
+  with_shop(() => {
+    for parcel in ["p1 small Ann", "p2 large Bo", "p3 large Cy", "p4 small Di"] {
+      _ = output_of("arrive swift {parcel}")
+    }
+
+    _ = output_of("collect p4")
+    expect output_of("close 2027-03-04") == """
+      Closed on Thu 4 Mar 2027.
+      Now held for longer:
+        shelf A   Ann  P1  until Fri 5 Mar 2027
+        shelf B   Bo   P2  until Fri 5 Mar 2027
+        overflow  Cy   P3  until Fri 5 Mar 2027
+
+      """
   })
 }
 
