@@ -11,6 +11,8 @@
   Adding a door number, as in "Ann Lee 14", tells them apart.
 - **Can a parcel go back early,** if the courier recalls it or the customer refuses it? We read the
   spec as saying no, so it can't be handed over until its last day has ended.
+- **Should `closed-weekly` ask for `--long` too?** It doesn't, though closing most of the week can add
+  more than 31 days to a promise, and that can't be taken back.
 
 ## Rules that must always hold
 1. No parcel is lost: every parcel received is on exactly one shelf, in overflow, collected or
@@ -26,6 +28,7 @@
 ## Other rules
 - Codes, shelves and couriers ignore case and print in capitals. No shelf may be called overflow.
 - A shelf has 1 to 10,000 spaces. It can't be shrunk or removed from under its parcels.
+- Rule 6 is about the places that the program chooses. `move` puts a parcel anywhere that it fits.
 - Overflow has no limit. Parcels leave it for a shelf only by `tidy` or `move`. `tidy` takes them in
   the order they were entered, and skips those that are due back.
 - Two parcels in the shop can't share a code, but a code can be used again once its parcel has left.

@@ -46,27 +46,58 @@ earlier day's entries, add `--on` and that date. To mend a mistake:
 nothing, 2 for a wrong command line or a file that can't be used, and 3 if the output was lost.
 
 ## What's proved
+The proofs are about the record, from when the file has been read until it's written again.
+
+**Where parcels are**
 - Every parcel in the record is in exactly one place: on a shelf that exists, in overflow, collected
-  or returned. No change drops a parcel from the record.
+  or returned. No command drops a parcel from the record, or leaves two in the shop with one code.
 - No shelf has more than it holds, or a parcel that's too big for it.
+- A parcel that arrives, is put back, or is corrected to a size that doesn't fit on its shelf goes in
+  overflow only if no shelf has room. It goes beside a lookalike only if every shelf with room has
+  one, and every parcel on a shelf is compared.
+- `tidy` chooses shelves in the same way, and moves only what's in overflow and not due back. It
+  leaves none of those there while a shelf has room for it.
+- If a shelf with room and no lookalike has the same customer's parcels, the shelf that's chosen has
+  that customer's parcels.
+- `arrive`, `collect`, `move`, `correct`, `put-back` and a `hand-over` of named parcels change no other
+  parcel. A put-back takes the latest parcel that had the code, and a corrected parcel stays where it
+  is as long as it fits.
+
+**Holding periods**
+- After every command, each parcel in the shop has every day that its terms give, and its last day is
+  one on which the shop is open. No command brings a last day forward.
+- The last day that's worked out on arrival, after a change to the closed days or for a put-back is
+  the earliest that does both. A correction adds no more than 31 days without `--long`.
+- A parcel gets its courier's terms when it arrives, and keeps them unless its courier is corrected.
+- `close`, `reopen` and `closed-weekly` change just the days that they name.
+
+**Returns**
 - The pile worked out for a van has just that courier's parcels that are still in the shop after
-  their last day, and all of them. No parcel is recorded as returned on or before its last day.
-- No change brings a parcel's last day forward.
-- The last day promised on arrival gives the customer every day of the courier's terms, and is a day
-  when the shop is open. After closed days are changed, each parcel in the shop still has an open
-  last day.
-- The shelf chosen for a parcel has room, and overflow is chosen only if none has. It has a lookalike
-  name only if every shelf with room has one. If a shelf with room and no lookalike has the same
-  customer's parcels, the parcel joins that customer's.
+  their last day, and each of them once. Handing over the whole pile takes exactly those, and is
+  refused only for an unknown courier.
+- No parcel is recorded as returned on or before its last day. The day that's used for a pile or a
+  hand-over is never later than the date read from the machine.
 
 ## What's only tested
-- Which names count as the same or alike, and finding those on a shelf.
-- That a holding period is no longer than it should be, and that later closures add the right days.
-- Choosing by size among equally good shelves, learning how quickly shelves empty, and the advice for
-  tomorrow, which is an estimate.
-- Working out today's date, whether a date is closed, reading the command line and all that's
-  printed, including the text of labels and return lists.
-- Saving, under simulated kills, power cuts, disk failures and two entries at once.
+- Which names count as the same or alike.
+- That a valid entry is accepted, apart from an arrival, `tidy` and a van's whole pile, and that
+  `shelf` and `remove-shelf` make the change that was asked for.
+- Choosing by size among equally good shelves, the order in which `tidy` works, learning how quickly
+  shelves empty, and the advice for tomorrow, which is an estimate.
+- Reading the machine's date and the command line, and all that's printed, including the text of
+  labels, warnings and return lists.
+- Reading and saving the file, under simulated kills, power cuts, disk failures and two entries at
+  once, and that a refused entry saves nothing.
 
-Each time the file is read, it's checked for overfull shelves and early returns, in case it was
-edited by hand. With ten years of 50 parcels a day on record, a command takes about half a second.
+One test makes random entries, and compares the record, the shelf labels and the return lists with a
+plain diary after each.
+
+## What's checked when the file is read
+In case it was edited by hand, the file is refused if it has an overfull shelf, a parcel on a shelf
+that's missing or too small, an early return, or two parcels in the shop with one code.
+
+Last days aren't counted again then. So if a last day, a parcel's terms or the closed days are edited
+by hand, a customer may get less than the whole period. Nor is a parcel's courier checked, and one
+whose courier was deleted by hand is on no return pile.
+
+With ten years of 50 parcels a day on record, a command takes about half a second.
