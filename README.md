@@ -67,7 +67,7 @@ The proofs are about the record, from when the file has been read until it's wri
 - After every command, each parcel in the shop has every day that its terms give, and its last day is
   one on which the shop is open. No command brings a last day forward.
 - The last day that's worked out on arrival, after a change to the closed days or for a put-back is
-  the earliest that does both. A correction adds no more than 31 days without `--long`.
+  the earliest that those rules allow. A correction adds no more than 31 days without `--long`.
 - A parcel gets its courier's terms when it arrives, and keeps them unless its courier is corrected.
 - `close`, `reopen` and `closed-weekly` change just the days that they name.
 
@@ -80,8 +80,8 @@ The proofs are about the record, from when the file has been read until it's wri
 
 ## What's only tested
 - Which names count as the same or alike.
-- That a valid entry is accepted, apart from an arrival, `tidy` and a van's whole pile, and that
-  `shelf` and `remove-shelf` make the change that was asked for.
+- That a valid entry is accepted, apart from `tidy` and a van's whole pile, and that `shelf` and
+  `remove-shelf` make the change that was asked for.
 - Choosing by size among equally good shelves, the order in which `tidy` works, learning how quickly
   shelves empty, and the advice for tomorrow, which is an estimate.
 - Reading the machine's date and the command line, and all that's printed, including the text of
