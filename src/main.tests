@@ -221,6 +221,22 @@ test "closed days extend the parcels that they affect" with scenarios {
   })
 }
 
+test "a day that was closed still is after the weekly closed day has moved" with scenarios {
+  with_shop(() => {
+    _ = output_of("courier kite --days 5 --counting open")
+    _ = output_of("closed-weekly sun")
+    go_to(march(5))
+    expect output_of("arrive kite p1 small Ann").contains("Thu 11 Mar")
+    go_to(march(each(7, 8)), 20h)
+    _ = output_of("closed-weekly wed")
+
+    // The shop was shut on Sunday and on Wednesday, so Friday is Ann's fifth open day.
+    go_to(march(12))
+    expect output_of("returns kite") == "KITE van, Fri 12 Mar 2027: 0 parcels to return\n"
+    expect output_of("find p1").ends_with("until Fri 12 Mar 2027\n")
+  })
+}
+
 test "a closure lists each parcel whose label is out of date, wherever it is" with scenarios {
   with_shop(() => {
     for parcel in ["p1 small Ann", "p2 large Bo", "p3 large Cy", "p4 small Di"] {
