@@ -66,7 +66,18 @@ pub fn reopen(edit shop: Shop, first: Date, last: Date?) -> Text {
     + apply(edit shop, Calendar { ..shop.calendar, closed_days })
 }
 
-pub fn close_weekly(edit shop: Shop, weekdays: [Weekday]) -> Text {
+pub fn close_weekly(edit shop: Shop, weekdays: [Weekday], today: Date) -> Text {
+  // A customer couldn't come on a day that was closed, so it's never counted as open afterward.
+  claim if succeeds {
+    every parcel in old shop.parcels {
+      every day: Date {
+        if parcel.arrived <= day <= today and shop.calendar.is_open(day) {
+          (old shop).calendar.is_open(day)
+        }
+      }
+    }
+  }
+
   claim if succeeds {
     shop.calendar.closed_days == old shop.calendar.closed_days and every weekday: Weekday {
       shop.calendar.closed_weekdays.has(weekday) == weekdays.has(weekday)

@@ -162,7 +162,16 @@ fn Diary.follow(edit self, step: Step, shop: Shop) -> ()? {
     }
     :close(ahead) => @closed.add(@today + ahead)
     :reopen(ahead) => if not @closed.swap_remove(@today + ahead) { return none }
-    :close_wednesdays(is_closed) => @is_closed_wednesdays = is_closed
+    :close_wednesdays(is_closed) => {
+      // Opening on Wednesdays from now on doesn't change the ones that have been.
+      if not is_closed and @entries.first() is some(first) {
+        for day in first.arrived..=@today {
+          if not @is_open(day) { @closed.add(day) }
+        }
+      }
+
+      @is_closed_wednesdays = is_closed
+    }
     :set_terms(van, days) => @days[van] = days
     :resize(code, size) => {
       at = try @held(code)
@@ -244,8 +253,11 @@ fn enter(edit shop: Shop, step: Step, today: Int) -> Text {
     :close(ahead) =>
       closures.close(edit shop, date_of(today + ahead), none, CloseOptions { long: false })
     :reopen(ahead) => closures.reopen(edit shop, date_of(today + ahead), none)
-    :close_wednesdays(is_closed) =>
-      closures.close_weekly(edit shop, Weekday.all.filter(day => is_closed and day is :wed))
+    :close_wednesdays(is_closed) => closures.close_weekly(
+      edit shop,
+      Weekday.all.filter(day => is_closed and day is :wed),
+      date_of(today),
+    )
     :set_terms(van, days) => {
       shop.set_courier(tag(van.name), terms_for(van, days))
       ""
@@ -279,6 +291,10 @@ fn expect_agreement(shop: Shop, diary: Diary) {
       terms: terms_for(entry.van, entry.days),
       last_day: date_of(entry.promised),
       place: entry.place(),
+    }
+
+    for day in entry.arrived..=entry.promised {
+      expect shop.calendar.is_open(date_of(day)) == diary.is_open(day)
     }
   }
 

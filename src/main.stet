@@ -81,7 +81,7 @@ fn run(command: Command, file: Path, today: Date) -> Text {
     :reopen(first, last) =>
       storage.change(file, (edit shop) => closures.reopen(edit shop, first, last))
     :closed_weekly(days) =>
-      storage.change(file, (edit shop) => closures.close_weekly(edit shop, days))
+      storage.change(file, (edit shop) => closures.close_weekly(edit shop, days, today))
     :returns(courier) => list_piles(storage.read(file), courier, today)
     :hand_over(courier, codes) =>
       storage.change(file, (edit shop) => hand_over(edit shop, courier, codes, today))
