@@ -43,8 +43,10 @@
 - A corrected parcel stays where it is, even in overflow, or beside a name that it now looks like,
   which gets a warning. Only one whose new size doesn't fit on its shelf is placed afresh.
 - `put-back` takes the parcel with that code whose arrival was entered last, and places it afresh.
-- A closure can be entered after the day, and may then take a parcel off a return pile. A change to
-  the weekly closed days counts for the whole stay of each parcel in the shop, past days included.
+- A closure can be entered after the day, and may then take a parcel off a return pile. A weekday
+  that's newly closed counts for the whole stay of each parcel in the shop, past days included.
+- A weekday that's newly opened is open from tomorrow. Its dates from the first arrival on record up
+  to today stay closed, and `reopen` cancels any on which the shop was really open.
 - Closing for more than 31 days needs `--long`. So does a correction that holds a parcel more than 31
   days longer, whether by `--until` or by another courier's terms.
 - Arrivals, collections and returns can be entered on a closed day.

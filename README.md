@@ -69,7 +69,8 @@ The proofs are about the record, from when the file has been read until it's wri
 - The last day that's worked out on arrival, after a change to the closed days or for a put-back is
   the earliest that those rules allow. A correction adds no more than 31 days without `--long`.
 - A parcel gets its courier's terms when it arrives, and keeps them unless its courier is corrected.
-- `close`, `reopen` and `closed-weekly` change just the days that they name.
+- `close`, `reopen` and `closed-weekly` change just the days that they name. `closed-weekly` never
+  opens a day between a parcel's arrival and today, so a day that a customer missed stays uncounted.
 
 **Returns**
 - The pile worked out for a van has just that courier's parcels that are still in the shop after

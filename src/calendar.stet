@@ -41,6 +41,13 @@ pub fn Calendar.is_open(self, day: Date) -> Bool {
   not @closed_days.has(day) and not @closed_weekdays.has(weekday_of(day))
 }
 
+// Changes the weekly closed days. A `past` day that this would open is closed by its date.
+pub fn Calendar.with_weekly(self, closed_weekdays: ClosedWeekdays, past: [Date]) -> Calendar {
+  changed = Calendar { ..self, closed_weekdays }
+  kept = past.filter(day => changed.is_open(day) and not @is_open(day))
+  Calendar { closed_weekdays, closed_days: @closed_days.union(Set.of(kept)) }
+}
+
 // Returns the first open day that isn't before `earliest`.
 pub fn Calendar.first_open_from(self, earliest: Date) -> Date {
   claim if succeeds { result >= earliest and @is_open(result) }

@@ -79,19 +79,48 @@ pub fn close_weekly(edit shop: Shop, weekdays: [Weekday], today: Date) -> Text {
   }
 
   claim if succeeds {
-    shop.calendar.closed_days == old shop.calendar.closed_days and every weekday: Weekday {
+    every weekday: Weekday {
       shop.calendar.closed_weekdays.has(weekday) == weekdays.has(weekday)
     }
   }
 
+  // No closure is canceled, and one is entered only for a day that has been, and was closed.
+  claim if succeeds {
+    every day: Date {
+      shop.calendar.closed_days.has(day) == (old shop).calendar.closed_days.has(day)
+        or (shop.calendar.closed_days.has(day)
+          and day <= today
+          and not (old shop).calendar.is_open(day))
+    }
+  }
+
   closed_weekdays = ClosedWeekdays.of(Set.of(weekdays)) else fail Mistake.never_open
-  weekdays_text(closed_weekdays) + apply(edit shop, Calendar { ..shop.calendar, closed_weekdays })
+  calendar = shop.calendar.with_weekly(closed_weekdays, days_on_record(shop, today))
+  var message = weekdays_text(closed_weekdays)
+  if calendar.closed_days != shop.calendar.closed_days {
+    message.add("Days that were closed, up to today, stay closed.\n")
+  }
+
+  message + apply(edit shop, calendar)
+}
+
+// From the first arrival until today. A parcel that has left counts, since it may be put back.
+fn days_on_record(shop: Shop, today: Date) -> List<Date> {
+  claim every day in result { day <= today }
+  claim every parcel in shop.parcels {
+    every day: Date {
+      if parcel.arrived <= day <= today { result.has(day) }
+    }
+  }
+
+  first = shop.parcels.map(parcel => parcel.arrived).min() else return []
+  first.through(today)
 }
 
 // Changes the calendar, and lists the parcels whose labels are now out of date.
 fn apply(edit shop: Shop, take calendar: Calendar) -> Text {
   claim if succeeds {
-    shop.calendar == old calendar
+    identical(shop.calendar, old calendar)
       and shop.parcels.size == old shop.parcels.size
       and every at, was in old shop.parcels {
         if was.is_held() {

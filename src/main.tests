@@ -228,12 +228,29 @@ test "a day that was closed still is after the weekly closed day has moved" with
     go_to(march(5))
     expect output_of("arrive kite p1 small Ann").contains("Thu 11 Mar")
     go_to(march(each(7, 8)), 20h)
-    _ = output_of("closed-weekly wed")
+    expect output_of("closed-weekly wed")
+      .starts_with("Closed every wed.\nDays that were closed, up to today, stay closed.\n")
 
     // The shop was shut on Sunday and on Wednesday, so Friday is Ann's fifth open day.
     go_to(march(12))
     expect output_of("returns kite") == "KITE van, Fri 12 Mar 2027: 0 parcels to return\n"
     expect output_of("find p1").ends_with("until Fri 12 Mar 2027\n")
+  })
+}
+
+test "a past weekly closed day counts for a parcel that's put back, until it's reopened"
+    with scenarios {
+  with_shop(() => {
+    _ = output_of("courier kite --days 5 --counting open")
+    _ = output_of("closed-weekly sun")
+    go_to(march(5))
+    for entry in ["arrive kite p1 small Ann", "collect p1"] { _ = output_of(entry) }
+
+    go_to(march(8))
+    _ = output_of("closed-weekly wed")
+    was_open = each(false, true)
+    if was_open { _ = output_of("reopen 2027-03-07") }
+    expect output_of("put-back p1").contains(if was_open { "Thu 11 Mar" } else { "Fri 12 Mar" })
   })
 }
 

@@ -140,7 +140,7 @@ pub fn Shop.set_calendar(edit self, take calendar: Calendar) {
   }
 
   claim if succeeds {
-    @calendar == old calendar
+    identical(@calendar, old calendar)
       and @parcels.size == old @parcels.size
       and every at, was in old @parcels {
         if was.is_held() { is_recounted(was, @parcels[at], @calendar) }
