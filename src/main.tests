@@ -129,6 +129,15 @@ test "a label names every lookalike on the shelf, and all the customer's other p
   })
 }
 
+test "a door number or an initial after the surname doesn't hide a lookalike" with scenarios {
+  with_shop(() => {
+    (first, second) =
+      each(("Ann Lee 14a", "Ann Lee 92b"), ("Ann Lee 14a", "Tom Lea"), ("Smith A", "Smith J"))
+    expect output_of("arrive swift p1 small '{first}'").contains("| SHELF A ")
+    expect output_of("arrive swift p2 small '{second}'").contains("| SHELF B ")
+  })
+}
+
 test "a wrong entry changes nothing" with scenarios {
   with_shop(() => {
     _ = output_of("arrive swift p1 small Ann")
