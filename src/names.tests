@@ -6,19 +6,57 @@ test "one customer, however the label is written" {
   expect not alike(written, "José O'Neill")
 }
 
+const lookalikes: List<(Text, Text)> = [
+  ("Ann Smith", "Tom Smith"),
+  ("Ann Smith", "Jo Smyth"),
+  ("Ali Khan", "Eva Kahn"),
+  ("Ian McKay", "Una MacKay"),
+  ("James Lee", "Lee James"),
+  ("Ann Smith-Jones", "Tom Smith"),
+  ("Rui De Souza", "Rui DeSouza"),
+  ("Ann Lee 14", "Ann Lee 92"),
+  ("王伟", "王芳"),
+]
+
 test "names that look alike" {
-  (a, b) = each(
-    ("Ann Smith", "Tom Smith"),
-    ("Ann Smith", "Jo Smyth"),
-    ("Ali Khan", "Eva Kahn"),
-    ("Ian McKay", "Una MacKay"),
-    ("James Lee", "Lee James"),
-    ("Ann Smith-Jones", "Tom Smith"),
-    ("Rui De Souza", "Rui DeSouza"),
-    ("Ann Lee 14", "Ann Lee 92"),
-    ("王伟", "王芳"),
-  )
+  (a, b) = each(lookalikes)
   expect alike(a, b) and alike(b, a)
+}
+
+type DoorNumber = Int where 1 <= it <= 999
+type Letter = a | b | j
+
+// What may follow a name on a label, to tell two people apart.
+type Ending =
+  | nothing
+  | initial(Letter)
+  | number(DoorNumber)
+  | number_and_letter(DoorNumber, Letter)
+  | number_dash_letter(DoorNumber, Letter)
+  | letter_and_number(Letter, DoorNumber)
+  | address(DoorNumber)
+
+fn Ending.written(self) -> Text {
+  match self {
+    :nothing => ""
+    :initial(letter) => "{letter}."
+    :number(number) => "{number}"
+    :number_and_letter(number, letter) => "{number}{letter}"
+    :number_dash_letter(number, letter) => "{number}-{letter}"
+    :letter_and_number(letter, number) => "{letter}{number}"
+    :address(number) => "{number} {if number % 2 == 0 { "High St" } else { "Mill Lane" }}"
+  }
+}
+
+test "whatever follows two lookalikes, they still look alike" (one: Ending, other: Ending) {
+  for (a, b) in lookalikes { expect alike("{a} {one.written()}", "{b} {other.written()}") }
+}
+
+test "namesakes who are told apart look alike" (one: Ending, other: Ending) {
+  for name in ["Ann Lee", "Smith", "Ann B", "王", "王 伟"] {
+    expect alike("{name} {one.written()}", "{name} {other.written()}")
+      == (one.written() != other.written())
+  }
 }
 
 test "names that don't" {
