@@ -34,8 +34,10 @@
 - Two parcels in the shop can't share a code, but a code can be used again once its parcel has left.
 - Names are one customer if they differ only in case, accents, punctuation or "Surname, First" order.
 - Names look alike if their surnames are one slip apart (a letter changed, added, dropped or swapped),
-  if one's surname is a word of the other, or if they differ only in spacing. The surname is the last
-  word that isn't a number.
+  if one's surname is a word of the other, or if they differ only in spacing. Two different initials
+  aren't a slip.
+- The surname is the last word, or the last before a door number such as 14, 14a or B14. If that word
+  is an initial, as in "Smith J", the word before it is compared too.
 - Among equally good shelves, a parcel takes the smallest kind that fits. It takes the emptiest of
   those if they're meant for its size, and the fullest if they're meant for bigger parcels.
 - A parcel keeps the terms that it arrived under, even if its courier's terms change. Correcting it to

@@ -17,9 +17,19 @@ fn words_of(text: Str) -> List<Text> {
   parts.filter(part => not part.is_empty()).map(part => copy part)
 }
 
-// The last word that isn't a number, since a door number may be added to tell two people apart.
-fn NameKey.surname(self) -> Str? {
-  try @words.last_where(word => not word.bytes.all(byte => byte.is_digit()))
+// Such as 14, 14a or B14.
+fn is_door_number(word: Str) -> Bool { word.bytes.first_items(2).any(byte => byte.is_digit()) }
+
+// The runs of words that could be the name itself, each of which ends in a possible surname. A door
+// number, an address or initials may have been added to tell two people apart.
+fn NameKey.readings(self) -> List<[Text]> {
+  var readings = List<[Text]>()
+  for run in @words.split_where(word => is_door_number(word)) {
+    last_full_word = run.find_last_where(word => word.char_count() > 1) else 0
+    for last in last_full_word..run.size { readings.push(run[..last + 1]) }
+  }
+
+  readings
 }
 
 // Whether each word of the query is somewhere in this name, in any order.
@@ -33,9 +43,20 @@ pub fn look_alike(a: NameKey, b: NameKey) -> Bool {
 
   if a == b { return false }
   if a.words.join("") == b.words.join("") { return true }
-  a_surname = a.surname() else return false
-  b_surname = b.surname() else return false
-  b.words.has(a_surname) or a.words.has(b_surname) or is_one_slip_apart(a_surname, b_surname)
+  for a_name in a.readings() {
+    for b_name in b.readings() {
+      a_surname = a_name[a_name.size - 1]
+      b_surname = b_name[b_name.size - 1]
+      if b.words.has(a_surname)
+          or a.words.has(b_surname)
+          or is_one_slip_apart(a_surname, b_surname)
+          or a_name.join("") == b_name.join("") {
+        return true
+      }
+    }
+  }
+
+  false
 }
 
 // A slip changes, adds or drops a letter, or swaps two that are side by side.

@@ -15,6 +15,7 @@ const lookalikes: List<(Text, Text)> = [
   ("Ann Smith-Jones", "Tom Smith"),
   ("Rui De Souza", "Rui DeSouza"),
   ("Ann Lee 14", "Ann Lee 92"),
+  ("Flat 2 Ann Lee", "Tom Lea"),
   ("王伟", "王芳"),
 ]
 
@@ -65,6 +66,8 @@ test "names that don't" {
     ("Ann Brown", "Ann Bryan"),
     ("Ann B", "Tom C"),
     ("Ann Lee 14", "Tom Hardy 14"),
+    ("Ann Lee 14a", "Tom Hardy 14b"),
+    ("John A Smith", "John B Hardy"),
     ("14", "Tom Hardy"),
   )
   expect not alike(a, b) and not alike(b, a)
