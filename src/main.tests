@@ -138,6 +138,19 @@ test "a door number or an initial after the surname doesn't hide a lookalike" wi
   })
 }
 
+test "a customer's parcels stay together, however each courier writes the name" with scenarios {
+  with_shop(() => {
+    (first, second) = each(
+      ("Ann Lee 14", "LEE, ANN 14"),
+      ("Ann Lee 14", "Ann Lee, 14"),
+      ("Pat O’Neill", "Pat O´Neill"),
+    )
+    _ = output_of("arrive swift p1 small '{first}'")
+    expect output_of("arrive swift p2 small '{second}'").contains("| SHELF A ")
+    expect output_of("collect p1").ends_with("{second} also has P2 here (shelf A).\n")
+  })
+}
+
 test "a wrong entry changes nothing" with scenarios {
   with_shop(() => {
     _ = output_of("arrive swift p1 small Ann")
