@@ -60,6 +60,33 @@ test "namesakes who are told apart look alike" (one: Ending, other: Ending) {
   }
 }
 
+test "a door number belongs to one customer, wherever the commas put it" (ending: Ending) {
+  if ending is :initial(_) { return }  // That's part of the name, so it stays with its words.
+  door = ending.written()
+  for written in [
+    "Ann Lee, {door}",
+    "Lee, Ann {door}",
+    "Lee, Ann, {door}",
+    "Lee {door}, Ann",
+    "{door}, Ann Lee",
+    "Lee，Ann {door}",
+  ] {
+    expect key_of(written) == key_of("Ann Lee {door}")
+  }
+}
+
+test "whatever is typed for an apostrophe, it's the same customer" {
+  for mark in "'’‘`´ʼ′＇".chars { expect key_of("Pat O{mark}Neill") == key_of("Pat ONeill") }
+}
+
+test "a character that can't be seen doesn't make another customer" {
+  name = "Ann Lee"
+  at = each(0..=name.size)
+  for unseen in "\u{ad}\u{200b}\u{200c}\u{200d}\u{2060}\u{feff}".chars {
+    expect key_of("{name[..at]}{unseen}{name[at..]}") == key_of(name)
+  }
+}
+
 test "names that don't" {
   (a, b) = each(
     ("Ann Smith", "Ann Jones"),
