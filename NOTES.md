@@ -32,7 +32,9 @@
 - Overflow has no limit. Parcels leave it for a shelf only by `tidy` or `move`. `tidy` takes them in
   the order they were entered, and skips those that are due back.
 - Two parcels in the shop can't share a code, but a code can be used again once its parcel has left.
-- Names are one customer if they differ only in case, accents, punctuation or "Surname, First" order.
+- Names are one customer if they differ only in case, accents, apostrophes, characters that can't be
+  seen or "Surname, First" order, wherever that puts a door number. Other punctuation counts as a
+  space, so Mary-Jane is Mary Jane, and only looks like MaryJane.
 - Names look alike if their surnames are one slip apart (a letter changed, added, dropped or swapped),
   if one's surname is a word of the other, or if they differ only in spacing. Two different initials
   aren't a slip.

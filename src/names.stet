@@ -5,16 +5,30 @@ import unicode
 // A name as it's compared: its words, without case, accents or punctuation.
 pub data NameKey { words: List<Text> }
 
-// Couriers write the same customer as "José O'Neill" and "ONEILL, JOSE", and both get one key.
+// Couriers write one customer as "José O'Neill 14" and "ONEILL, JOSE 14", and both get one key.
 pub fn key_of(name: Str) -> NameKey {
-  (before_comma, after_comma) = name.cut(',')
-  NameKey { words: words_of(after_comma else "") + words_of(before_comma) }
+  plain = plain_spelling(name)
+  (before_comma, after_comma) = plain.cut(',')
+  (surname, first_door) = split_at_door(words_of(before_comma))
+  (first_names, second_door) = split_at_door(words_of(after_comma else ""))
+  NameKey { words: first_names + surname + first_door + second_door }
+}
+
+// Drops case, accents, apostrophes and characters that can't be seen.
+fn plain_spelling(name: Str) -> Text {
+  kept = unicode.split_where(name, c => c is '`' | '´' or unicode.is_default_ignorable(c))
+  text_search.fold(kept.join("")).replace("'", "").replace("’", "")
 }
 
 fn words_of(text: Str) -> List<Text> {
-  plain = text_search.fold(text).replace("'", "").replace("’", "")
-  parts = unicode.split_where(plain, c => c.is_space() or unicode.is_punctuation_or_symbol(c))
+  parts = unicode.split_where(text, c => c.is_space() or unicode.is_punctuation_or_symbol(c))
   parts.filter(part => not part.is_empty()).map(part => copy part)
+}
+
+// Returns the words before any door number, and the rest.
+fn split_at_door(take words: List<Text>) -> (List<Text>, List<Text>) {
+  door = words.split_off(words.find_where(word => is_door_number(word)) else words.size)
+  (words, door)
 }
 
 // Such as 14, 14a or B14.
