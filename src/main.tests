@@ -532,6 +532,18 @@ test "a correction that adds more than 31 days needs --long, however it adds the
   })
 }
 
+test "a correction never quotes a promise that wasn't made" with scenarios {
+  with_shop(() => {
+    _ = output_of("courier kite --days 9")
+    _ = output_of("arrive swift p1 small Ann")
+    expect refusal_of("correct p1 --courier kite --until 2027-03-03")
+      == "P1 is already promised until Thu 4 Mar 2027"
+
+    // KITE's own period is longer than what was asked for.
+    expect output_of("correct p1 --courier kite --until 2027-03-06").contains("Wed 10 Mar")
+  })
+}
+
 test "a corrected parcel stays where it is, though a new arrival would go elsewhere"
     with scenarios {
   with_shop(() => {
