@@ -50,6 +50,11 @@ pub fn correct(edit shop: Shop, code: Tag, corrections: Corrections) -> Text {
     time.days_between((old shop.parcels)[at].last_day, shop.parcels[at].last_day) <= 31
   }
 
+  // A day is refused as too early only if it is, and the refusal quotes the promise on record.
+  claim if fails :promised_longer(_, quoted) and (old shop).find_held(code) returns at {
+    quoted == (old shop.parcels)[at].last_day and corrections.until is some(day) and day < quoted
+  }
+
   at = shop.find_held(code)
   was = shop.parcels[at]
   shop.move_to_overflow(at)
@@ -80,6 +85,10 @@ fn amend(edit shop: Shop, at: Size, corrections: Corrections) {
 
   claim if succeeds and not corrections.long {
     time.days_between((old shop.parcels)[at].last_day, shop.parcels[at].last_day) <= 31
+  }
+
+  claim if fails :promised_longer(_, quoted) {
+    quoted == (old shop.parcels)[at].last_day and corrections.until is some(day) and day < quoted
   }
 
   was = shop.parcels[at]

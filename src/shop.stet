@@ -329,6 +329,10 @@ pub fn Shop.extend(edit self, at: Size, until: Date) {
       }
   }
 
+  claim if fails :promised_longer(_, quoted) {
+    quoted == (old @parcels)[at].last_day and until < quoted
+  }
+
   parcel = @parcels[at]
   if until < parcel.last_day {
     fail Refusal.promised_longer(parcel.details.code, parcel.last_day)
