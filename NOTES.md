@@ -43,7 +43,8 @@
 - Among equally good shelves, a parcel takes the smallest kind that fits. It takes the emptiest of
   those if they're meant for its size, and the fullest if they're meant for bigger parcels.
 - A parcel keeps the terms that it arrived under, even if its courier's terms change. Correcting it to
-  another courier gives it that courier's present terms, counted from its arrival.
+  another courier gives it that courier's present terms, counted from its arrival, even if they
+  run past an `--until` in the same correction.
 - A corrected parcel stays where it is, even in overflow, or beside a name that it now looks like,
   which gets a warning. Only one whose new size doesn't fit on its shelf is placed afresh.
 - `put-back` takes the parcel with that code whose arrival was entered last, and places it afresh.

@@ -92,6 +92,9 @@ fn amend(edit shop: Shop, at: Size, corrections: Corrections) {
   }
 
   was = shop.parcels[at]
+
+  // This comes first, so that it's compared with the promise and not with a new courier's count.
+  if corrections.until is some(day) { shop.extend(at, day) }
   shop.correct(at, Details {
     code: corrections.code else was.details.code,
     courier: corrections.courier else was.details.courier,
@@ -99,7 +102,6 @@ fn amend(edit shop: Shop, at: Size, corrections: Corrections) {
     size: corrections.size else was.details.size,
   })
 
-  if corrections.until is some(day) { shop.extend(at, day) }
   extra_days = time.days_between(was.last_day, shop.parcels[at].last_day)
   if extra_days > longest_unconfirmed_days and not corrections.long { fail Mistake.too_long }
 }
