@@ -11,8 +11,22 @@
   Adding a door number, as in "Ann Lee 14", tells them apart.
 - **Can a parcel go back early,** if the courier recalls it or the customer refuses it? We read the
   spec as saying no, so it can't be handed over until its last day has ended.
-- **Should `closed-weekly` ask for `--long` too?** It doesn't, though closing most of the week can add
-  more than 31 days to a promise, and that can't be taken back.
+- **Should `closed-weekly` and `courier` ask for `--long` too?** They don't, and a promise can't be
+  taken back. Listing the open days by mistake turns ten open days into ten weeks for every such
+  parcel in the shop, and `--days 700` holds the next arrival for two years.
+- **Should changing a shelf or a courier keep the options that are left out?** They go back to their
+  defaults, and the result is printed. So `shelf A --room 12` lets large parcels onto a small shelf,
+  and `courier kite --days 6` changes working days to calendar days.
+- **Should an arrival that's already due back be refused, or be possible to cancel?** With last year
+  typed in `--on`, it goes straight onto the return pile. Its arrival date can't be corrected, only its
+  last day. A parcel that was entered twice can only be cleared by `collect`.
+- **Should `put-back` take the parcel that left last?** It takes the one that was entered last. That's
+  the wrong one if an older parcel's code was corrected to that of a newer one that has left.
+- **Should words such as Jr and Flat be passed over in a name?** They're taken for the surname, so
+  "John Smith Jr" isn't kept apart from "John Smyth", and "Ann Lee Flat 2" is from "Bo Hardy Flat 3".
+- **Should a hand-edited file be refused for a shortened period or a missing courier?** It isn't, so
+  the parcel goes back early, or is on no return pile. Refusing would stop every command until the
+  file was mended.
 
 ## Rules that must always hold
 1. No parcel is lost: every parcel received is on exactly one shelf, in overflow, collected or

@@ -21,6 +21,9 @@ A shelf's room is counted in small parcels. A medium one takes 2 spaces, and a l
 A courier counts `calendar` days, the days when the shop is `open`, or `working` days, which are open
 days from Monday to Friday. A period that would end on a closed day runs to the next open one.
 
+To change a shelf, a courier or the weekly closed days, give the whole command again. Whatever you
+leave out goes back to its default: parcels up to large, calendar days, or open all week.
+
 The shop is kept in parcels.json in the current folder, or wherever `--file` or PARCELS_FILE says.
 
 ## Every day
@@ -58,7 +61,7 @@ The proofs are about the record, from when the file has been read until it's wri
 - `tidy` chooses shelves in the same way, and moves only what's in overflow and not due back. It
   leaves none of those there while a shelf has room for it.
 - If a shelf with room and no lookalike has the same customer's parcels, the shelf that's chosen has
-  that customer's parcels.
+  that customer's parcels. That the parcel is then put on that very shelf is only tested.
 - `arrive`, `collect`, `move`, `correct`, `put-back` and a `hand-over` of named parcels change no other
   parcel. A put-back takes the latest parcel that had the code, and a corrected parcel stays where it
   is as long as it fits.
@@ -69,8 +72,8 @@ The proofs are about the record, from when the file has been read until it's wri
 - The last day that's worked out on arrival, after a change to the closed days or for a put-back is
   the earliest that those rules allow. A correction adds no more than 31 days without `--long`.
 - A parcel gets its courier's terms when it arrives, and keeps them unless its courier is corrected.
-- `close`, `reopen` and `closed-weekly` change just the days that they name. `closed-weekly` never
-  opens a day between a parcel's arrival and today, so a day that a customer missed stays uncounted.
+- `close`, `reopen` and `closed-weekly` change just the days that they name. A day that was closed,
+  from a parcel's arrival up to today, stays closed when the weekly closed days change.
 
 **Returns**
 - The pile worked out for a van has just that courier's parcels that are still in the shop after
@@ -81,8 +84,8 @@ The proofs are about the record, from when the file has been read until it's wri
 
 ## What's only tested
 - Which names count as the same or alike.
-- That a valid entry is accepted, apart from `tidy` and a van's whole pile, and that `shelf` and
-  `remove-shelf` make the change that was asked for.
+- That a valid entry is accepted, apart from `tidy` and a van's whole pile, and that `shelf`,
+  `remove-shelf` and `courier` make the change that was asked for.
 - Choosing by size among equally good shelves, the order in which `tidy` works, learning how quickly
   shelves empty, and the advice for tomorrow, which is an estimate.
 - Reading the machine's date and the command line, and all that's printed, including the text of
@@ -101,4 +104,5 @@ Last days aren't counted again then. So if a last day, a parcel's terms or the c
 by hand, a customer may get less than the whole period. Nor is a parcel's courier checked, and one
 whose courier was deleted by hand is on no return pile.
 
-With ten years of 50 parcels a day on record, a command takes about half a second.
+With ten years of 50 parcels a day on record, a command takes about half a second. With full
+shelves and 150 parcels in overflow as well, `collect`, `hand-over` and `tidy` take a few seconds.
