@@ -32,6 +32,31 @@ fn with_shop(scene: fn()) {
   })
 }
 
+// A shop in use, whose three parcels came on Monday 2 March 2026. It's now the day after.
+fn with_stocked_shop(scene: fn()) {
+  scenarios.run(main, autostart: false, () => {
+    go_to(Date.of(2026, 3, 3) else panic("that's a date"))
+    for entry in [
+      "shelf a --room 10 --largest small",
+      "shelf b --room 12 --largest medium",
+      "shelf c --room 8",
+      "shelf d --room 12",
+      "courier swift --days 7",
+      "courier kite --days 5 --counting working --count-arrival-day",
+      "courier owl --days 10 --counting open",
+      "closed-weekly sun",
+      "arrive swift s8 large 'Mia Green'",
+      "move s8 d",
+      "arrive owl o1 small 'John Smith Jr'",
+      "arrive swift s9 medium 'Eve De Souza'",
+    ] {
+      _ = output_of("--on 2026-03-02 {entry}")
+    }
+
+    scene()
+  })
+}
+
 test "shelves and couriers are remembered" with scenarios {
   with_shop(() => {
     expect output_of("shelf c --room 1") == "Shelf C has 1 space, for parcels up to large.\n"
@@ -52,6 +77,20 @@ test "shelves and couriers are remembered" with scenarios {
       Received 0: 0 on shelves, 0 in overflow, 0 collected, 0 returned.
 
       """
+  })
+}
+
+test "changing a courier's days keeps the way that they're counted" with scenarios {
+  with_stocked_shop(() => {
+    expect output_of("courier kite --days 6")
+      == "KITE parcels are held for 6 working days, counting the day of arrival.\n"
+  })
+}
+
+test "changing a shelf's room doesn't let larger parcels onto it" with scenarios {
+  with_stocked_shop(() => {
+    expect output_of("shelf a --room 12") == "Shelf A has 12 spaces, for parcels up to small.\n"
+    expect refusal_of("move s8 a") == "S8 doesn't fit on shelf A"
   })
 }
 
