@@ -7,24 +7,30 @@ import ./typed { Tag }
 import ./wording { terms_text }
 
 pub data ShelfOptions {
-  room: Room,                    // how many small parcels it holds; a medium takes 2, a large 4
-  largest: ParcelSize = :large,  // the largest parcel that fits on it
+  room: Room,            // how many small parcels it holds; a medium takes 2, a large 4
+  largest: ParcelSize?,  // the largest parcel that fits on it; large for a new shelf
 }
 
 pub ShelfOptions is cli.Cli { largest as "--largest" }
 
 pub data CourierOptions {
   days: Days,  // how many days a parcel is held
-  // which days count; working days are open days from Monday to Friday
-  counting: Counting = :calendar,
+  // which days count; working days are open days from Monday to Friday; calendar for a new courier
+  counting: Counting?,
   count_arrival_day: Bool,  // the day of arrival is day one
 }
 
 pub CourierOptions is cli.Cli { counting as "--counting" }
 
 pub fn set_shelf(edit shop: Shop, name: Tag, options: ShelfOptions) -> Text {
-  shop.set_shelf(name, Shelf { room: options.room, largest: options.largest })
-  "Shelf {name} has {options.room.with_noun("space", "spaces")}, for parcels up to {options.largest}.\n"
+  // An existing shelf keeps a setting that isn't named.
+  claim if succeeds and options.largest is none and (old shop).shelves.get(name) is some(was) {
+    shop.shelves.get(name) is some(now) and now.largest == was.largest
+  }
+
+  largest = options.largest else :large
+  shop.set_shelf(name, Shelf { room: options.room, largest })
+  "Shelf {name} has {options.room.with_noun("space", "spaces")}, for parcels up to {largest}.\n"
 }
 
 pub fn remove_shelf(edit shop: Shop, name: Tag) -> Text {
@@ -33,8 +39,19 @@ pub fn remove_shelf(edit shop: Shop, name: Tag) -> Text {
 }
 
 pub fn set_courier(edit shop: Shop, name: Tag, options: CourierOptions) -> Text {
-  CourierOptions { days, counting, count_arrival_day } = options
-  terms = Terms { days, counting, counts_arrival_day: count_arrival_day }
+  // An existing courier keeps each setting that isn't named.
+  claim if succeeds and (old shop).couriers.get(name) is some(was) {
+    shop.couriers.get(name) is some(now)
+      and (options.counting is not none or now.counting == was.counting)
+      and (options.count_arrival_day or now.counts_arrival_day == was.counts_arrival_day)
+  }
+
+  terms = Terms {
+    days: options.days,
+    counting: options.counting else :calendar,
+    counts_arrival_day: options.count_arrival_day,
+  }
+
   shop.set_courier(name, terms)
   "{name} parcels are held for {terms_text(terms)}.\n"
 }
