@@ -14,9 +14,6 @@
 - **Should `closed-weekly` and `courier` ask for `--long` too?** They don't, and a promise can't be
   taken back. Listing the open days by mistake turns ten open days into ten weeks for every such
   parcel in the shop, and `--days 700` holds the next arrival for two years.
-- **Should changing a shelf or a courier keep the options that are left out?** They go back to their
-  defaults, and the result is printed. So `shelf A --room 12` lets large parcels onto a small shelf,
-  and `courier kite --days 6` changes working days to calendar days.
 - **Should an arrival that's already due back be refused, or be possible to cancel?** With last year
   typed in `--on`, it goes straight onto the return pile. Its arrival date can't be corrected, only its
   last day. A parcel that was entered twice can only be cleared by `collect`.
@@ -38,6 +35,7 @@
 6. A parcel isn't sent to overflow while a shelf has room for it, or put beside a lookalike name
    while a shelf without one has room.
 7. An entry is saved whole or not at all, even if the power fails or two are made at once.
+8. An existing shelf or courier gets the settings that are named, and keeps the others.
 
 ## Other rules
 - Codes, shelves and couriers ignore case and print in capitals. No shelf may be called overflow.

@@ -21,8 +21,10 @@ A shelf's room is counted in small parcels. A medium one takes 2 spaces, and a l
 A courier counts `calendar` days, the days when the shop is `open`, or `working` days, which are open
 days from Monday to Friday. A period that would end on a closed day runs to the next open one.
 
-To change a shelf, a courier or the weekly closed days, give the whole command again. Whatever you
-leave out goes back to its default: parcels up to large, calendar days, or open all week.
+A new shelf takes parcels up to large, and a new courier counts calendar days after arrival, unless
+you say otherwise. To change one, give its `--room` or `--days`, and any other option that should
+change. The rest keep their values, and `--no-count-arrival-day` undoes `--count-arrival-day`.
+`closed-weekly` replaces the whole list, so with no days the shop is open all week.
 
 The shop is kept in parcels.json in the current folder, or wherever `--file` or PARCELS_FILE says.
 

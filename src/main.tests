@@ -94,6 +94,20 @@ test "changing a shelf's room doesn't let larger parcels onto it" with scenarios
   })
 }
 
+test "a setting that's named is changed, even to its default" with scenarios {
+  with_stocked_shop(() => {
+    expect output_of("shelf a --room 10 --largest large").ends_with("up to large.\n")
+    expect output_of("courier kite --days 5 --no-count-arrival-day")
+      == "KITE parcels are held for 5 working days after arrival.\n"
+    expect output_of("courier kite --days 5 --counting calendar")
+      == "KITE parcels are held for 5 calendar days after arrival.\n"
+    expect output_of("courier owl --days 9 --count-arrival-day")
+      == "OWL parcels are held for 9 open days, counting the day of arrival.\n"
+    expect refusal_of("courier owl --days 9 --count-arrival-day --no-count-arrival-day", 2)
+      .contains("but not both")
+  })
+}
+
 test "a wrong setup is refused" with scenarios {
   with_shop(() => {
     expect refusal_of("remove-shelf z") == "there's no shelf Z"

@@ -17,8 +17,11 @@ pub data CourierOptions {
   days: Days,  // how many days a parcel is held
   // which days count; working days are open days from Monday to Friday; calendar for a new courier
   counting: Counting?,
-  count_arrival_day: Bool,  // the day of arrival is day one
+  count_arrival_day: Bool,     // the day of arrival is day one
+  no_count_arrival_day: Bool,  // the day after arrival is day one, as it is for a new courier
 }
+  where not (count_arrival_day and no_count_arrival_day),
+    "give --count-arrival-day or --no-count-arrival-day, but not both"
 
 pub CourierOptions is cli.Cli { counting as "--counting" }
 
@@ -28,7 +31,7 @@ pub fn set_shelf(edit shop: Shop, name: Tag, options: ShelfOptions) -> Text {
     shop.shelves.get(name) is some(now) and now.largest == was.largest
   }
 
-  largest = options.largest else :large
+  largest = options.largest else shop.shelves.get(name)?.largest else :large
   shop.set_shelf(name, Shelf { room: options.room, largest })
   "Shelf {name} has {options.room.with_noun("space", "spaces")}, for parcels up to {largest}.\n"
 }
@@ -43,13 +46,17 @@ pub fn set_courier(edit shop: Shop, name: Tag, options: CourierOptions) -> Text 
   claim if succeeds and (old shop).couriers.get(name) is some(was) {
     shop.couriers.get(name) is some(now)
       and (options.counting is not none or now.counting == was.counting)
-      and (options.count_arrival_day or now.counts_arrival_day == was.counts_arrival_day)
+      and (options.count_arrival_day
+        or options.no_count_arrival_day
+        or now.counts_arrival_day == was.counts_arrival_day)
   }
 
+  saved = shop.couriers.get(name)
   terms = Terms {
     days: options.days,
-    counting: options.counting else :calendar,
-    counts_arrival_day: options.count_arrival_day,
+    counting: options.counting else saved?.counting else :calendar,
+    counts_arrival_day: options.count_arrival_day
+      or (not options.no_count_arrival_day and saved?.counts_arrival_day == true),
   }
 
   shop.set_courier(name, terms)
