@@ -53,6 +53,10 @@ nothing, 2 for a wrong command line or a file that can't be used, and 3 if the o
 ## What's proved
 The proofs are about the record, from when the file has been read until it's written again.
 
+**Shelves and couriers**
+- `shelf` and `courier` save the settings that are named. An existing one keeps its other settings,
+  and no other shelf or courier changes.
+
 **Where parcels are**
 - Every parcel in the record is in exactly one place: on a shelf that exists, in overflow, collected
   or returned. No command drops a parcel from the record, or leaves two in the shop with one code.
@@ -86,8 +90,8 @@ The proofs are about the record, from when the file has been read until it's wri
 
 ## What's only tested
 - Which names count as the same or alike.
-- That a valid entry is accepted, apart from `tidy` and a van's whole pile, and that `shelf`,
-  `remove-shelf` and `courier` make the change that was asked for.
+- That a valid entry is accepted, apart from `tidy` and a van's whole pile.
+- The defaults for a new shelf or courier, and that `remove-shelf` removes the shelf.
 - Choosing by size among equally good shelves, the order in which `tidy` works, learning how quickly
   shelves empty, and the advice for tomorrow, which is an estimate.
 - Reading the machine's date and the command line, and all that's printed, including the text of

@@ -108,6 +108,23 @@ test "a setting that's named is changed, even to its default" with scenarios {
   })
 }
 
+test "a courier's changed terms are saved, and the next arrival gets them" with scenarios {
+  with_stocked_shop(() => {
+    _ = output_of("--on 2026-03-02 courier kite --days 6")
+    expect output_of("arrive kite K1 large 'Mia Green'") == """
+      +----------------------------+
+      | SHELF D                    |
+      +----------------------------+
+      | Mia Green                  |
+      | K1, KITE, large            |
+      | Collect by Tue 10 Mar 2026 |
+      +----------------------------+
+      Mia Green also has S8 here (shelf D).
+
+      """
+  })
+}
+
 test "a wrong setup is refused" with scenarios {
   with_shop(() => {
     expect refusal_of("remove-shelf z") == "there's no shelf Z"

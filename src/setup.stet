@@ -26,6 +26,17 @@ pub data CourierOptions {
 pub CourierOptions is cli.Cli { counting as "--counting" }
 
 pub fn set_shelf(edit shop: Shop, name: Tag, options: ShelfOptions) -> Text {
+  // The settings that are named are saved, and no other shelf changes.
+  claim if succeeds {
+    shop.shelves.get(name) is some(now)
+      and now.room == options.room
+      and (options.largest is none or now.largest == options.largest)
+  }
+
+  claim every other: Tag {
+    if other != name { shop.shelves.get(other) == (old shop).shelves.get(other) }
+  }
+
   // An existing shelf keeps a setting that isn't named.
   claim if succeeds and options.largest is none and (old shop).shelves.get(name) is some(was) {
     shop.shelves.get(name) is some(now) and now.largest == was.largest
@@ -42,6 +53,19 @@ pub fn remove_shelf(edit shop: Shop, name: Tag) -> Text {
 }
 
 pub fn set_courier(edit shop: Shop, name: Tag, options: CourierOptions) -> Text {
+  // The settings that are named are saved, and no other courier changes.
+  claim if succeeds {
+    shop.couriers.get(name) is some(now)
+      and now.days == options.days
+      and (options.counting is none or now.counting == options.counting)
+      and (not options.count_arrival_day or now.counts_arrival_day)
+      and (not options.no_count_arrival_day or not now.counts_arrival_day)
+  }
+
+  claim every other: Tag {
+    if other != name { shop.couriers.get(other) == (old shop).couriers.get(other) }
+  }
+
   // An existing courier keeps each setting that isn't named.
   claim if succeeds and (old shop).couriers.get(name) is some(was) {
     shop.couriers.get(name) is some(now)
