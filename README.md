@@ -66,8 +66,8 @@ The proofs are about the record, from when the file has been read until it's wri
   one, and every parcel on a shelf is compared.
 - `tidy` chooses shelves in the same way, and moves only what's in overflow and not due back. It
   leaves none of those there while a shelf has room for it.
-- If a shelf with room and no lookalike has the same customer's parcels, the shelf that's chosen has
-  that customer's parcels. That the parcel is then put on that very shelf is only tested.
+- If a shelf with room and no lookalike has the same customer's parcels, a parcel that's shelved in
+  any of those ways is put on a shelf with that customer's parcels.
 - `arrive`, `collect`, `move`, `correct`, `put-back` and a `hand-over` of named parcels change no other
   parcel. A put-back takes the latest parcel that had the code, and a corrected parcel stays where it
   is as long as it fits.

@@ -221,6 +221,22 @@ test "a customer's parcels stay together, however each courier writes the name" 
   })
 }
 
+test "a parcel of any size joins its customer's others, whichever entry shelves it" with scenarios {
+  with_stocked_shop(() => {
+    size = each("small", "medium", "large")
+    expect output_of("arrive kite k1 {size} 'Mia Green'").contains("| SHELF D ")
+    for (away, back) in [("move k1 overflow", "tidy"), ("collect k1", "put-back k1")] {
+      _ = output_of(away)
+      _ = output_of(back)
+      expect output_of("find k1").starts_with("shelf D ")
+    }
+
+    _ = output_of("correct k1 --size small")
+    _ = output_of("move k1 a")
+    expect output_of("correct k1 --size {each("medium", "large")}").contains("| SHELF D ")
+  })
+}
+
 test "a wrong entry changes nothing" with scenarios {
   with_shop(() => {
     _ = output_of("arrive swift p1 small Ann")

@@ -54,10 +54,14 @@ fn has_lookalike(shop: Shop, shelf: Tag, customer: NameKey) -> Bool {
   not lookalikes_on(shop, shelf, customer).is_empty()
 }
 
-fn has_customer(shop: Shop, shelf: Tag, customer: NameKey) -> Bool {
-  claim result == any parcel in shop.parcels {
+spec fn holds_customer(parcels: [Parcel], shelf: Tag, customer: NameKey) -> Bool {
+  any parcel in parcels {
     parcel.place == :shelf(shelf) and key_of(parcel.details.customer.spelling) == customer
   }
+}
+
+fn has_customer(shop: Shop, shelf: Tag, customer: NameKey) -> Bool {
+  claim result == holds_customer(shop.parcels, shelf, customer)
 
   customers_on(shop, shelf).any(other => key_of(other.spelling) == customer)
 }
@@ -86,16 +90,23 @@ pub fn choose_shelf(shop: Shop, size: ParcelSize, customer: NameKey) -> Tag? {
   }
 
   // It joins its customer's other parcels if their shelf has room and no lookalike.
-  claim if result is some(chosen) and not has_customer(shop, chosen, customer) {
+  claim if result is some(chosen) and not holds_customer(shop.parcels, chosen, customer) {
     every name, _ in shop.shelves {
-      if shop.has_room(name, size) and has_customer(shop, name, customer) {
-        has_lookalike(shop, name, customer)
+      if shop.has_room(name, size) and holds_customer(shop.parcels, name, customer) {
+        holds_lookalike(shop.parcels, name, customer)
       }
     }
   }
 
   with_room = shop.shelves.keys().filter(name => shop.has_room(name, size))
   apart = preferring(with_room, name => not has_lookalike(shop, name, customer))
+  prove every name in with_room {
+    if not holds_lookalike(shop.parcels, name, customer) {
+      apart.has(name)
+        and every other in apart { not holds_lookalike(shop.parcels, other, customer) }
+    }
+  }
+
   together = preferring(apart, name => has_customer(shop, name, customer))
   try together.min_by(name => {
     shelf = shop.shelves[name]
@@ -159,11 +170,38 @@ pub fn shelve(edit shop: Shop, at: Size) {
         if (old shop).has_room(other, size) { holds_lookalike(old shop.parcels, other, customer) }
       }
     }
+
+    prove every other, _ in shop.shelves {
+      if holds_another(shop.parcels, at, other, customer) {
+        holds_customer(old shop.parcels, other, customer)
+      }
+    }
+
+    prove if holds_customer(old shop.parcels, name, customer) {
+      holds_another(shop.parcels, at, name, customer)
+    }
+
+    prove every other, _ in shop.shelves {
+      if shop.has_room(other, size) and holds_another(shop.parcels, at, other, customer) {
+        holds_another(shop.parcels, at, name, customer)
+          or holds_lookalike(shop.parcels, other, customer)
+      }
+    }
+  }
+}
+
+// Whether this shelf has a parcel of the customer's, apart from the one at this position.
+spec fn holds_another(parcels: [Parcel], at: Int, shelf: Tag, customer: NameKey) -> Bool {
+  any other, parcel in parcels {
+    other != at
+      and parcel.place == :shelf(shelf)
+      and key_of(parcel.details.customer.spelling) == customer
   }
 }
 
 // The parcel is in overflow only if no shelf has room for it, and beside a lookalike only if every
-// shelf with room has one.
+// shelf with room has one. It's apart from its customer's others only if each of their shelves has
+// a lookalike or no room.
 pub spec fn is_well_placed(shop: Shop, at: Int) -> Bool {
   parcel = shop.parcels.get(at) else return false
   customer = key_of(parcel.details.customer.spelling)
@@ -171,6 +209,9 @@ pub spec fn is_well_placed(shop: Shop, at: Int) -> Bool {
     if shop.has_room(name, parcel.details.size) {
       parcel.place is :shelf(chosen)
         and (not holds_lookalike(shop.parcels, chosen, customer)
+          or holds_lookalike(shop.parcels, name, customer))
+        and (holds_another(shop.parcels, at, chosen, customer)
+          or not holds_another(shop.parcels, at, name, customer)
           or holds_lookalike(shop.parcels, name, customer))
     }
   }
