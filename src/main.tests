@@ -391,6 +391,18 @@ test "a closure that looks like a slip is refused" with scenarios {
   })
 }
 
+test "listing the open days as the closed ones is refused" with scenarios {
+  with_stocked_shop(() => {
+    expect refusal_of("closed-weekly tue wed thu fri sat sun").contains("--long")
+  })
+}
+
+test "a slip in a courier's days is refused" with scenarios {
+  with_stocked_shop(() => {
+    expect refusal_of("courier {each("kite", "new")} --days {each(32, 700)}").contains("--long")
+  })
+}
+
 test "a parcel joins its van's pile only when its last day has ended" with scenarios {
   with_shop(() => {
     _ = output_of("courier kite --days 9")
