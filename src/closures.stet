@@ -12,6 +12,12 @@ pub data CloseOptions {
 
 pub CloseOptions is cli.Cli
 
+pub data WeeklyOptions {
+  long: Bool,  // confirm putting off a last day by more than 31 days
+}
+
+pub WeeklyOptions is cli.Cli
+
 // A last day that has been put off can't be brought back, so a slip in the year would be costly.
 pub const longest_unconfirmed_days = 31
 
@@ -66,7 +72,19 @@ pub fn reopen(edit shop: Shop, first: Date, last: Date?) -> Text {
     + apply(edit shop, Calendar { ..shop.calendar, closed_days })
 }
 
-pub fn close_weekly(edit shop: Shop, weekdays: [Weekday], today: Date) -> Text {
+pub fn close_weekly(
+  edit shop: Shop,
+  weekdays: [Weekday],
+  options: WeeklyOptions,
+  today: Date,
+) -> Text {
+  // A promise can't be taken back, so a slip can't add more than 31 days to one.
+  claim if succeeds and not options.long {
+    every at, was in old shop.parcels {
+      time.days_between(was.last_day, shop.parcels[at].last_day) <= 31
+    }
+  }
+
   // A customer couldn't come on a day that was closed, so it's never counted as open afterward.
   claim if succeeds {
     every parcel in old shop.parcels {

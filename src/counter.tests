@@ -1,7 +1,7 @@
 // Makes random entries, and compares the shop with a diary that's kept in the plainest way.
 import json
 import ./calendar { Weekday }
-import ./closures { CloseOptions }
+import ./closures { CloseOptions, WeeklyOptions }
 import ./corrections { Corrections }
 import ./helpers { details, march, shop_with, tag }
 import ./holding { Terms }
@@ -256,6 +256,7 @@ fn enter(edit shop: Shop, step: Step, today: Int) -> Text {
     :close_wednesdays(is_closed) => closures.close_weekly(
       edit shop,
       Weekday.all.filter(day => is_closed and day is :wed),
+      WeeklyOptions { long: false },
       date_of(today),
     )
     :set_terms(van, days) => {

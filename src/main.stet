@@ -6,7 +6,7 @@ import system
 import time { Date }
 import zone
 import ./calendar { OffCalendar, Weekday }
-import ./closures { CloseOptions }
+import ./closures { CloseOptions, WeeklyOptions }
 import ./corrections { Corrections }
 import ./counter
 import ./forecast
@@ -38,10 +38,11 @@ type Command =
   | courier(name: Tag, CourierOptions)  // add a courier, or change its terms for new parcels
   // shelve a small, medium or large parcel, and print its label
   | arrive(courier: Tag, code: Tag, size: ParcelSize, customer: Name)
-  | collect(codes: Codes)  // give parcels to their customer
+  | collect(codes: Codes)                          // give parcels to their customer
   | close(first: Date, last: Date?, CloseOptions)  // enter a closed day, or several in a row
-  | reopen(first: Date, last: Date?)  // cancel closed days
-  | closed_weekly(days: List<Weekday>)  // set all the days that are closed every week
+  | reopen(first: Date, last: Date?)               // cancel closed days
+  // set all the days that are closed every week
+  | closed_weekly(days: List<Weekday>, WeeklyOptions)
   | returns(courier: Tag?)  // print the return pile for each van, or for one
   | hand_over(courier: Tag, codes: List<Tag>)  // give a van its whole pile, or just these parcels
   | find(name_or_code: Name)  // say where parcels are, by part of a name or a code
@@ -80,8 +81,8 @@ fn run(command: Command, file: Path, today: Date) -> Text {
       storage.change(file, (edit shop) => closures.close(edit shop, first, last, options))
     :reopen(first, last) =>
       storage.change(file, (edit shop) => closures.reopen(edit shop, first, last))
-    :closed_weekly(days) =>
-      storage.change(file, (edit shop) => closures.close_weekly(edit shop, days, today))
+    :closed_weekly(days, options) =>
+      storage.change(file, (edit shop) => closures.close_weekly(edit shop, days, options, today))
     :returns(courier) => list_piles(storage.read(file), courier, today)
     :hand_over(courier, codes) =>
       storage.change(file, (edit shop) => hand_over(edit shop, courier, codes, today))

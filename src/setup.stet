@@ -19,6 +19,7 @@ pub data CourierOptions {
   counting: Counting?,
   count_arrival_day: Bool,     // the day of arrival is day one
   no_count_arrival_day: Bool,  // the day after arrival is day one, as it is for a new courier
+  long: Bool,                  // confirm more than 31 days
 }
   where not (count_arrival_day and no_count_arrival_day),
     "give --count-arrival-day or --no-count-arrival-day, but not both"
@@ -74,6 +75,9 @@ pub fn set_courier(edit shop: Shop, name: Tag, options: CourierOptions) -> Text 
         or options.no_count_arrival_day
         or now.counts_arrival_day == was.counts_arrival_day)
   }
+
+  // A slip can't give the next arrival a long promise, and nothing else is refused.
+  claim succeeds == (options.days <= 31 or options.long)
 
   saved = shop.couriers.get(name)
   terms = Terms {
