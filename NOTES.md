@@ -11,9 +11,6 @@
   Adding a door number, as in "Ann Lee 14", tells them apart.
 - **Can a parcel go back early,** if the courier recalls it or the customer refuses it? We read the
   spec as saying no, so it can't be handed over until its last day has ended.
-- **Should `closed-weekly` and `courier` ask for `--long` too?** They don't, and a promise can't be
-  taken back. Listing the open days by mistake turns ten open days into ten weeks for every such
-  parcel in the shop, and `--days 700` holds the next arrival for two years.
 - **Should an arrival that's already due back be refused, or be possible to cancel?** With last year
   typed in `--on`, it goes straight onto the return pile. Its arrival date can't be corrected, only its
   last day. A parcel that was entered twice can only be cleared by `collect`.
@@ -36,6 +33,7 @@
    while a shelf without one has room.
 7. An entry is saved whole or not at all, even if the power fails or two are made at once.
 8. An existing shelf or courier gets the settings that are named, and keeps the others.
+9. Without `--long`, `closed-weekly` never adds more than 31 days to a promise.
 
 ## Other rules
 - Codes, shelves and couriers ignore case and print in capitals. No shelf may be called overflow.
@@ -66,6 +64,7 @@
   to today stay closed, and `reopen` cancels any on which the shop was really open.
 - Closing for more than 31 days needs `--long`. So does a correction that holds a parcel more than 31
   days longer, whether by `--until` or by another courier's terms.
+- `courier` needs `--long` whenever `--days` is over 31, even if it already has that many.
 - Arrivals, collections and returns can be entered on a closed day.
 - A parcel can be collected after its last day, until it's handed to the van.
 - Today is the machine's local date. `--on` can't be later than that.

@@ -26,6 +26,9 @@ you say otherwise. To change one, give its `--room` or `--days`, and any other o
 change. The rest keep their values, and `--no-count-arrival-day` undoes `--count-arrival-day`.
 `closed-weekly` replaces the whole list, so with no days the shop is open all week.
 
+A promise can't be taken back. So add `--long` to give a courier more than 31 days, or for a
+`closed-weekly` that puts off any parcel's last day by more than 31 days.
+
 The shop is kept in parcels.json in the current folder, or wherever `--file` or PARCELS_FILE says.
 
 ## Every day
@@ -56,6 +59,7 @@ The proofs are about the record, from when the file has been read until it's wri
 **Shelves and couriers**
 - `shelf` and `courier` save the settings that are named. An existing one keeps its other settings,
   and no other shelf or courier changes.
+- `courier` is refused just when `--days` is over 31 and there's no `--long`.
 
 **Where parcels are**
 - Every parcel in the record is in exactly one place: on a shelf that exists, in overflow, collected
@@ -76,7 +80,8 @@ The proofs are about the record, from when the file has been read until it's wri
 - After every command, each parcel in the shop has every day that its terms give, and its last day is
   one on which the shop is open. No command brings a last day forward.
 - The last day that's worked out on arrival, after a change to the closed days or for a put-back is
-  the earliest that those rules allow. A correction adds no more than 31 days without `--long`.
+  the earliest that those rules allow.
+- Without `--long`, neither a correction nor `closed-weekly` adds more than 31 days to a last day.
 - A parcel gets its courier's terms when it arrives, and keeps them unless its courier is corrected.
 - `close`, `reopen` and `closed-weekly` change just the days that they name. A day that was closed,
   from a parcel's arrival up to today, stays closed when the weekly closed days change.
@@ -90,7 +95,7 @@ The proofs are about the record, from when the file has been read until it's wri
 
 ## What's only tested
 - Which names count as the same or alike.
-- That a valid entry is accepted, apart from `tidy` and a van's whole pile.
+- That a valid entry is accepted, apart from `courier`, `tidy` and a van's whole pile.
 - The defaults for a new shelf or courier, and that `remove-shelf` removes the shelf.
 - Choosing by size among equally good shelves, the order in which `tidy` works, learning how quickly
   shelves empty, and the advice for tomorrow, which is an estimate.

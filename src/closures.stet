@@ -24,6 +24,7 @@ pub const longest_unconfirmed_days = 31
 pub table Mistake | message: Str {
   backwards       | "the last day is before the first"
   too_long        | "that's more than 31 days, so add --long if it's right"
+  long_delay      | "that puts off a last day by more than 31 days, so add --long if it's right"
   not_closed      | "no closure was entered for then; closed-weekly sets the weekly ones"
   never_open      | "the shop has to open on some day of the week"
 }
@@ -119,7 +120,14 @@ pub fn close_weekly(
     message.add("Days that were closed, up to today, stay closed.\n")
   }
 
-  message + apply(edit shop, calendar)
+  promised = shop.parcels.map(parcel => parcel.last_day)
+  message.add(apply(edit shop, calendar))
+  for at, parcel in shop.parcels {
+    extra_days = time.days_between(promised[at], parcel.last_day)
+    if extra_days > longest_unconfirmed_days and not options.long { fail Mistake.long_delay }
+  }
+
+  message
 }
 
 // From the first arrival until today. A parcel that has left counts, since it may be put back.

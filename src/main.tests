@@ -403,6 +403,34 @@ test "a slip in a courier's days is refused" with scenarios {
   })
 }
 
+test "closed-weekly needs --long to put off any last day by 32 days, but not by 31" with scenarios {
+  with_shop(() => {
+    _ = output_of("courier kite --days 6 --counting open")
+    for parcel in ["swift p1", "kite p2", "kite p3", "swift p4"] {
+      _ = output_of("arrive {parcel} small Ann")
+    }
+
+    _ = output_of("collect p3")  // Nothing is promised for a parcel that has left.
+    only_mondays = "closed-weekly tue wed thu fri sat sun"
+    _ = output_of("correct p2 --until 2027-03-11")
+    expect refusal_of(only_mondays)
+      == "that puts off a last day by more than 31 days, so add --long if it's right"
+    is_confirmed = each(false, true)
+    if not is_confirmed { _ = output_of("correct p2 --until 2027-03-12") }
+    expect output_of(if is_confirmed { "{only_mondays} --long" } else { only_mondays })
+      .contains("P2  until Mon 12 Apr 2027")
+  })
+}
+
+test "a courier that's saved with more than 31 days goes on working" with scenarios {
+  with_shop(() => {
+    _ = output_of("courier kite --days 31")
+    _ = output_of("courier kite --days 40 --long")
+    expect output_of("arrive kite p1 small Ann").contains("Sat 10 Apr 2027")
+    expect refusal_of("courier kite --days 40 --counting open").contains("--long")
+  })
+}
+
 test "a parcel joins its van's pile only when its last day has ended" with scenarios {
   with_shop(() => {
     _ = output_of("courier kite --days 9")
@@ -618,8 +646,8 @@ test "a parcel's details can be corrected, but its promise never shrinks" with s
 
 test "a correction that adds more than 31 days needs --long, however it adds them" with scenarios {
   with_shop(() => {
-    _ = output_of("courier kite --days 34")
-    _ = output_of("courier owl --days 35")
+    _ = output_of("courier kite --days 34 --long")
+    _ = output_of("courier owl --days 35 --long")
     _ = output_of("arrive swift p1 small Ann")
     _ = output_of("arrive swift p2 small Bo")
     expect output_of("correct p1 {each("--until 2027-04-04", "--courier kite")}")

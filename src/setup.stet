@@ -1,5 +1,6 @@
 // The commands that describe the shop. Each returns what to print.
 import cli
+import ./closures { Mistake, longest_unconfirmed_days }
 import ./holding { Counting, Days, Terms }
 import ./parcels { ParcelSize, Room, Shelf }
 import ./shop { Shop }
@@ -79,6 +80,7 @@ pub fn set_courier(edit shop: Shop, name: Tag, options: CourierOptions) -> Text 
   // A slip can't give the next arrival a long promise, and nothing else is refused.
   claim succeeds == (options.days <= 31 or options.long)
 
+  if options.days > longest_unconfirmed_days and not options.long { fail Mistake.too_long }
   saved = shop.couriers.get(name)
   terms = Terms {
     days: options.days,
