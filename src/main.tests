@@ -257,6 +257,12 @@ test "the day is the local one, unless an earlier one is given" with scenarios {
   })
 }
 
+test "an arrival with last year typed in --on is refused" with scenarios {
+  with_stocked_shop(() => {
+    expect refusal_of("--on 2025-03-03 arrive swift S3 small 'Raj Patel'").contains("--long")
+  })
+}
+
 fn edit_by_hand(was: Str, now: Str) {
   saved = read_file("parcels.json") else panic("it was saved")
   expect saved.contains(was)
