@@ -1,4 +1,5 @@
 // The commands for parcels that come and go over the counter. Each returns what to print.
+import cli
 import time { Date }
 import ./labels
 import ./names { key_of }
@@ -8,7 +9,13 @@ import ./shop { Refusal, Shop, keeps_whole_periods }
 import ./typed { Tag }
 import ./wording { place_text }
 
-pub fn arrive(edit shop: Shop, details: Details, today: Date) -> Text {
+pub data ArriveOptions {
+  long: Bool,  // confirm a day that's more than 31 days before the latest arrival
+}
+
+pub ArriveOptions is cli.Cli
+
+pub fn arrive(edit shop: Shop, details: Details, options: ArriveOptions, today: Date) -> Text {
   // The parcel is added as it was described, and no other is touched.
   claim if succeeds {
     shop.parcels.size == old shop.parcels.size + 1
@@ -21,6 +28,11 @@ pub fn arrive(edit shop: Shop, details: Details, today: Date) -> Text {
   }
 
   claim if succeeds { shelving.is_well_placed(shop, old shop.parcels.size) }
+
+  // A slip in the date can't make a new parcel much older than any other, here or gone.
+  claim if succeeds and not options.long {
+    every parcel in old shop.parcels { time.days_between(today, parcel.arrived) <= 31 }
+  }
 
   // It's refused only for an unknown courier, or a code that's in use.
   claim (fails Refusal)

@@ -243,7 +243,7 @@ fn enter(edit shop: Shop, step: Step, today: Int) -> Text {
   match step {
     :arrive(code, van, size, customer) => {
       label = Details { ..details(code.name, size, customer.name), courier: tag(van.name) }
-      arrive(edit shop, label, date_of(today))
+      arrive(edit shop, label, ArriveOptions { long: false }, date_of(today))
     }
     :collect(code) => collect(edit shop, [tag(code.name)], date_of(today))
     :hand_over(van) => returns.hand_over(edit shop, tag(van.name), [], date_of(today))

@@ -8,7 +8,7 @@ import zone
 import ./calendar { OffCalendar, Weekday }
 import ./closures { CloseOptions, WeeklyOptions }
 import ./corrections { Corrections }
-import ./counter
+import ./counter { ArriveOptions }
 import ./forecast
 import ./labels
 import ./parcels { Details, ParcelSize }
@@ -37,7 +37,7 @@ type Command =
   | remove_shelf(name: Tag)             // remove an empty shelf
   | courier(name: Tag, CourierOptions)  // add a courier, or change its terms for new parcels
   // shelve a small, medium or large parcel, and print its label
-  | arrive(courier: Tag, code: Tag, size: ParcelSize, customer: Name)
+  | arrive(courier: Tag, code: Tag, size: ParcelSize, customer: Name, ArriveOptions)
   | collect(codes: Codes)                          // give parcels to their customer
   | close(first: Date, last: Date?, CloseOptions)  // enter a closed day, or several in a row
   | reopen(first: Date, last: Date?)               // cancel closed days
@@ -72,9 +72,14 @@ fn run(command: Command, file: Path, today: Date) -> Text {
       may_start: true,
       (edit shop) => setup.set_courier(edit shop, name, options),
     )
-    :arrive(courier, code, size, customer) => storage.change(
+    :arrive(courier, code, size, customer, options) => storage.change(
       file,
-      (edit shop) => counter.arrive(edit shop, Details { code, courier, customer, size }, today),
+      (edit shop) => counter.arrive(
+        edit shop,
+        Details { code, courier, customer, size },
+        options,
+        today,
+      ),
     )
     :collect(codes) => storage.change(file, (edit shop) => counter.collect(edit shop, codes, today))
     :close(first, last, options) =>
