@@ -11,9 +11,6 @@
   Adding a door number, as in "Ann Lee 14", tells them apart.
 - **Can a parcel go back early,** if the courier recalls it or the customer refuses it? We read the
   spec as saying no, so it can't be handed over until its last day has ended.
-- **Should an arrival that's already due back be refused, or be possible to cancel?** With last year
-  typed in `--on`, it goes straight onto the return pile. Its arrival date can't be corrected, only its
-  last day. A parcel that was entered twice can only be cleared by `collect`.
 - **Should `put-back` take the parcel that left last?** It takes the one that was entered last. That's
   the wrong one if an older parcel's code was corrected to that of a newer one that has left.
 - **Should words such as Jr and Flat be passed over in a name?** They're taken for the surname, so
@@ -68,6 +65,8 @@
 - Arrivals, collections and returns can be entered on a closed day.
 - A parcel can be collected after its last day, until it's handed to the van.
 - Today is the machine's local date. `--on` can't be later than that.
+- An arrival can't be canceled, and its date can't be corrected, only its last day. A parcel that was
+  entered twice can only be cleared by `collect`.
 - A command that names several parcels is refused as a whole if one of them is wrong.
 - `find` shows a parcel that has left for 30 days, and after that only by its whole code.
 - `tomorrow` learns from the last eight weeks how likely a parcel is to leave on each open day of its

@@ -44,7 +44,9 @@ The shop is kept in parcels.json in the current folder, or wherever `--file` or 
     parcels tomorrow                                # best run after closing
 
 If a van takes only part of its pile, name those parcels' codes after the courier. To catch up on an
-earlier day's entries, add `--on` and that date. To mend a mistake:
+earlier day's entries, add `--on` and that date. An arrival that's more than 31 days before the latest
+one on record, counting parcels that have left, also needs `--long`. With no parcels on record,
+nothing is checked. An arrival can't be canceled. To mend other mistakes:
 
     parcels put-back SW1001                         # it wasn't collected or returned after all
     parcels correct SW1001 --size medium            # or --name, --code, --courier, --until
@@ -82,6 +84,7 @@ The proofs are about the record, from when the file has been read until it's wri
 - The last day that's worked out on arrival, after a change to the closed days or for a put-back is
   the earliest that those rules allow.
 - Without `--long`, neither a correction nor `closed-weekly` adds more than 31 days to a last day.
+- Without `--long`, no arrival is dated more than 31 days before another that's already on record.
 - A parcel gets its courier's terms when it arrives, and keeps them unless its courier is corrected.
 - `close`, `reopen` and `closed-weekly` change just the days that they name. A day that was closed,
   from a parcel's arrival up to today, stays closed when the weekly closed days change.

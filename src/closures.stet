@@ -25,6 +25,7 @@ pub table Mistake | message: Str {
   backwards       | "the last day is before the first"
   too_long        | "that's more than 31 days, so add --long if it's right"
   long_delay      | "that puts off a last day by more than 31 days, so add --long if it's right"
+  long_ago        | "that's more than 31 days before the latest arrival, so add --long if it's right"
   not_closed      | "no closure was entered for then; closed-weekly sets the weekly ones"
   never_open      | "the shop has to open on some day of the week"
 }

@@ -1,6 +1,7 @@
 // The commands for parcels that come and go over the counter. Each returns what to print.
 import cli
 import time { Date }
+import ./closures { Mistake, longest_unconfirmed_days }
 import ./labels
 import ./names { key_of }
 import ./parcels { Details, Parcel, named_are_moved, names_overflow }
@@ -34,13 +35,22 @@ pub fn arrive(edit shop: Shop, details: Details, options: ArriveOptions, today: 
     every parcel in old shop.parcels { time.days_between(today, parcel.arrived) <= 31 }
   }
 
-  // It's refused only for an unknown courier, or a code that's in use.
+  // It's taken for a slip only if a parcel on record came more than 31 days later.
+  claim if fails Mistake(_) {
+    not options.long
+      and any parcel in old shop.parcels { time.days_between(today, parcel.arrived) > 31 }
+  }
+
+  // Otherwise it's refused only for an unknown courier, or a code that's in use.
   claim (fails Refusal)
     == (not (old shop).couriers.has(details.courier) or any parcel in old shop.parcels {
       parcel.is_held() and parcel.details.code == details.code
     })
 
   at = shop.receive(details, today)
+  is_long_ago =
+    shop.parcels.any(parcel => time.days_between(today, parcel.arrived) > longest_unconfirmed_days)
+  if is_long_ago and not options.long { fail Mistake.long_ago }
   shelving.shelve(edit shop, at)
   label_with_notes(shop, shop.parcels[at])
 }

@@ -263,6 +263,18 @@ test "an arrival with last year typed in --on is refused" with scenarios {
   })
 }
 
+test "an arrival needs --long 32 days before the latest, even one that has left" with scenarios {
+  with_shop(() => {
+    _ = output_of("arrive swift p1 small Ann --on 2026-03-01")  // There's nothing to compare with.
+    _ = output_of("arrive swift p2 small Bo --on 2027-02-10")
+    _ = output_of(each("find p2", "collect p2", "hand-over swift p2"))
+    _ = output_of("arrive swift p3 small Cy --on 2027-01-10")
+    expect refusal_of("arrive swift p4 small Di --on 2027-01-09")
+      == "that's more than 31 days before the latest arrival, so add --long if it's right"
+    expect output_of("arrive swift p4 small Di --on 2027-01-09 --long").contains("Tue 12 Jan 2027")
+  })
+}
+
 fn edit_by_hand(was: Str, now: Str) {
   saved = read_file("parcels.json") else panic("it was saved")
   expect saved.contains(was)
