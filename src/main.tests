@@ -208,6 +208,29 @@ test "a door number or an initial after the surname doesn't hide a lookalike" wi
   })
 }
 
+test "Jr doesn't hide a lookalike" with scenarios {
+  with_stocked_shop(() => {
+    expect output_of("arrive swift S3 small 'John Smyth'") == """
+      +----------------------------+
+      | SHELF B                    |
+      +----------------------------+
+      | John Smyth                 |
+      | S3, SWIFT, small           |
+      | Collect by Tue 10 Mar 2026 |
+      +----------------------------+
+
+      """
+  })
+}
+
+test "two customers who live in flats aren't lookalikes" with scenarios {
+  with_shop(() => {
+    _ = output_of("arrive swift p1 small 'Ann Lee Flat 2'")
+    label = output_of("arrive swift p2 small 'Bo Hardy Flat 3'")
+    expect label.contains("| SHELF A ") and not label.contains("Take care")
+  })
+}
+
 test "a customer's parcels stay together, however each courier writes the name" with scenarios {
   with_shop(() => {
     (first, second) = each(
