@@ -26,6 +26,8 @@ test "names that look alike" {
 
 type DoorNumber = Int where 1 <= it <= 999
 type Letter = a | b | j
+type Home = flat | apt
+type Suffix = jr | sr | ltd
 
 // What may follow a name on a label, to tell two people apart.
 type Ending =
@@ -36,6 +38,10 @@ type Ending =
   | number_dash_letter(DoorNumber, Letter)
   | letter_and_number(Letter, DoorNumber)
   | address(DoorNumber)
+  | home(Home, DoorNumber)
+  | home_with_letter(Home, Letter, DoorNumber)
+  | suffix(Suffix)
+  | suffix_and_number(Suffix, DoorNumber)
 
 fn Ending.written(self) -> Text {
   match self {
@@ -46,11 +52,27 @@ fn Ending.written(self) -> Text {
     :number_dash_letter(number, letter) => "{number}-{letter}"
     :letter_and_number(letter, number) => "{letter}{number}"
     :address(number) => "{number} {if number % 2 == 0 { "High St" } else { "Mill Lane" }}"
+    :home(home, number) => "{home} {number}"
+    :home_with_letter(home, letter, number) => "{home}. {letter}{number}"
+    :suffix(suffix) => "{suffix}."
+    :suffix_and_number(suffix, number) => "{suffix} {number}"
   }
 }
 
 test "whatever follows two lookalikes, they still look alike" (one: Ending, other: Ending) {
   for (a, b) in lookalikes { expect alike("{a} {one.written()}", "{b} {other.written()}") }
+}
+
+test "a door number, or a word that's like one, never makes strangers look alike" (
+  one: Ending,
+  other: Ending,
+) {
+  // These have words that may be a surname.
+  if [one, other].any(ending => ending is :initial(_) | :number_dash_letter(_, _) | :address(_)) {
+    return
+  }
+
+  expect not alike("Ann Lee {one.written()}", "Bo Hardy {other.written()}")
 }
 
 test "namesakes who are told apart look alike" (one: Ending, other: Ending) {
@@ -73,6 +95,33 @@ test "a door number belongs to one customer, wherever the commas put it" (ending
   ] {
     expect key_of(written) == key_of("Ann Lee {door}")
   }
+}
+
+test "a suffix and a door number may each be on either side of a comma" (
+  suffix: Suffix,
+  ending: Ending,
+) {
+  if ending is :initial(_) | :suffix(_) | :suffix_and_number(_, _) { return }  // Not a door number.
+  door = ending.written()
+  for written in [
+    "Ann Lee, {suffix}, {door}",
+    "Ann Lee {suffix}, {door}",
+    "{door}, Ann Lee {suffix}",
+    "Lee, Ann {suffix} {door}",
+    "Lee {suffix}, Ann {door}",
+    "Lee {door}, Ann {suffix}",
+    "Lee {suffix} {door}, Ann",
+    "Lee, {suffix}., Ann {door}",
+  ] {
+    expect key_of(written) == key_of("Ann Lee {suffix} {door}")
+  }
+}
+
+test "Flat or Apt is a surname unless a door number follows" {
+  surname = each("Flat", "Apt")
+  name = each("Tom {surname}", "{surname}, Tom", "Tom {surname} Jr", "{surname} T")
+  expect alike(name, "Ann {surname}t") and not alike(name, "Tom Hardy")
+  expect key_of("{surname}, Tom") == key_of("Tom {surname}")
 }
 
 test "whatever is typed for an apostrophe, it's the same customer" {
