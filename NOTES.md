@@ -13,8 +13,6 @@
   spec as saying no, so it can't be handed over until its last day has ended.
 - **Should `put-back` take the parcel that left last?** It takes the one that was entered last. That's
   the wrong one if an older parcel's code was corrected to that of a newer one that has left.
-- **Should words such as Jr and Flat be passed over in a name?** They're taken for the surname, so
-  "John Smith Jr" isn't kept apart from "John Smyth", and "Ann Lee Flat 2" is from "Bo Hardy Flat 3".
 - **Should a hand-edited file be refused for a shortened period or a missing courier?** It isn't, so
   the parcel goes back early, or is on no return pile. Refusing would stop every command until the
   file was mended.
@@ -47,6 +45,7 @@
   aren't a slip.
 - The surname is the last word, or the last before a door number such as 14, 14a or B14. If that word
   is an initial, as in "Smith J", the word before it is compared too.
+- Jr, Sr or Ltd after Flat or Apt doesn't make it a door number, so "Tom Flat Jr" keeps his surname.
 - Among equally good shelves, a parcel takes the smallest kind that fits. It takes the emptiest of
   those if they're meant for its size, and the fullest if they're meant for bigger parcels.
 - A parcel keeps the terms that it arrived under, even if its courier's terms change. Correcting it to

@@ -52,6 +52,11 @@ nothing is checked. An arrival can't be canceled. To mend other mistakes:
     parcels correct SW1001 --size medium            # or --name, --code, --courier, --until
     parcels move SW1001 floor                       # or to overflow
 
+To tell two customers with one name apart, add a door number, as in "Ann Lee 14". Jr, Sr and Ltd count
+as door numbers, and so do Flat and Apt when a door number follows. These are never a surname, and
+may be on either side of a comma. The list stops there: Junior, Inc, Unit or the Flat in "Flat B" can
+still be taken for a surname.
+
 `parcels --help` lists every command. The exit code is 1 for an entry that's refused, which changes
 nothing, 2 for a wrong command line or a file that can't be used, and 3 if the output was lost.
 

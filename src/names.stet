@@ -7,11 +7,18 @@ pub data NameKey { words: List<Text> }
 
 // Couriers write one customer as "José O'Neill 14" and "ONEILL, JOSE 14", and both get one key.
 pub fn key_of(name: Str) -> NameKey {
-  plain = plain_spelling(name)
-  (before_comma, after_comma) = plain.cut(',')
-  (surname, first_door) = split_at_door(words_of(before_comma))
-  (first_names, second_door) = split_at_door(words_of(after_comma else ""))
-  NameKey { words: first_names + surname + first_door + second_door }
+  (before_comma, after_comma) = split_at_comma(plain_spelling(name))
+  (surname, first_door) = split_at_door(before_comma)
+  (first_names, second_door) = split_at_door(after_comma)
+
+  // A suffix stays next to the name, so "14, Ann Lee Jr" is "Ann Lee Jr 14".
+  doors = if starts_with_suffix(second_door) {
+    second_door + first_door
+  } else {
+    first_door + second_door
+  }
+
+  NameKey { words: first_names + surname + doors }
 }
 
 // Drops case, accents, apostrophes and characters that can't be seen.
@@ -25,11 +32,40 @@ fn words_of(text: Str) -> List<Text> {
   parts.filter(part => not part.is_empty()).map(part => copy part)
 }
 
+// Returns the words on each side of the first comma, passing over one as in "Lee, Jr, Ann".
+fn split_at_comma(text: Str) -> (List<Text>, List<Text>) {
+  var before = List<Text>(), after = List<Text>()
+  for at, part in text.split(',') {
+    words = words_of(part)
+    if at == 0 or (after.is_empty() and starts_with_suffix(words)) {
+      before.append(words)
+    } else {
+      after.append(words)
+    }
+  }
+
+  (before, after)
+}
+
 // Returns the words before any door number, and the rest.
 fn split_at_door(take words: List<Text>) -> (List<Text>, List<Text>) {
-  door = words.split_off(words.find_where(word => is_door_number(word)) else words.size)
+  door = words.split_off(find_door(words))
   (words, door)
 }
+
+// The position of the first door number or word that counts as one, or else the number of words.
+fn find_door(words: [Text]) -> Size {
+  for at, word in words {
+    is_home = word is "flat" | "apt" and words.get(at + 1) is some(next) and is_door_number(next)
+    if is_home or is_suffix(word) or is_door_number(word) { return at }
+  }
+
+  words.size
+}
+
+fn is_suffix(word: Str) -> Bool { word is "jr" | "sr" | "ltd" }
+
+fn starts_with_suffix(words: [Text]) -> Bool { words.first() is some(word) and is_suffix(word) }
 
 // Such as 14, 14a or B14.
 fn is_door_number(word: Str) -> Bool { word.bytes.first_items(2).any(byte => byte.is_digit()) }
@@ -37,10 +73,12 @@ fn is_door_number(word: Str) -> Bool { word.bytes.first_items(2).any(byte => byt
 // The runs of words that could be the name itself, each of which ends in a possible surname. A door
 // number, an address or initials may have been added to tell two people apart.
 fn NameKey.readings(self) -> List<[Text]> {
-  var readings = List<[Text]>()
-  for run in @words.split_where(word => is_door_number(word)) {
+  var readings = List<[Text]>(), start = 0
+  while start < @words.size {
+    run = @words[start..start + find_door(@words[start..])]
     last_full_word = run.find_last_where(word => word.char_count() > 1) else 0
     for last in last_full_word..run.size { readings.push(run[..last + 1]) }
+    start += run.size + 1
   }
 
   readings
