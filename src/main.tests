@@ -573,6 +573,14 @@ test "parcels are found by part of a name or a code" with scenarios {
   })
 }
 
+test "a name is found when its words are typed as one" with scenarios {
+  with_stocked_shop(() => {
+    expect output_of("find {each("desouza", "desou")}")
+      == "shelf B  Eve De Souza  S9  SWIFT  medium  until Mon 9 Mar 2026\n"
+    expect output_of("find esouza").starts_with("Nothing matches esouza.\n")
+  })
+}
+
 test "shelf labels list what's there, and flag lookalikes" with scenarios {
   with_shop(() => {
     _ = output_of("arrive swift p1 large 'Zoë Smith'")
