@@ -67,6 +67,8 @@
 - An arrival can't be canceled, and its date can't be corrected, only its last day. A parcel that was
   entered twice can only be cleared by `collect`.
 - A command that names several parcels is refused as a whole if one of them is wrong.
+- Each word given to `find` matches inside a word of the name, or from the start of one on into the
+  next ones, so `desou` finds Eve De Souza and `esouza` doesn't. "Surname, First" is turned round first.
 - `find` shows a parcel that has left for 30 days, and after that only by its whole code.
 - `tomorrow` learns from the last eight weeks how likely a parcel is to leave on each open day of its
   stay. It frees the room of those expected to leave, gives overflow its share, and then counts

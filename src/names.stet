@@ -86,7 +86,16 @@ fn NameKey.readings(self) -> List<[Text]> {
 
 // Whether each word of the query is somewhere in this name, in any order.
 pub fn NameKey.has_parts(self, query: NameKey) -> Bool {
-  not query.words.is_empty() and query.words.all(part => @words.any(word => word.contains(part)))
+  not query.words.is_empty() and query.words.all(part => @has_part(part))
+}
+
+// A part may be inside one word, or run on from the start of one, as "desou" does in Eve De Souza.
+fn NameKey.has_part(self, part: Str) -> Bool {
+  for at, word in @words {
+    if word.contains(part) or @words[at..].join("").starts_with(part) { return true }
+  }
+
+  false
 }
 
 // Whether these are different customers whose parcels could be mixed up in a hurry.
