@@ -763,6 +763,27 @@ test "a parcel that's put back gets a shelf, and the closures that it missed" wi
   })
 }
 
+test "put-back takes the parcel that left last, though it was entered first" with scenarios {
+  with_stocked_shop(() => {
+    _ = output_of("--on 2026-03-02 arrive swift s1 small 'Ann Lee'")
+    _ = output_of("--on 2026-03-02 arrive swift s2 small 'Bo Hardy'")
+    _ = output_of("collect s2")
+    move_clock(24h)
+    _ = output_of("correct s1 --code s2")
+    _ = output_of("collect s2")
+    expect output_of("put-back S2") == """
+      +---------------------------+
+      | SHELF A                   |
+      +---------------------------+
+      | Ann Lee                   |
+      | S2, SWIFT, small          |
+      | Collect by Mon 9 Mar 2026 |
+      +---------------------------+
+
+      """
+  })
+}
+
 test "when the shop is closed tomorrow, the advice is for its next open day" with scenarios {
   with_shop(() => {
     _ = output_of("close 2027-03-02")
