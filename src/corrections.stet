@@ -5,7 +5,7 @@ import ./closures { Mistake, longest_unconfirmed_days }
 import ./counter { label_with_notes }
 import ./parcels { Details, Parcel, ParcelSize }
 import ./shelving
-import ./shop { Shop, is_latest_with, is_moved, is_recounted, others_are_unchanged }
+import ./shop { Shop, is_last_to_leave, is_moved, is_recounted, others_are_unchanged }
 import ./typed { Name, Tag }
 
 pub data Corrections {
@@ -159,16 +159,15 @@ spec fn still_fits(shop: Shop, parcel: Parcel, size: ParcelSize) -> Bool {
 // Undoes a collection or a return. The parcel's space may have been taken, so it's shelved afresh.
 pub fn put_back(edit shop: Shop, code: Tag) -> Text {
   claim if succeeds {
-    every at, was in old shop.parcels {
-      if is_latest_with(code, old shop.parcels, at) {
-        others_are_unchanged(old shop.parcels, shop.parcels, at)
-          and is_recounted(
-            Parcel { ..was, place: shop.parcels[at].place },
-            shop.parcels[at],
-            shop.calendar,
-          )
-          and shelving.is_well_placed(shop, at)
-      }
+    any at, was in old shop.parcels {
+      is_last_to_leave(code, old shop.parcels, at)
+        and others_are_unchanged(old shop.parcels, shop.parcels, at)
+        and is_recounted(
+          Parcel { ..was, place: shop.parcels[at].place },
+          shop.parcels[at],
+          shop.calendar,
+        )
+        and shelving.is_well_placed(shop, at)
     }
   }
 

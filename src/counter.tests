@@ -73,6 +73,21 @@ fn Diary.held(self, code: Code) -> Int? {
   @entries.find_where(entry => entry.code == code and entry.gone is none)
 }
 
+// Leafs back through the days, and through each day's entries, for one with this code that left.
+fn Diary.last_to_leave(self, code: Code) -> Int? {
+  for day in reverse 0..=@today {
+    for at, entry in reverse @entries {
+      if entry.code == code
+          and entry.place() is :collected(left) | :returned(left)
+          and left == date_of(day) {
+        return at
+      }
+    }
+  }
+
+  none
+}
+
 fn Diary.is_due(self, entry: Entry, van: Van) -> Bool {
   entry.gone is none and entry.van == van and entry.promised < @today
 }
@@ -156,7 +171,7 @@ fn Diary.follow(edit self, step: Step, shop: Shop) -> ()? {
     }
     :put_back(code) => {
       if @held(code) is not none { return none }
-      at = try @entries.find_last_where(entry => entry.code == code)
+      at = try @last_to_leave(code)
       @entries[at].gone = none
       @place_afresh(at, shop)
     }
@@ -315,9 +330,15 @@ fn expect_agreement(shop: Shop, diary: Diary) {
   expect json.decode_saved<Shop>(json.encode(shop)) == shop
 }
 
-// Random entries seldom get this far: P6 has been used twice, four customers share shelf C, and the
-// terms have changed since they came.
+// Random entries seldom get this far: P5 and P6 have been used twice, the older P5 left last, four
+// customers share shelf C, and the terms have changed since they came.
 const busy_start: List<Step> = [
+  :arrive(:p1, :swift, :small, :smyth),
+  :arrive(:p5, :kite, :small, :patel),
+  :collect(:p5),
+  :night,
+  :recode(:p1, :p5),
+  :collect(:p5),
   :arrive(:p6, :swift, :small, :jones),
   :collect(:p6),
   :arrive(:p6, :kite, :small, :hardy),

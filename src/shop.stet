@@ -271,10 +271,7 @@ pub fn Shop.send_back(edit self, at: Size, van: Tag, today: Date) {
 
 // Brings the latest parcel that had this code back into overflow, and returns its position.
 pub fn Shop.put_back(edit self, code: Tag) -> Size {
-  claim if succeeds {
-    is_latest_with(code, old @parcels, result) and not (old @parcels)[result].is_held()
-  }
-
+  claim if succeeds { is_last_to_leave(code, old @parcels, result) }
   claim if succeeds {
     others_are_unchanged(old @parcels, @parcels, result)
       and is_recounted(
@@ -393,10 +390,17 @@ pub spec fn others_are_unchanged(was: [Parcel], now: [Parcel], at: Int) -> Bool 
   }
 }
 
-pub spec fn is_latest_with(code: Tag, parcels: [Parcel], at: Int) -> Bool {
+// This parcel has left, and no other with its code left on a later day, or was entered after it and
+// left on the same day.
+pub spec fn is_last_to_leave(code: Tag, parcels: [Parcel], at: Int) -> Bool {
   0 <= at < parcels.size
     and parcels[at].details.code == code
-    and every later in at + 1..parcels.size { parcels[later].details.code != code }
+    and parcels[at].place is :collected(day) | :returned(day)
+    and every other, parcel in parcels {
+      if parcel.details.code == code and parcel.place is :collected(left) | :returned(left) {
+        left < day or (left == day and other <= at)
+      }
+    }
 }
 
 spec fn all_have_a_courier(shop: Shop) -> Bool {
