@@ -11,8 +11,6 @@
   Adding a door number, as in "Ann Lee 14", tells them apart.
 - **Can a parcel go back early,** if the courier recalls it or the customer refuses it? We read the
   spec as saying no, so it can't be handed over until its last day has ended.
-- **Should `put-back` take the parcel that left last?** It takes the one that was entered last. That's
-  the wrong one if an older parcel's code was corrected to that of a newer one that has left.
 - **Should a hand-edited file be refused for a shortened period or a missing courier?** It isn't, so
   the parcel goes back early, or is on no return pile. Refusing would stop every command until the
   file was mended.
@@ -29,6 +27,7 @@
 7. An entry is saved whole or not at all, even if the power fails or two are made at once.
 8. An existing shelf or courier gets the settings that are named, and keeps the others.
 9. Without `--long`, `closed-weekly` never adds more than 31 days to a promise.
+10. `put-back` never takes a parcel when another with its code left on a later day.
 
 ## Other rules
 - Codes, shelves and couriers ignore case and print in capitals. No shelf may be called overflow.
@@ -53,7 +52,7 @@
   run past an `--until` in the same correction.
 - A corrected parcel stays where it is, even in overflow, or beside a name that it now looks like,
   which gets a warning. Only one whose new size doesn't fit on its shelf is placed afresh.
-- `put-back` takes the parcel with that code whose arrival was entered last, and places it afresh.
+- A parcel that's put back is placed afresh.
 - A closure can be entered after the day, and may then take a parcel off a return pile. A weekday
   that's newly closed counts for the whole stay of each parcel in the shop, past days included.
 - A weekday that's newly opened is open from tomorrow. Its dates from the first arrival on record up

@@ -52,6 +52,10 @@ nothing is checked. An arrival can't be canceled. To mend other mistakes:
     parcels correct SW1001 --size medium            # or --name, --code, --courier, --until
     parcels move SW1001 floor                       # or to overflow
 
+If a code was used more than once, `put-back` takes the parcel that was collected or returned on the
+latest day. The time of day isn't kept, so in a tie it takes the one whose arrival was entered last,
+which may not be the one that left last.
+
 To tell two customers with one name apart, add a door number, as in "Ann Lee 14". Jr, Sr and Ltd count
 as door numbers, and so do Flat and Apt when a door number follows. These are never a surname, and
 may be on either side of a comma. The list stops there: Junior, Inc, Unit or the Flat in "Flat B" can
@@ -80,8 +84,9 @@ The proofs are about the record, from when the file has been read until it's wri
 - If a shelf with room and no lookalike has the same customer's parcels, a parcel that's shelved in
   any of those ways is put on a shelf with that customer's parcels.
 - `arrive`, `collect`, `move`, `correct`, `put-back` and a `hand-over` of named parcels change no other
-  parcel. A put-back takes the latest parcel that had the code, and a corrected parcel stays where it
-  is as long as it fits.
+  parcel. A corrected parcel stays where it is as long as it fits.
+- `put-back` takes the parcel with that code that left on the latest day, and in a tie, the one whose
+  arrival was entered last.
 
 **Holding periods**
 - After every command, each parcel in the shop has every day that its terms give, and its last day is

@@ -269,7 +269,7 @@ pub fn Shop.send_back(edit self, at: Size, van: Tag, today: Date) {
   @parcels[at].place = :returned(today)
 }
 
-// Brings the latest parcel that had this code back into overflow, and returns its position.
+// Brings the parcel with this code that left last back into overflow, and returns its position.
 pub fn Shop.put_back(edit self, code: Tag) -> Size {
   claim if succeeds { is_last_to_leave(code, old @parcels, result) }
   claim if succeeds {
@@ -282,11 +282,20 @@ pub fn Shop.put_back(edit self, code: Tag) -> Size {
   }
 
   @check_code_is_free(code)
-  at = @parcels.find_last_where(parcel => parcel.details.code == code)
-    else fail Refusal.never_received(code)
+  at = last_to_leave(code, @parcels) else fail Refusal.never_received(code)
   last_day = recounted(@parcels[at], @calendar)
   @parcels[at] = Parcel { ..@parcels[at], last_day, place: :overflow }
   at
+}
+
+// Only the day of leaving is on record, so a tie goes to the parcel whose arrival was entered last.
+fn last_to_leave(code: Tag, parcels: [Parcel]) -> Size? {
+  claim if result is some(at) { is_last_to_leave(code, parcels, at) }
+
+  departures =
+    parcels.filter_map(parcel => if parcel.details.code == code { parcel.left_on() } else { none })
+  latest = try departures.max()
+  try parcels.find_last_where(parcel => parcel.details.code == code and parcel.left_on() == latest)
 }
 
 // The parcel has to be in overflow, since its new size may not fit on its shelf.

@@ -91,6 +91,15 @@ test "a correction keeps the terms that the parcel arrived under, unless its cou
   expect shop.parcels[at].terms == twenty_open_days and shop.parcels[at].last_day == march(21)
 }
 
+test "a return counts like a collection in choosing what to put back, and a tie goes by entry" {
+  var shop = shop_with([])
+  shop.send_back(shop.receive(details("P1"), march(2)), tag("swift"), march(12))
+  (collected, expected) = each((11, 0), (12, 1), (13, 1))
+  shop.collect(shop.receive(details("P1"), march(1)), march(collected))
+  shop.collect(shop.receive(details("P2"), march(1)), march(20))
+  expect shop.put_back(tag("P1")) == expected
+}
+
 test "of the parcels that have had a code, the latest is put back, under its own terms" {
   var shop = shop_with([])
   for day in 1..=3 {
