@@ -1,19 +1,13 @@
 # Notes
 
 ## Open questions
-- **What are the three couriers' rules?** SPEC.md doesn't give them, so the shopkeeper enters each
-  courier: how many days, which days count, and whether the day of arrival is one of them.
-- **Does a closed day extend a promise that was already made?** We take it that it does, and that
-  opening the day again doesn't take the extension back, since the customer may have been told.
-- **May lookalike names ever share a shelf?** We let them, with a warning, when the only other place
-  is overflow. Keeping them apart comes before keeping one customer's parcels together.
-- **Who is one customer?** Labels give only a name, so two people with the same name count as one.
-  Adding a door number, as in "Ann Lee 14", tells them apart.
-- **Can a parcel go back early,** if the courier recalls it or the customer refuses it? We read the
-  spec as saying no, so it can't be handed over until its last day has ended.
-- **Should a hand-edited file be refused for a shortened period or a missing courier?** It isn't, so
-  the parcel goes back early, or is on no return pile. Refusing would stop every command until the
-  file was mended.
+- **Should an arrival or a put-back ask for `--long` if the weekly closed days make its period very
+  long?** They don't, and `closed-weekly` only looks at parcels that are in the shop. So if the open
+  days are listed by mistake while it's empty, the next parcel's ten open days become ten weeks.
+- **Is Flat a surname in "Tom Flat Jr"?** We take it that it is, so only a real number after Flat or
+  Apt makes it a door number. With one, as in "Tom Flat 2" or "Flat, Tom 2", he loses his surname.
+- **Should the initials JR and SR be told from Jr and Sr?** They aren't, since case is ignored. So
+  "Smith, JR" is Smith Jr, and only looks like "JR Smith".
 
 ## Rules that must always hold
 1. No parcel is lost: every parcel received is on exactly one shelf, in overflow, collected or
@@ -36,6 +30,7 @@
 - Overflow has no limit. Parcels leave it for a shelf only by `tidy` or `move`. `tidy` takes them in
   the order they were entered, and skips those that are due back.
 - Two parcels in the shop can't share a code, but a code can be used again once its parcel has left.
+- Two people with the same name count as one customer.
 - Names are one customer if they differ only in case, accents, apostrophes, characters that can't be
   seen or "Surname, First" order, wherever that puts a door number. Other punctuation counts as a
   space, so Mary-Jane is Mary Jane, and only looks like MaryJane.
@@ -44,7 +39,8 @@
   aren't a slip.
 - The surname is the last word, or the last before a door number such as 14, 14a or B14. If that word
   is an initial, as in "Smith J", the word before it is compared too.
-- Jr, Sr or Ltd after Flat or Apt doesn't make it a door number, so "Tom Flat Jr" keeps his surname.
+- Lookalikes share a shelf, with a warning, when the only other place is overflow. Keeping them apart
+  comes before keeping one customer's parcels together.
 - Among equally good shelves, a parcel takes the smallest kind that fits. It takes the emptiest of
   those if they're meant for its size, and the fullest if they're meant for bigger parcels.
 - A parcel keeps the terms that it arrived under, even if its courier's terms change. Correcting it to
@@ -53,6 +49,8 @@
 - A corrected parcel stays where it is, even in overflow, or beside a name that it now looks like,
   which gets a warning. Only one whose new size doesn't fit on its shelf is placed afresh.
 - A parcel that's put back is placed afresh.
+- A closed day extends a promise that was already made, and opening the day again doesn't take that
+  back, since the customer may have been told.
 - A closure can be entered after the day, and may then take a parcel off a return pile. A weekday
   that's newly closed counts for the whole stay of each parcel in the shop, past days included.
 - A weekday that's newly opened is open from tomorrow. Its dates from the first arrival on record up
@@ -61,6 +59,7 @@
   days longer, whether by `--until` or by another courier's terms.
 - `courier` needs `--long` whenever `--days` is over 31, even if it already has that many.
 - Arrivals, collections and returns can be entered on a closed day.
+- A parcel can't go back early, even if the courier recalls it or the customer refuses it.
 - A parcel can be collected after its last day, until it's handed to the van.
 - Today is the machine's local date. `--on` can't be later than that.
 - An arrival can't be canceled, and its date can't be corrected, only its last day. A parcel that was
