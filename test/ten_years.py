@@ -50,6 +50,7 @@ with open("parcels.json", "w") as file:
 
 assert "| SHELF S" in run("arrive", "swift", "new", "large", "Ann Lee")
 assert "NEW" in run("find", "lee")
+assert "NEW" in run("find", "annle")
 assert "| OVERFLOW" in run("move", "new", "overflow")
 assert "Move NEW" in run("tidy")
 assert "Anne Lee" in run("correct", "new", "--name", "Anne Lee")
@@ -60,4 +61,7 @@ assert ": accept " in run("tomorrow")
 assert "5 parcels to return" in run("returns")
 assert "5 parcels handed over" in run("hand-over", "swift")
 assert "Now held for longer" in run("close", day(-1))
+assert "Now held for longer" in run("closed-weekly", "sun")
+assert "8 calendar days" in run("courier", "swift", "--days", "8")
+assert "21 spaces" in run("shelf", "S0", "--room", "21")
 assert f"Received {DAYS * PER_DAY + 1}:" in run("status")
