@@ -108,6 +108,12 @@ pub fn choose_shelf(shop: Shop, size: ParcelSize, customer: NameKey) -> Tag? {
   }
 
   together = preferring(apart, name => has_customer(shop, name, customer))
+  prove every name in apart {
+    if holds_customer(shop.parcels, name, customer) {
+      every other in together { holds_customer(shop.parcels, other, customer) }
+    }
+  }
+
   try together.min_by(name => {
     shelf = shop.shelves[name]
     size_rank(shelf, shelf.room - load(shop.parcels, name), size)
