@@ -62,8 +62,8 @@
 - A parcel can't go back early, even if the courier recalls it or the customer refuses it.
 - A parcel can be collected after its last day, until it's handed to the van.
 - Today is the machine's local date. `--on` can't be later than that.
-- An arrival can't be canceled, and its date can't be corrected, only its last day. A parcel that was
-  entered twice can only be cleared by `collect`.
+- An arrival's date can't be corrected, only its last day. A parcel that was entered twice can only be
+  cleared by `collect`.
 - A command that names several parcels is refused as a whole if one of them is wrong.
 - Each word given to `find` matches inside a word of the name, or from the start of one on into the
   next ones, so `desou` finds Eve De Souza and `esouza` doesn't. "Surname, First" is turned round first.

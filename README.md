@@ -107,7 +107,7 @@ The proofs are about the record, from when the file has been read until it's wri
   hand-over is never later than the date read from the machine.
 
 ## What's only tested
-- Which names count as the same or alike.
+- Which names count as the same or alike, and which ones `find` matches.
 - That a valid entry is accepted, apart from `courier`, `tidy` and a van's whole pile.
 - The defaults for a new shelf or courier, and that `remove-shelf` removes the shelf.
 - Choosing by size among equally good shelves, the order in which `tidy` works, learning how quickly

@@ -18,7 +18,7 @@ pub data WeeklyOptions {
 
 pub WeeklyOptions is cli.Cli
 
-// A last day that has been put off can't be brought back, so a slip in the year would be costly.
+// Neither a promise nor an arrival can be taken back, so a slip of more days would be costly.
 pub const longest_unconfirmed_days = 31
 
 pub table Mistake | message: Str {
