@@ -1,13 +1,10 @@
 # Notes
 
 ## Open questions
-- **Should an arrival or a put-back ask for `--long` if the weekly closed days make its period very
-  long?** They don't, and `closed-weekly` only looks at parcels that are in the shop. So if the open
-  days are listed by mistake while it's empty, the next parcel's ten open days become ten weeks.
-- **Is Flat a surname in "Tom Flat Jr"?** We take it that it is, so only a real number after Flat or
-  Apt makes it a door number. With one, as in "Tom Flat 2" or "Flat, Tom 2", he loses his surname.
-- **Should the initials JR and SR be told from Jr and Sr?** They aren't, since case is ignored. So
-  "Smith, JR" is Smith Jr, and only looks like "JR Smith".
+- **Should "There's no history yet, so nothing is expected to leave." be reworded?** It stays, as the
+  ticket asks, but it's now true only of collections. A van's returns are counted without any history.
+- **Does a van that's timed outside the opening hours call?** We take it that it does. Before opening,
+  no collections are counted on, and after closing, the whole day's are.
 
 ## Rules that must always hold
 1. No parcel is lost: every parcel received is on exactly one shelf, in overflow, collected or
@@ -22,6 +19,10 @@
 8. An existing shelf or courier gets the settings that are named, and keeps the others.
 9. Without `--long`, `closed-weekly` never adds more than 31 days to a promise.
 10. `put-back` never takes a parcel when another with its code left on a later day.
+11. `tomorrow` never gives a van more parcels, in the sizes shown, than the shelves are expected to
+    have room for when it calls.
+12. `tomorrow` never counts on a return before the parcel's last day has ended and its own van has
+    called.
 
 ## Other rules
 - Codes, shelves and couriers ignore case and print in capitals. No shelf may be called overflow.
@@ -39,6 +40,9 @@
   aren't a slip.
 - The surname is the last word, or the last before a door number such as 14, 14a or B14. If that word
   is an initial, as in "Smith J", the word before it is compared too.
+- Only a real number after Flat or Apt makes it a door number. So Flat is the surname in "Tom Flat Jr",
+  but not in "Tom Flat 2" or "Flat, Tom 2".
+- The initials JR and SR are taken for Jr and Sr, so "Smith, JR" only looks like "JR Smith".
 - Lookalikes share a shelf, with a warning, when the only other place is overflow. Keeping them apart
   comes before keeping one customer's parcels together.
 - Among equally good shelves, a parcel takes the smallest kind that fits. It takes the emptiest of
@@ -58,7 +62,9 @@
 - Closing for more than 31 days needs `--long`. So does a correction that holds a parcel more than 31
   days longer, whether by `--until` or by another courier's terms.
 - `courier` needs `--long` whenever `--days` is over 31, even if it already has that many.
-- Arrivals, collections and returns can be entered on a closed day.
+- An arrival or a put-back needs no `--long` when the weekly closed days make its period very long,
+  and `closed-weekly` only looks at parcels that are in the shop.
+- Arrivals, collections and returns can be entered on any day, even if it's closed or no van calls.
 - A parcel can't go back early, even if the courier recalls it or the customer refuses it.
 - A parcel can be collected after its last day, until it's handed to the van.
 - Today is the machine's local date. `--on` can't be later than that.
@@ -68,6 +74,28 @@
 - Each word given to `find` matches inside a word of the name, or from the start of one on into the
   next ones, so `desou` finds Eve De Souza and `esouza` doesn't. "Surname, First" is turned round first.
 - `find` shows a parcel that has left for 30 days, and after that only by its whole code.
-- `tomorrow` learns from the last eight weeks how likely a parcel is to leave on each open day of its
-  stay. It frees the room of those expected to leave, gives overflow its share, and then counts
-  arrivals in the recent mix of sizes until one wouldn't fit. Sizes that no shelf takes are left out.
+- A van calls on its days of the week, unless the shop is closed or that day's call is canceled. Until
+  it's set, it calls every day at 08:00, with share 1. A share is from 1 to 100.
+- `van` replaces the days if any are given, and keeps whatever is left out, canceled calls included.
+  `courier` changes none of it.
+- `no-van` takes any date, even a past one or one on which the van isn't due. Its `--undo` never adds
+  a call that the usual timetable doesn't have.
+- Times are HH:MM, from 00:00 to 23:59, so 8:00 is refused. The shop's hours start as 08:00 to 20:00,
+  and closing has to be after opening.
+- `status` shows the hours, each timetable, and canceled calls from today on.
+- `returns` prints today's pile even if its van doesn't call today, and then says when it next does.
+  That's `never` if the shop is closed every week on all its days, or on each one up to the year 9999.
+- `tomorrow` plays the next open day through. Vans come in order of time, with ties in the order that
+  couriers were added. Before each delivers, its own parcels that are due back go, then the expected
+  collections, and then overflow takes its room. What's been shelved stays put for the rest of the day.
+- It learns from the last eight weeks how likely a parcel is to leave on each open day of its stay.
+  For each size, it adds up the chances of those now here and not due back, multiplies by the fraction
+  of the opening hours that has passed, rounds down, and expects that many of the likeliest to be gone.
+- It first counts how many parcels would fit if all came at the last call, with overflow tidied just
+  once, then. Each van in turn gets what's left of that count, times its share, divided by its own and
+  later vans' shares, rounded up. It stops sooner at the first parcel that wouldn't fit when it calls.
+- Sizes follow the recent mix, leaving out those that no shelf takes, and each van goes on where the
+  last stopped. The day's number is the sum of the vans', which can be less than that first count.
+- "Gone" counts from the start of that day, and includes parcels in overflow. Vans that don't call come
+  after the others, in courier order, with their next call after that day. Then comes the spare small
+  room that's left after the last van, unless none calls.
