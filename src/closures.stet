@@ -28,6 +28,7 @@ pub table Mistake | message: Str {
   long_ago        | "that's more than 31 days before the latest arrival, so add --long if it's right"
   not_closed      | "no closure was entered for then; closed-weekly sets the weekly ones"
   never_open      | "the shop has to open on some day of the week"
+  closes_first    | "closing has to be after opening"
 }
 
 fn days_from(first: Date, last: Date?) -> List<Date> {

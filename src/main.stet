@@ -17,6 +17,7 @@ import ./returns { hand_over, list_piles }
 import ./setup { CourierOptions, ShelfOptions }
 import ./shop { Refusal, Shop }
 import ./storage { Unusable }
+import ./timetable { Time }
 import ./typed { Name, Tag }
 import ./wording
 
@@ -36,6 +37,7 @@ type Command =
   | shelf(name: Tag, ShelfOptions)      // add a shelf, or change one
   | remove_shelf(name: Tag)             // remove an empty shelf
   | courier(name: Tag, CourierOptions)  // add a courier, or change its terms for new parcels
+  | hours(opens: Time, closes: Time)    // set the opening hours, as in 10:00 18:00
   // shelve a small, medium or large parcel, and print its label
   | arrive(courier: Tag, code: Tag, size: ParcelSize, customer: Name, ArriveOptions)
   | collect(codes: Codes)                          // give parcels to their customer
@@ -72,6 +74,8 @@ fn run(command: Command, file: Path, today: Date) -> Text {
       may_start: true,
       (edit shop) => setup.set_courier(edit shop, name, options),
     )
+    :hours(opens, closes) =>
+      storage.change(file, (edit shop) => setup.set_hours(edit shop, opens, closes))
     :arrive(courier, code, size, customer, options) => storage.change(
       file,
       (edit shop) => counter.arrive(

@@ -72,6 +72,7 @@ test "shelves and couriers are remembered" with scenarios {
       SWIFT    3 calendar days after arrival
       KITE     5 working days, counting the day of arrival
 
+      Open from 08:00 to 20:00.
       Open all week.
 
       Received 0: 0 on shelves, 0 in overflow, 0 collected, 0 returned.
@@ -134,6 +135,29 @@ test "a wrong setup is refused" with scenarios {
     _ = output_of("shelf c --room 10000")
     expect refusal_of("courier kite --days 0", 2).contains("has to be at least 1")
     expect refusal_of("shelf ' ' --room 1", 2).contains("isn't blank")
+  })
+}
+
+test "the opening hours are remembered, and closing has to be after opening" with scenarios {
+  with_shop(() => {
+    expect output_of("hours 10:00 18:00") == "Open from 10:00 to 18:00.\n"
+    expect output_of("status").contains("\nOpen from 10:00 to 18:00.\n")
+    expect refusal_of("hours 10:00 {each("10:00", "09:59")}") == "closing has to be after opening"
+    expect refusal_of("hours {each("9:00 18:00", "10:00 24:00")}", 2).contains("HH:MM")
+    expect output_of("hours 00:00 23:59") == "Open from 00:00 to 23:59.\n"
+  })
+}
+
+test "a file from before there were hours and timetables gets the usual ones" with scenarios {
+  with_shop(() => {
+    new_shop = output_of("status")
+    write_file(
+      "parcels.json",
+      `{"shelves":{"A":{"room":2,"largest":"small"},"B":{"room":6,"largest":"large"}},`
+        + `"couriers":{"SWIFT":{"days":3,"counting":"calendar","counts_arrival_day":false}},`
+        + `"calendar":{"closed_weekdays":[],"closed_days":[]},"parcels":[]}`,
+    )
+    expect output_of("status") == new_shop
   })
 }
 

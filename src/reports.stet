@@ -4,7 +4,7 @@ import unicode
 import ./names { key_of, look_alike }
 import ./parcels { Parcel, load }
 import ./shop { Shop }
-import ./wording { day_text, place_text, terms_text, weekdays_text }
+import ./wording { day_text, hours_text, place_text, terms_text, weekdays_text }
 
 pub fn status(shop: Shop, today: Date) -> Text {
   var shelves: List<List<Text>> = [["Shelf", "Up to", "Parcels", "Spaces used"]]
@@ -24,7 +24,7 @@ pub fn status(shop: Shop, today: Date) -> Text {
   [
     unicode.format_table(shelves, [:left, :left, :right, :right]),
     unicode.format_table(couriers, []),
-    closed_days(shop, today),
+    hours_text(shop.opening_hours()) + closed_days(shop, today),
     totals(shop),
   ].join("\n")
 }

@@ -4,8 +4,9 @@ import ./closures { Mistake, longest_unconfirmed_days }
 import ./holding { Counting, Days, Terms }
 import ./parcels { ParcelSize, Room, Shelf }
 import ./shop { Shop }
+import ./timetable { Hours, Time }
 import ./typed { Tag }
-import ./wording { terms_text }
+import ./wording { hours_text, terms_text }
 
 pub data ShelfOptions {
   room: Room,            // how many small parcels it holds; a medium takes 2, a large 4
@@ -91,4 +92,13 @@ pub fn set_courier(edit shop: Shop, name: Tag, options: CourierOptions) -> Text 
 
   shop.set_courier(name, terms)
   "{name} parcels are held for {terms_text(terms)}.\n"
+}
+
+pub fn set_hours(edit shop: Shop, opens: Time, closes: Time) -> Text {
+  claim succeeds == (opens.minutes < closes.minutes)
+  claim if succeeds { shop.opening_hours() == Hours { opens, closes } }
+
+  if closes.minutes <= opens.minutes { fail Mistake.closes_first }
+  shop.set_hours(Hours { opens, closes })
+  hours_text(shop.opening_hours())
 }

@@ -6,12 +6,14 @@ import ./holding { Terms, more_days_later }
 import ./parcels {
   Details, Parcel, ParcelSize, Place, Shelf, codes_are_distinct, load, names_overflow,
 }
+import ./timetable { Hours }
 import ./typed { Tag }
 
 pub type Shop {
   pub readonly shelves: Map<Tag, Shelf> = Map(),
   pub readonly couriers: Map<Tag, Terms> = Map(),
   pub readonly calendar: Calendar = Calendar {},
+  pub readonly hours: Hours? = none,  // until they're set
   // Every parcel ever received, in the order it was entered. Its position stands for it.
   pub readonly parcels: List<Parcel> = [],
 }
@@ -76,10 +78,11 @@ pub type Shop {
     }
   }
 
-  // The shelves, the couriers and the closed days are changed only by the methods for them.
+  // Each of the shop's settings is changed only by the methods for it.
   claim every method except [set_shelf, remove_shelf] { identical(@shelves, old @shelves) }
   claim every method except [set_courier] { identical(@couriers, old @couriers) }
   claim every method except [set_calendar] { identical(@calendar, old @calendar) }
+  claim every method except [set_hours] { @hours == old @hours }
 
 pub Shop is Json { is_saved = true }
 
@@ -129,6 +132,14 @@ pub fn Shop.set_courier(edit self, name: Tag, terms: Terms) {
 
 pub fn Shop.terms_of(self, courier: Tag) -> Terms {
   @couriers.get(courier) else fail Refusal.unknown_courier(courier)
+}
+
+pub fn Shop.opening_hours(self) -> Hours { @hours else Hours {} }
+
+pub fn Shop.set_hours(edit self, hours: Hours) {
+  claim identical(self, Shop { ..old self, hours })
+
+  @hours = hours
 }
 
 // Changes the closed days, and counts the period of each parcel in the shop again.

@@ -5,6 +5,7 @@ import ./calendar { Weekday }
 import ./holding { Terms }
 import ./parcels { Place }
 import ./shop { Refusal }
+import ./timetable { Hours }
 
 pub fn day_text(day: Date) -> Text { zone.format("%a %-d %b %Y", day.start_of_day()) }
 
@@ -14,6 +15,8 @@ pub fn weekdays_text(closed: Set<Weekday>) -> Text {
   names = Weekday.all.filter(day => closed.has(day)).map(day => "{day}")
   if names.is_empty() { "Open all week.\n" } else { "Closed every {names.join(", ")}.\n" }
 }
+
+pub fn hours_text(hours: Hours) -> Text { "Open from {hours.opens} to {hours.closes}.\n" }
 
 pub fn place_text(place: Place) -> Text {
   match place {

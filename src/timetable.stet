@@ -1,0 +1,25 @@
+// The shop's opening hours, and when each courier's van calls.
+
+type MinuteOfDay = Int where 0 <= it < 24 * 60
+
+// A time of day, which is written as HH:MM.
+pub data Time { minutes: MinuteOfDay }
+
+pub Time is Shown, FromText {
+  misfit = "must be a time from 00:00 to 23:59, written as HH:MM"
+
+  fn text(self) -> Text {
+    "{(@minutes / 60).zero_pad(2)}:{(@minutes % 60).zero_pad(2)}"
+  }
+
+  fn read(text: Str) -> Time? {
+    (hh, some(mm)) = text.cut(':') else return none
+    if hh.size != 2 or mm.size != 2 { return none }
+    hour = try hh.parse_digits(10)
+    minute = try mm.parse_digits(10)
+    if hour < 24 and minute < 60 { Time { minutes: Int(hour * 60 + minute) } } else { none }
+  }
+}
+
+pub data Hours { opens: Time = Time { minutes: 8 * 60 }, closes: Time = Time { minutes: 20 * 60 } }
+  where opens.minutes < closes.minutes, "closing has to be after opening"
