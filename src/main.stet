@@ -14,7 +14,7 @@ import ./labels
 import ./parcels { Details, ParcelSize }
 import ./reports
 import ./returns { hand_over, list_piles }
-import ./setup { CourierOptions, ShelfOptions }
+import ./setup { CourierOptions, ShelfOptions, VanOptions }
 import ./shop { Refusal, Shop }
 import ./storage { Unusable }
 import ./timetable { Time }
@@ -33,11 +33,13 @@ Options is cli.Cli { on as "--on DATE", command as "COMMAND" }
 type Codes = List<Tag> where it.size > 0
 
 type Command =
-  | status                              // show the shelves, couriers, closed days and totals
-  | shelf(name: Tag, ShelfOptions)      // add a shelf, or change one
-  | remove_shelf(name: Tag)             // remove an empty shelf
+  | status  // show the shelves, couriers, vans, opening times and totals
+  | shelf(name: Tag, ShelfOptions)  // add a shelf, or change one
+  | remove_shelf(name: Tag)  // remove an empty shelf
   | courier(name: Tag, CourierOptions)  // add a courier, or change its terms for new parcels
-  | hours(opens: Time, closes: Time)    // set the opening hours, as in 10:00 18:00
+  // set the days of the week when a courier's van calls, its time or its share
+  | van(courier: Tag, days: List<Weekday>, VanOptions)
+  | hours(opens: Time, closes: Time)  // set the opening hours, as in 10:00 18:00
   // shelve a small, medium or large parcel, and print its label
   | arrive(courier: Tag, code: Tag, size: ParcelSize, customer: Name, ArriveOptions)
   | collect(codes: Codes)                          // give parcels to their customer
@@ -74,6 +76,8 @@ fn run(command: Command, file: Path, today: Date) -> Text {
       may_start: true,
       (edit shop) => setup.set_courier(edit shop, name, options),
     )
+    :van(courier, days, options) =>
+      storage.change(file, (edit shop) => setup.set_van(edit shop, courier, days, options))
     :hours(opens, closes) =>
       storage.change(file, (edit shop) => setup.set_hours(edit shop, opens, closes))
     :arrive(courier, code, size, customer, options) => storage.change(

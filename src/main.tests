@@ -72,6 +72,9 @@ test "shelves and couriers are remembered" with scenarios {
       SWIFT    3 calendar days after arrival
       KITE     5 working days, counting the day of arrival
 
+      SWIFT calls mon, tue, wed, thu, fri, sat, sun at 08:00, share 1.
+      KITE calls mon, tue, wed, thu, fri, sat, sun at 08:00, share 1.
+
       Open from 08:00 to 20:00.
       Open all week.
 
@@ -145,6 +148,34 @@ test "the opening hours are remembered, and closing has to be after opening" wit
     expect refusal_of("hours 10:00 {each("10:00", "09:59")}") == "closing has to be after opening"
     expect refusal_of("hours {each("9:00 18:00", "10:00 24:00")}", 2).contains("HH:MM")
     expect output_of("hours 00:00 23:59") == "Open from 00:00 to 23:59.\n"
+  })
+}
+
+test "a van keeps whatever is left out, even when its courier's terms change" with scenarios {
+  with_stocked_shop(() => {
+    expect output_of("van kite fri mon wed --at 16:00 --share 2")
+      == "KITE calls mon, wed, fri at 16:00, share 2.\n"
+    _ = output_of("courier kite --days 6")
+    expect output_of("van kite") == "KITE calls mon, wed, fri at 16:00, share 2.\n"
+    expect output_of("van kite sun tue tue") == "KITE calls tue, sun at 16:00, share 2.\n"
+    expect output_of("van kite --share 100") == "KITE calls tue, sun at 16:00, share 100.\n"
+    expect output_of("van kite --at 00:00") == "KITE calls tue, sun at 00:00, share 100.\n"
+    expect output_of("van swift --share 3")
+      == "SWIFT calls mon, tue, wed, thu, fri, sat, sun at 08:00, share 3.\n"
+    expect output_of("status").contains("""
+      SWIFT calls mon, tue, wed, thu, fri, sat, sun at 08:00, share 3.
+      KITE calls tue, sun at 00:00, share 100.
+      OWL calls mon, tue, wed, thu, fri, sat, sun at 08:00, share 1.
+      """)
+  })
+}
+
+test "a wrong timetable is refused" with scenarios {
+  with_shop(() => {
+    expect refusal_of("van owl mon") == "there's no courier OWL"
+    expect refusal_of("van swift --at 24:00", 2).contains("HH:MM")
+    expect refusal_of("van swift --share {each(0, 101)}", 2).contains("--share")
+    expect refusal_of("van swift mon someday", 2).contains("has to be one of")
   })
 }
 

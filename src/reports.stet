@@ -4,7 +4,7 @@ import unicode
 import ./names { key_of, look_alike }
 import ./parcels { Parcel, load }
 import ./shop { Shop }
-import ./wording { day_text, hours_text, place_text, terms_text, weekdays_text }
+import ./wording { day_text, hours_text, place_text, terms_text, timetable_text, weekdays_text }
 
 pub fn status(shop: Shop, today: Date) -> Text {
   var shelves: List<List<Text>> = [["Shelf", "Up to", "Parcels", "Spaces used"]]
@@ -21,12 +21,18 @@ pub fn status(shop: Shop, today: Date) -> Text {
   var couriers: List<List<Text>> = [["Courier", "Holds for"]]
   for name, terms in shop.couriers { couriers.push(["{name}", terms_text(terms)]) }
 
-  [
+  sections = [
     unicode.format_table(shelves, [:left, :left, :right, :right]),
     unicode.format_table(couriers, []),
+    vans(shop),
     hours_text(shop.opening_hours()) + closed_days(shop, today),
     totals(shop),
-  ].join("\n")
+  ]
+  sections.filter(section => not section.is_empty()).join("\n")
+}
+
+fn vans(shop: Shop) -> Text {
+  shop.couriers.keys().map(courier => timetable_text(courier, shop.timetable_of(courier))).join("")
 }
 
 fn closed_days(shop: Shop, today: Date) -> Text {

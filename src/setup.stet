@@ -1,12 +1,13 @@
 // The commands that describe the shop. Each returns what to print.
 import cli
+import ./calendar { Weekday }
 import ./closures { Mistake, longest_unconfirmed_days }
 import ./holding { Counting, Days, Terms }
 import ./parcels { ParcelSize, Room, Shelf }
 import ./shop { Shop }
-import ./timetable { Hours, Time }
+import ./timetable { Hours, Share, Time, Timetable }
 import ./typed { Tag }
-import ./wording { hours_text, terms_text }
+import ./wording { hours_text, terms_text, timetable_text }
 
 pub data ShelfOptions {
   room: Room,            // how many small parcels it holds; a medium takes 2, a large 4
@@ -27,6 +28,13 @@ pub data CourierOptions {
     "give --count-arrival-day or --no-count-arrival-day, but not both"
 
 pub CourierOptions is cli.Cli { counting as "--counting" }
+
+pub data VanOptions {
+  at: Time?,      // when it calls; 08:00 until it's set
+  share: Share?,  // its share of the room, from 1 to 100; 1 until it's set
+}
+
+pub VanOptions is cli.Cli { at as "--at HH:MM" }
 
 pub fn set_shelf(edit shop: Shop, name: Tag, options: ShelfOptions) -> Text {
   // The settings that are named are saved, and no other shelf changes.
@@ -92,6 +100,34 @@ pub fn set_courier(edit shop: Shop, name: Tag, options: CourierOptions) -> Text 
 
   shop.set_courier(name, terms)
   "{name} parcels are held for {terms_text(terms)}.\n"
+}
+
+pub fn set_van(edit shop: Shop, courier: Tag, days: [Weekday], options: VanOptions) -> Text {
+  claim succeeds == (old shop).couriers.has(courier)
+
+  // The settings that are named are saved, and the others are kept.
+  claim if succeeds {
+    was = (old shop).timetable_of(courier)
+    now = shop.timetable_of(courier)
+    now.at == (options.at else was.at)
+      and now.share == (options.share else was.share)
+      and every day: Weekday {
+        now.days.has(day) == if days.is_empty() { was.days.has(day) } else { days.has(day) }
+      }
+  }
+
+  claim every other: Tag {
+    if other != courier {
+      shop.timetables.get(other) == (old shop).timetables.get(other)
+    }
+  }
+
+  var timetable = shop.timetable_of(courier)
+  if not days.is_empty() { timetable.days = Set.of(days) }
+  if options.at is some(at) { timetable.at = at }
+  if options.share is some(share) { timetable.share = share }
+  shop.set_timetable(courier, timetable)
+  timetable_text(courier, timetable)
 }
 
 pub fn set_hours(edit shop: Shop, opens: Time, closes: Time) -> Text {

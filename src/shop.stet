@@ -6,7 +6,7 @@ import ./holding { Terms, more_days_later }
 import ./parcels {
   Details, Parcel, ParcelSize, Place, Shelf, codes_are_distinct, load, names_overflow,
 }
-import ./timetable { Hours }
+import ./timetable { Hours, Timetable }
 import ./typed { Tag }
 
 pub type Shop {
@@ -14,6 +14,8 @@ pub type Shop {
   pub readonly couriers: Map<Tag, Terms> = Map(),
   pub readonly calendar: Calendar = Calendar {},
   pub readonly hours: Hours? = none,  // until they're set
+  // Only the timetables that have been set. The other couriers have the default one.
+  pub readonly timetables: Map<Tag, Timetable> = Map(),
   // Every parcel ever received, in the order it was entered. Its position stands for it.
   pub readonly parcels: List<Parcel> = [],
 }
@@ -83,6 +85,7 @@ pub type Shop {
   claim every method except [set_courier] { identical(@couriers, old @couriers) }
   claim every method except [set_calendar] { identical(@calendar, old @calendar) }
   claim every method except [set_hours] { @hours == old @hours }
+  claim every method except [set_timetable] { identical(@timetables, old @timetables) }
 
 pub Shop is Json { is_saved = true }
 
@@ -132,6 +135,17 @@ pub fn Shop.set_courier(edit self, name: Tag, terms: Terms) {
 
 pub fn Shop.terms_of(self, courier: Tag) -> Terms {
   @couriers.get(courier) else fail Refusal.unknown_courier(courier)
+}
+
+pub fn Shop.timetable_of(self, courier: Tag) -> Timetable {
+  @timetables.get(courier) else Timetable {}
+}
+
+pub fn Shop.set_timetable(edit self, courier: Tag, timetable: Timetable) {
+  claim identical(self, Shop { ..old self, timetables: @timetables })
+
+  if not @couriers.has(courier) { fail Refusal.unknown_courier(courier) }
+  @timetables[courier] = timetable
 }
 
 pub fn Shop.opening_hours(self) -> Hours { @hours else Hours {} }

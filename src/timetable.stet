@@ -1,4 +1,5 @@
 // The shop's opening hours, and when each courier's van calls.
+import ./calendar { Weekday }
 
 type MinuteOfDay = Int where 0 <= it < 24 * 60
 
@@ -23,3 +24,12 @@ pub Time is Shown, FromText {
 
 pub data Hours { opens: Time = Time { minutes: 8 * 60 }, closes: Time = Time { minutes: 20 * 60 } }
   where opens.minutes < closes.minutes, "closing has to be after opening"
+
+// A van's share of the shop's room, relative to the other vans that call that day.
+pub type Share = Int where 1 <= it <= 100
+
+pub data Timetable {
+  days: Set<Weekday> = Set.of(Weekday.all),
+  at: Time = Time { minutes: 8 * 60 },
+  share: Share = 1,
+}

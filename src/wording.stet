@@ -5,15 +5,23 @@ import ./calendar { Weekday }
 import ./holding { Terms }
 import ./parcels { Place }
 import ./shop { Refusal }
-import ./timetable { Hours }
+import ./timetable { Hours, Timetable }
+import ./typed { Tag }
 
 pub fn day_text(day: Date) -> Text { zone.format("%a %-d %b %Y", day.start_of_day()) }
 
 pub fn count_text(parcels: Int) -> Text { parcels.with_noun("parcel", "parcels") }
 
+fn in_week_order(days: Set<Weekday>) -> Text {
+  Weekday.all.filter(day => days.has(day)).map(day => "{day}").join(", ")
+}
+
 pub fn weekdays_text(closed: Set<Weekday>) -> Text {
-  names = Weekday.all.filter(day => closed.has(day)).map(day => "{day}")
-  if names.is_empty() { "Open all week.\n" } else { "Closed every {names.join(", ")}.\n" }
+  if closed.is_empty() { "Open all week.\n" } else { "Closed every {in_week_order(closed)}.\n" }
+}
+
+pub fn timetable_text(courier: Tag, timetable: Timetable) -> Text {
+  "{courier} calls {in_week_order(timetable.days)} at {timetable.at}, share {timetable.share}.\n"
 }
 
 pub fn hours_text(hours: Hours) -> Text { "Open from {hours.opens} to {hours.closes}.\n" }
