@@ -14,7 +14,7 @@ import ./labels
 import ./parcels { Details, ParcelSize }
 import ./reports
 import ./returns { hand_over, list_piles }
-import ./setup { CourierOptions, ShelfOptions, VanOptions }
+import ./setup { CourierOptions, NoVanOptions, ShelfOptions, VanOptions }
 import ./shop { Refusal, Shop }
 import ./storage { Unusable }
 import ./timetable { Time }
@@ -39,7 +39,8 @@ type Command =
   | courier(name: Tag, CourierOptions)  // add a courier, or change its terms for new parcels
   // set the days of the week when a courier's van calls, its time or its share
   | van(courier: Tag, days: List<Weekday>, VanOptions)
-  | hours(opens: Time, closes: Time)  // set the opening hours, as in 10:00 18:00
+  | no_van(courier: Tag, day: Date, NoVanOptions)  // cancel one day's call
+  | hours(opens: Time, closes: Time)               // set the opening hours, as in 10:00 18:00
   // shelve a small, medium or large parcel, and print its label
   | arrive(courier: Tag, code: Tag, size: ParcelSize, customer: Name, ArriveOptions)
   | collect(codes: Codes)                          // give parcels to their customer
@@ -78,6 +79,8 @@ fn run(command: Command, file: Path, today: Date) -> Text {
     )
     :van(courier, days, options) =>
       storage.change(file, (edit shop) => setup.set_van(edit shop, courier, days, options))
+    :no_van(courier, day, options) =>
+      storage.change(file, (edit shop) => setup.cancel_call(edit shop, courier, day, options))
     :hours(opens, closes) =>
       storage.change(file, (edit shop) => setup.set_hours(edit shop, opens, closes))
     :arrive(courier, code, size, customer, options) => storage.change(

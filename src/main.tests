@@ -170,9 +170,46 @@ test "a van keeps whatever is left out, even when its courier's terms change" wi
   })
 }
 
+test "a call is canceled or restored, and repeating either is harmless" with scenarios {
+  with_stocked_shop(() => {
+    usual = output_of("status")
+    for _ in 0..2 {
+      expect output_of("no-van owl 2026-03-18") == "No OWL van on Wed 18 Mar 2026.\n"
+      expect output_of("status").count("No OWL van on Wed 18 Mar 2026.\n") == 1
+    }
+
+    for _ in 0..2 {
+      expect output_of("no-van owl 2026-03-18 --undo") == "Usual OWL van on Wed 18 Mar 2026.\n"
+      expect output_of("status") == usual
+    }
+  })
+}
+
+test "status lists the canceled calls from today on, which other changes leave alone"
+    with scenarios {
+  with_stocked_shop(() => {
+    for day in ["18", "02", "03"] { _ = output_of("no-van kite 2026-03-{day}") }
+
+    for entry in ["van kite mon", "courier kite --days 6", "no-van owl 2026-03-18 --undo"] {
+      _ = output_of(entry)
+    }
+
+    expect output_of("status").contains("""
+      KITE calls mon at 08:00, share 1.
+      No KITE van on Tue 3 Mar 2026.
+      No KITE van on Wed 18 Mar 2026.
+      OWL calls
+      """)
+  })
+}
+
 test "a wrong timetable is refused" with scenarios {
   with_shop(() => {
-    expect refusal_of("van owl mon") == "there's no courier OWL"
+    for entry in ["van owl mon", "no-van owl 2027-03-02", "no-van owl 2027-03-02 --undo"] {
+      expect refusal_of(entry) == "there's no courier OWL"
+    }
+
+    expect refusal_of("no-van swift 2027-02-29", 2).contains("date")
     expect refusal_of("van swift --at 24:00", 2).contains("HH:MM")
     expect refusal_of("van swift --share {each(0, 101)}", 2).contains("--share")
     expect refusal_of("van swift mon someday", 2).contains("has to be one of")

@@ -4,7 +4,9 @@ import unicode
 import ./names { key_of, look_alike }
 import ./parcels { Parcel, load }
 import ./shop { Shop }
-import ./wording { day_text, hours_text, place_text, terms_text, timetable_text, weekdays_text }
+import ./wording {
+  canceled_text, day_text, hours_text, place_text, terms_text, timetable_text, weekdays_text,
+}
 
 pub fn status(shop: Shop, today: Date) -> Text {
   var shelves: List<List<Text>> = [["Shelf", "Up to", "Parcels", "Spaces used"]]
@@ -24,15 +26,24 @@ pub fn status(shop: Shop, today: Date) -> Text {
   sections = [
     unicode.format_table(shelves, [:left, :left, :right, :right]),
     unicode.format_table(couriers, []),
-    vans(shop),
+    vans(shop, today),
     hours_text(shop.opening_hours()) + closed_days(shop, today),
     totals(shop),
   ]
   sections.filter(section => not section.is_empty()).join("\n")
 }
 
-fn vans(shop: Shop) -> Text {
-  shop.couriers.keys().map(courier => timetable_text(courier, shop.timetable_of(courier))).join("")
+fn vans(shop: Shop, today: Date) -> Text {
+  var text = ""
+  for courier, _ in shop.couriers {
+    timetable = shop.timetable_of(courier)
+    text.add(timetable_text(courier, timetable))
+    for day in timetable.canceled.keys().sorted() {
+      if day >= today { text.add(canceled_text(courier, day)) }
+    }
+  }
+
+  text
 }
 
 fn closed_days(shop: Shop, today: Date) -> Text {

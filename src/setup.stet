@@ -1,5 +1,6 @@
 // The commands that describe the shop. Each returns what to print.
 import cli
+import time { Date }
 import ./calendar { Weekday }
 import ./closures { Mistake, longest_unconfirmed_days }
 import ./holding { Counting, Days, Terms }
@@ -7,7 +8,7 @@ import ./parcels { ParcelSize, Room, Shelf }
 import ./shop { Shop }
 import ./timetable { Hours, Share, Time, Timetable }
 import ./typed { Tag }
-import ./wording { hours_text, terms_text, timetable_text }
+import ./wording { canceled_text, day_text, hours_text, terms_text, timetable_text }
 
 pub data ShelfOptions {
   room: Room,            // how many small parcels it holds; a medium takes 2, a large 4
@@ -35,6 +36,12 @@ pub data VanOptions {
 }
 
 pub VanOptions is cli.Cli { at as "--at HH:MM" }
+
+pub data NoVanOptions {
+  undo: Bool,  // restore the usual timetable for that day
+}
+
+pub NoVanOptions is cli.Cli
 
 pub fn set_shelf(edit shop: Shop, name: Tag, options: ShelfOptions) -> Text {
   // The settings that are named are saved, and no other shelf changes.
@@ -111,6 +118,7 @@ pub fn set_van(edit shop: Shop, courier: Tag, days: [Weekday], options: VanOptio
     now = shop.timetable_of(courier)
     now.at == (options.at else was.at)
       and now.share == (options.share else was.share)
+      and now.canceled == was.canceled
       and every day: Weekday {
         now.days.has(day) == if days.is_empty() { was.days.has(day) } else { days.has(day) }
       }
@@ -128,6 +136,35 @@ pub fn set_van(edit shop: Shop, courier: Tag, days: [Weekday], options: VanOptio
   if options.share is some(share) { timetable.share = share }
   shop.set_timetable(courier, timetable)
   timetable_text(courier, timetable)
+}
+
+pub fn cancel_call(edit shop: Shop, courier: Tag, day: Date, options: NoVanOptions) -> Text {
+  claim succeeds == (old shop).couriers.has(courier)
+
+  // Only that van's call on that day changes.
+  claim if succeeds {
+    was = (old shop).timetable_of(courier)
+    now = shop.timetable_of(courier)
+    now == Timetable { ..was, canceled: now.canceled } and every other: Date {
+      now.canceled.has(other)
+        == if other == day { not options.undo } else { was.canceled.has(other) }
+    }
+  }
+
+  claim every other: Tag {
+    if other != courier {
+      shop.timetables.get(other) == (old shop).timetables.get(other)
+    }
+  }
+
+  var timetable = shop.timetable_of(courier)
+  if options.undo { _ = timetable.canceled.swap_remove(day) } else { timetable.canceled.add(day) }
+  shop.set_timetable(courier, timetable)
+  if options.undo {
+    "Usual {courier} van on {day_text(day)}.\n"
+  } else {
+    canceled_text(courier, day)
+  }
 }
 
 pub fn set_hours(edit shop: Shop, opens: Time, closes: Time) -> Text {

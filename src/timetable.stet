@@ -1,4 +1,5 @@
 // The shop's opening hours, and when each courier's van calls.
+import time { Date }
 import ./calendar { Weekday }
 
 type MinuteOfDay = Int where 0 <= it < 24 * 60
@@ -32,4 +33,5 @@ pub data Timetable {
   days: Set<Weekday> = Set.of(Weekday.all),
   at: Time = Time { minutes: 8 * 60 },
   share: Share = 1,
+  canceled: Set<Date> = Set(),
 }

@@ -24,6 +24,8 @@ pub fn timetable_text(courier: Tag, timetable: Timetable) -> Text {
   "{courier} calls {in_week_order(timetable.days)} at {timetable.at}, share {timetable.share}.\n"
 }
 
+pub fn canceled_text(courier: Tag, day: Date) -> Text { "No {courier} van on {day_text(day)}.\n" }
+
 pub fn hours_text(hours: Hours) -> Text { "Open from {hours.opens} to {hours.closes}.\n" }
 
 pub fn place_text(place: Place) -> Text {
