@@ -57,6 +57,51 @@ fn with_stocked_shop(scene: fn()) {
   })
 }
 
+// A nearly full shop, whose last entries were on Tuesday 17 March 2026. O1 and K1 were due back by
+// then, and S1 and K2 the day after. It's now Saturday.
+fn with_full_shop(scene: fn()) {
+  scenarios.run(main, autostart: false, () => {
+    go_to(Date.of(2026, 3, 21) else panic("that's a date"))
+    for entry in [
+      "shelf a --room 6 --largest small",
+      "shelf b --room 14",
+      "courier swift --days 7",
+      "courier kite --days 5 --counting working",
+      "courier owl --days 10",
+      "closed-weekly sun",
+      "--on 2026-03-02 arrive swift h1 small 'Ann Lee'",
+      "--on 2026-03-02 arrive swift h2 small 'Bo Hardy'",
+      "--on 2026-03-02 arrive swift h3 small 'Cal Webb'",
+      "--on 2026-03-02 arrive swift h4 small 'Dee Quinn'",
+      "--on 2026-03-03 collect h1 h2 h3 h4",
+      "--on 2026-03-05 arrive owl o1 small 'Eve Brown'",
+      "--on 2026-03-09 arrive kite k1 large 'Raj Patel'",
+      "--on 2026-03-10 arrive swift s1 medium 'Mia Green'",
+      "--on 2026-03-10 arrive kite k2 small 'Tom Jones'",
+    ] {
+      _ = output_of(entry)
+    }
+
+    // Four of these fill shelf A, and the rest go on shelf B.
+    for number in 2..=9 {
+      _ = output_of("--on 2026-03-17 arrive swift s{number} small {number}")
+    }
+
+    scene()
+  })
+}
+
+fn set_timetables() {
+  for entry in [
+    "van kite fri mon wed --at 16:00 --share 2",
+    "van swift --share 3",
+    "hours 10:00 18:00",
+    "no-van owl 2026-03-18",
+  ] {
+    _ = output_of("--on 2026-03-17 {entry}")
+  }
+}
+
 test "shelves and couriers are remembered" with scenarios {
   with_shop(() => {
     expect output_of("shelf c --room 1") == "Shelf C has 1 space, for parcels up to large.\n"
@@ -582,6 +627,36 @@ test "a parcel joins its van's pile only when its last day has ended" with scena
       KITE van, Fri 5 Mar 2027: 0 parcels to return
 
       """
+  })
+}
+
+test "a van that doesn't call today still has a pile, and its next call" with scenarios {
+  with_full_shop(() => {
+    set_timetables()
+    expect output_of("--on 2026-03-17 returns") == """
+      SWIFT van, Tue 17 Mar 2026: 0 parcels to return
+
+      KITE van, Tue 17 Mar 2026: 1 parcel to return
+      [ ] shelf B  K1  Raj Patel  large  last day Mon 16 Mar 2026
+      KITE next calls: Wed 18 Mar 2026.
+
+      OWL van, Tue 17 Mar 2026: 1 parcel to return
+      [ ] shelf A  O1  Eve Brown  small  last day Mon 16 Mar 2026
+
+      """
+    expect output_of("--on 2026-03-18 returns owl").ends_with("OWL next calls: Thu 19 Mar 2026.\n")
+    expect output_of("--on 2026-03-17 hand-over kite").contains("1 parcel handed over")
+    expect output_of("--on 2026-03-17 arrive kite k3 small Ann").contains("Tue 24 Mar 2026")
+  })
+}
+
+test "no van calls on a closed day, so one may never call" with scenarios {
+  with_shop(() => {
+    _ = output_of("closed-weekly mon")
+    heading = "SWIFT van, Mon 1 Mar 2027: 0 parcels to return\n"
+    expect output_of("returns") == heading + "SWIFT next calls: Tue 2 Mar 2027.\n"
+    _ = output_of("van swift mon")
+    expect output_of("returns") == heading + "SWIFT next calls: never.\n"
   })
 }
 

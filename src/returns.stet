@@ -5,7 +5,7 @@ import ./counter { tidy_hint }
 import ./parcels { Parcel, named_are_moved }
 import ./shop { Shop, keeps_whole_periods }
 import ./typed { Tag }
-import ./wording { count_text, day_text, place_text }
+import ./wording { count_text, day_text, next_call_text, place_text }
 
 // Returns the positions of the parcels that go back with this courier today.
 fn pile(shop: Shop, courier: Tag, today: Date) -> List<Size> {
@@ -50,7 +50,9 @@ pub fn list_piles(shop: Shop, only: Tag?, today: Date) -> Text {
 fn list_pile(shop: Shop, courier: Tag, today: Date) -> Text {
   _ = shop.terms_of(courier)
   due = pile(shop, courier, today).map(at => shop.parcels[at])
-  "{courier} van, {day_text(today)}: {count_text(due.size)} to return\n" + checklist(due, "[ ]")
+  "{courier} van, {day_text(today)}: {count_text(due.size)} to return\n"
+    + checklist(due, "[ ]")
+    + if shop.van_calls(courier, today) { "" } else { next_call_text(shop, courier, today) }
 }
 
 // Records that the van took these parcels, or its whole pile if no codes are given.

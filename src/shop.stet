@@ -141,6 +141,10 @@ pub fn Shop.timetable_of(self, courier: Tag) -> Timetable {
   @timetables.get(courier) else Timetable {}
 }
 
+pub fn Shop.van_calls(self, courier: Tag, day: Date) -> Bool {
+  @timetable_of(courier).calls_on(@calendar, day)
+}
+
 pub fn Shop.set_timetable(edit self, courier: Tag, timetable: Timetable) {
   claim identical(self, Shop { ..old self, timetables: @timetables })
 

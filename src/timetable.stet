@@ -1,6 +1,6 @@
 // The shop's opening hours, and when each courier's van calls.
 import time { Date }
-import ./calendar { Weekday }
+import ./calendar { Calendar, Weekday, weekday_of }
 
 type MinuteOfDay = Int where 0 <= it < 24 * 60
 
@@ -34,4 +34,22 @@ pub data Timetable {
   at: Time = Time { minutes: 8 * 60 },
   share: Share = 1,
   canceled: Set<Date> = Set(),
+}
+
+pub fn Timetable.calls_on(self, calendar: Calendar, day: Date) -> Bool {
+  calendar.is_open(day) and @days.has(weekday_of(day)) and not @canceled.has(day)
+}
+
+// Returns the van's first call after this day, or none if it never calls again.
+pub fn Timetable.next_call(self, calendar: Calendar, after: Date) -> Date? {
+  claim if result is some(next) { next > after and @calls_on(calendar, next) }
+  claim every day: Date {
+    if day > after and @calls_on(calendar, day) { result is some(next) and next <= day }
+  }
+
+  if calendar.closed_weekdays.has_all(@days) { return none }
+  var day = try after.plus_days(1)
+  while not @calls_on(calendar, day) { day = try day.plus_days(1) }
+
+  day
 }

@@ -4,7 +4,7 @@ import zone
 import ./calendar { Weekday }
 import ./holding { Terms }
 import ./parcels { Place }
-import ./shop { Refusal }
+import ./shop { Refusal, Shop }
 import ./timetable { Hours, Timetable }
 import ./typed { Tag }
 
@@ -25,6 +25,11 @@ pub fn timetable_text(courier: Tag, timetable: Timetable) -> Text {
 }
 
 pub fn canceled_text(courier: Tag, day: Date) -> Text { "No {courier} van on {day_text(day)}.\n" }
+
+pub fn next_call_text(shop: Shop, courier: Tag, after: Date) -> Text {
+  next = shop.timetable_of(courier).next_call(shop.calendar, after)
+  "{courier} next calls: {next.map(day => day_text(day)) else "never"}.\n"
+}
 
 pub fn hours_text(hours: Hours) -> Text { "Open from {hours.opens} to {hours.closes}.\n" }
 
