@@ -1,5 +1,7 @@
 import ./helpers { details, march, shop_with, tag }
+import ./parcels { Shelf }
 import ./shelving { shelve }
+import ./timetable { Timetable }
 
 fn arrive(edit shop: Shop, size: ParcelSize, day: Int) -> Size {
   // Names that are only numbers look like no others, so size alone chooses the shelf.
@@ -10,7 +12,8 @@ fn arrive(edit shop: Shop, size: ParcelSize, day: Int) -> Size {
 
 test "a new shop expects the sizes in equal numbers" {
   expect for_tomorrow(shop_with([("A", 4, :small), ("B", 12, :large)]), march(1)) == """
-    Tue 2 Mar 2027: accept 7 parcels (about 3 small, 2 medium, 2 large).
+    Tue 2 Mar 2027: accept 7 parcels.
+    08:00 SWIFT: accept 7 (about 3 small, 2 medium, 2 large). Gone by then: 0 returned, 0 collected.
     After those, there's room for 1 more if they're small.
     There's no history yet, so nothing is expected to leave.
 
@@ -18,8 +21,7 @@ test "a new shop expects the sizes in equal numbers" {
 }
 
 test "sizes that no shelf takes are left out" {
-  expect for_tomorrow(shop_with([("A", 3, :small)]), march(1))
-    .contains("accept 3 parcels (about 3 small,")
+  expect for_tomorrow(shop_with([("A", 3, :small)]), march(1)).contains("accept 3 (about 3 small,")
   expect for_tomorrow(shop_with([]), march(1)).contains("accept 0 parcels")
 }
 
@@ -30,8 +32,9 @@ test "overflow has the first call on the shelves" {
 }
 
 // Every day ten small parcels come, and are collected so many days later.
-fn steady_shop(stay: Int) -> Shop {
+fn steady_shop(stay: Int, van_at: Str = "20:00") -> Shop {
   var shop = shop_with([("A", 30, :small)])
+  shop.set_timetable(tag("swift"), Timetable { at: Time.read(van_at) else panic("that's a time") })
   for day in 1..=20 {
     for at, parcel in copy shop.parcels {
       if time.days_between(parcel.arrived, march(day)) == stay { shop.collect(at, march(day)) }
@@ -45,13 +48,35 @@ fn steady_shop(stay: Int) -> Shop {
 
 test "the quicker the shelves empty, the more is accepted" {
   expect for_tomorrow(steady_shop(1), march(20)) == """
-    Sun 21 Mar 2027: accept 29 parcels (about 29 small, 0 medium, 0 large).
-    That counts on 9 parcels leaving that day. If none does, accept 20.
+    Sun 21 Mar 2027: accept 29 parcels.
+    20:00 SWIFT: accept 29 (about 29 small, 0 medium, 0 large). Gone by then: 0 returned, 9 collected.
     Lately 100% of the parcels here leave each open day, going by 180 that left.
 
     """
   expect for_tomorrow(steady_shop(3), march(20)).contains("accept 9 parcels")
-  expect for_tomorrow(steady_shop(99), march(20)).contains("accept 0 parcels")
+
+  // Nobody collects, and overflow takes the room that the returns leave.
+  expect for_tomorrow(steady_shop(99), march(20)).contains(
+    "accept 0 (about 0 small, 0 medium, 0 large). Gone by then: 130 returned, 0 collected"
+  )
+}
+
+test "collections are spread over the opening hours" {
+  (van_at, collected) = each(("00:00", 0), ("08:00", 0), ("14:00", 4), ("20:00", 9), ("23:59", 9))
+  advice = for_tomorrow(steady_shop(1, van_at), march(20))
+  expect advice.contains("accept {20 + collected} parcels")
+    and advice.contains("0 returned, {collected} collected")
+}
+
+test "if no van calls, nothing is accepted and no spare room is offered" {
+  var shop = shop_with([("A", 3, :small)])
+  shop.set_timetable(tag("swift"), Timetable { canceled: Set.of([march(2)]) })
+  expect for_tomorrow(shop, march(1)) == """
+    Tue 2 Mar 2027: accept 0 parcels.
+    SWIFT next calls: Wed 3 Mar 2027.
+    There's no history yet, so nothing is expected to leave.
+
+    """
 }
 
 type FewSpaces = Int where 1 <= it <= 12
@@ -69,8 +94,9 @@ test "what's accepted without counting on departures gets a shelf" (
 
   for size in earlier { _ = arrive(edit shop, size, 1) }
 
-  accepted = intake(gaps_after(shop, Set(), march(2)), usual_mix(shop, march(1)))
-  for size in accepted.sizes + List.filled(accepted.spare_small, ParcelSize.small) {
+  accepted = plan(shop, pace.learn(shop, march(1)), usual_mix(shop, march(1)), march(2))
+  sizes = accepted.calls[0].deliveries.map(delivery => delivery.size)
+  for size in sizes + List.filled(accepted.spare_small, ParcelSize.small) {
     at = arrive(edit shop, size, 2)
     expect shop.parcels[at].place is :shelf(_)
   }

@@ -56,7 +56,7 @@ type Command =
   | tidy  // move parcels from overflow to shelves that now have room
   | correct(code: Tag, Corrections)  // mend a parcel's details, or hold it for longer
   | put_back(code: Tag)  // undo a collection or a return that was entered by mistake
-  | tomorrow  // say how many parcels to accept tomorrow
+  | tomorrow  // say how many parcels to accept from each van tomorrow
 
 // Carries out the command, and returns what to print.
 fn run(command: Command, file: Path, today: Date) -> Text {

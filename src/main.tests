@@ -956,8 +956,51 @@ test "when the shop is closed tomorrow, the advice is for its next open day" wit
     _ = output_of("close 2027-03-02")
     expect output_of("tomorrow") == """
       The shop is closed tomorrow, so accept none.
-      Wed 3 Mar 2027: accept 4 parcels (about 2 small, 1 medium, 1 large).
+      Wed 3 Mar 2027: accept 4 parcels.
+      08:00 SWIFT: accept 4 (about 2 small, 1 medium, 1 large). Gone by then: 0 returned, 0 collected.
       There's no history yet, so nothing is expected to leave.
+
+      """
+  })
+}
+
+test "until they're set, vans call at 08:00 with equal shares, in courier order" with scenarios {
+  with_full_shop(() => {
+    expect output_of("--on 2026-03-17 tomorrow") == """
+      Wed 18 Mar 2026: accept 8 parcels.
+      08:00 SWIFT: accept 3 (about 3 small, 0 medium, 0 large). Gone by then: 1 returned, 0 collected.
+      08:00 KITE: accept 3 (about 1 small, 1 medium, 1 large). Gone by then: 3 returned, 0 collected.
+      08:00 OWL: accept 2 (about 2 small, 0 medium, 0 large). Gone by then: 4 returned, 0 collected.
+      Lately 14% of the parcels here leave each open day, going by 4 that left.
+
+      """
+  })
+}
+
+test "an early van gets only the room that there is by then" with scenarios {
+  with_full_shop(() => {
+    set_timetables()
+    expect output_of("--on 2026-03-17 tomorrow") == """
+      Wed 18 Mar 2026: accept 9 parcels.
+      08:00 SWIFT: accept 5 (about 4 small, 1 medium, 0 large). Gone by then: 1 returned, 0 collected.
+      16:00 KITE: accept 4 (about 3 small, 0 medium, 1 large). Gone by then: 3 returned, 2 collected.
+      OWL next calls: Thu 19 Mar 2026.
+      Lately 14% of the parcels here leave each open day, going by 4 that left.
+
+      """
+  })
+}
+
+test "after a closed day, the vans come in order of time" with scenarios {
+  with_full_shop(() => {
+    set_timetables()
+    expect output_of("tomorrow") == """
+      The shop is closed tomorrow, so accept none.
+      Mon 23 Mar 2026: accept 8 parcels.
+      08:00 SWIFT: accept 4 (about 4 small, 0 medium, 0 large). Gone by then: 1 returned, 0 collected.
+      08:00 OWL: accept 1 (about 0 small, 1 medium, 0 large). Gone by then: 2 returned, 0 collected.
+      16:00 KITE: accept 3 (about 2 small, 0 medium, 1 large). Gone by then: 4 returned, 0 collected.
+      Lately 6% of the parcels here leave each open day, going by 4 that left.
 
       """
   })

@@ -26,6 +26,11 @@ pub Time is Shown, FromText {
 pub data Hours { opens: Time = Time { minutes: 8 * 60 }, closes: Time = Time { minutes: 20 * 60 } }
   where opens.minutes < closes.minutes, "closing has to be after opening"
 
+// How long the shop has been open that day, by this time.
+pub fn Hours.minutes_open_by(self, now: Time) -> Int {
+  now.minutes.clamp(@opens.minutes, @closes.minutes) - @opens.minutes
+}
+
 // A van's share of the shop's room, relative to the other vans that call that day.
 pub type Share = Int where 1 <= it <= 100
 
