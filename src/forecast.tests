@@ -1,7 +1,12 @@
+import random
+import ./calendar { Calendar, Weekday }
+import ./counter
 import ./helpers { details, march, shop_with, tag }
-import ./parcels { Shelf }
+import ./holding { Terms }
+import ./parcels { Details, Shelf, load }
+import ./returns
 import ./shelving { shelve }
-import ./timetable { Timetable }
+import ./timetable { Hours, Timetable }
 
 fn arrive(edit shop: Shop, size: ParcelSize, day: Int) -> Size {
   // Names that are only numbers look like no others, so size alone chooses the shelf.
@@ -102,4 +107,171 @@ test "what's accepted without counting on departures gets a shelf" (
   }
 
   expect not shop.shelves.any((name, _) => shop.has_room(name, :small))
+}
+
+// Ten busy days, up to Wednesday 10 March. Some parcels are overdue, and some are in overflow.
+fn random_shop(edit rng: random.Rng) -> Shop {
+  var shop = shop_with([])
+  for number in 0..rng.below(5) {
+    shop.set_shelf(tag("S{number}"), Shelf { room: 1 + rng.below(20), largest: any_size(edit rng) })
+  }
+
+  couriers = [tag("swift"), tag("kite"), tag("owl")]
+  for courier in couriers {
+    shop.set_courier(courier, Terms {
+      days: 1 + rng.below(7),
+      counting: :calendar,
+      counts_arrival_day: false,
+    })
+  }
+
+  // Setting these in another order shows that ties go by the order of the couriers.
+  for courier in couriers.reversed() {
+    var timetable = Timetable { at: Time { minutes: 240 * rng.below(6) }, share: 1 + rng.below(4) }
+    if rng.below(5) == 0 { timetable.days = Set.of([Weekday.all[rng.below(7)]]) }
+    if rng.below(5) == 0 { timetable.canceled.add(march(11 + rng.below(2))) }
+    shop.set_timetable(courier, timetable)
+  }
+
+  shop.set_hours(Hours { opens: Time { minutes: 200 * rng.below(4) } })
+  shop.set_calendar(Calendar { closed_weekdays: Set.of([Weekday.all[rng.below(7)]]) })
+  for day in 1..=10 {
+    for at, parcel in copy shop.parcels {
+      if parcel.is_held() and rng.below(2) == 0 { shop.collect(at, march(day)) }
+    }
+
+    for _ in 0..rng.below(12) {
+      number = shop.parcels.size
+      label = details("P{number}", any_size(edit rng), "{number}")
+      at = shop.receive(Details { ..label, courier: couriers[rng.below(3)] }, march(day))
+      if rng.below(6) > 0 { shelve(edit shop, at) }
+    }
+  }
+
+  shop
+}
+
+fn any_size(edit rng: random.Rng) -> ParcelSize {
+  [ParcelSize.small, :small, :medium, :large][rng.below(4)]
+}
+
+// The slow model plays the day on a copy of the shop, by the commands that the shopkeeper would
+// use. It shares only the learned chances and the weights of the mix with the plan.
+data Rehearsal { evening: Shop, shop: Shop, day: Date, brought: List<ParcelSize> = [] }
+
+fn Rehearsal.make_room(edit self, courier: Tag, now: Time) {
+  _ = returns.hand_over(edit @shop, courier, [], @day)
+  learned = pace.learn(@evening, march(10))
+  Hours { opens, closes } = @evening.opening_hours()
+  var passed = 0
+  for minute in opens.minutes..closes.minutes {
+    if minute < now.minutes { passed += 1 }
+  }
+
+  for size in ParcelSize.all {
+    chances = @evening.parcels
+      .filter(
+        parcel => parcel.is_held() and parcel.last_day >= @day and parcel.details.size == size
+      )
+      .map(
+        parcel => (parcel.details.code, learned.chance_of_leaving(@day, parcel, @evening.calendar))
+      )
+    var sum = 0.0
+    for (_, chance) in chances { sum += chance }
+
+    for rank, (code, _) in chances.sorted_by(((_, chance)) => -chance) {
+      if F64(rank + 1) > sum * F64(passed) / F64(closes.minutes - opens.minutes) { break }
+      at = @evening.find_held(code)
+      if @shop.parcels[at].is_held() { @shop.collect(at, @day) }
+    }
+  }
+}
+
+// Takes in the next parcel of the usual mix, unless it would go in overflow.
+fn Rehearsal.take_one(edit self) -> Bool {
+  next = usual_mix(@evening, march(10)).min_by(portion => {
+    F64(2 * @brought.count(size => size == portion.size) + 1) / F64(portion.weight)
+  }) else return false
+
+  if not @shop.shelves.any((name, _) => @shop.has_room(name, next.size)) { return false }
+  _ = arrive(edit @shop, next.size, @day.day)
+  @brought.push(next.size)
+  true
+}
+
+fn has_van(shop: Shop, courier: Tag, day: Date) -> Bool {
+  timetable = shop.timetable_of(courier)
+  shop.calendar.is_open(day)
+    and timetable.days.any(weekday => Int(weekday) + 1 == day.weekday())
+    and not timetable.canceled.has(day)
+}
+
+// All that `tomorrow` should print on 10 March, but for its last line.
+fn rehearse(evening: Shop) -> List<Text> {
+  day = march(if evening.calendar.is_open(march(11)) { 11 } else { 12 })
+  var vans = List<(Tag, Timetable)>()
+  for minutes in 0..24 * 60 {
+    for courier, _ in evening.couriers {
+      timetable = evening.timetable_of(courier)
+      if timetable.at.minutes == minutes and has_van(evening, courier, day) {
+        vans.push((courier, timetable))
+      }
+    }
+  }
+
+  var all_at_once = Rehearsal { evening, shop: evening, day }
+  for (courier, _) in vans { all_at_once.make_room(courier, vans[vans.size - 1].1.at) }
+
+  _ = counter.tidy(edit all_at_once.shop, day)
+  while all_at_once.take_one() {}
+
+  var played = Rehearsal { evening, shop: evening, day }, lines = List<Text>()
+  var shares = vans.sum(((_, timetable)) => timetable.share)
+  for (courier, timetable) in vans {
+    played.make_room(courier, timetable.at)
+    _ = counter.tidy(edit played.shop, day)
+    earlier = played.brought.size
+    left = all_at_once.brought.size - earlier
+    while (played.brought.size - earlier) * shares < left * timetable.share and played.take_one() {}
+
+    shares -= timetable.share
+    own = played.brought[earlier..]
+    sizes = ParcelSize.all.map(size => "{own.count(each => each == size)} {size}").join(", ")
+    returned = played.shop.parcels.count(parcel => parcel.place == :returned(day))
+    collected = played.shop.parcels.count(parcel => parcel.place == :collected(day))
+    lines.push(
+      "{timetable.at} {courier}: accept {own.size} (about {sizes}). "
+        + "Gone by then: {returned} returned, {collected} collected."
+    )
+  }
+
+  lines.insert(0, "{day_text(day)}: accept {count_text(played.brought.size)}.")
+  if day != march(11) {
+    lines.insert(0, "The shop is closed tomorrow, so accept none.")
+  }
+
+  for courier, _ in evening.couriers {
+    next = day.through(march(31)).first_where(later => has_van(evening, courier, later))
+    if next != day {
+      lines.push("{courier} next calls: {next.map(later => day_text(later)) else "never"}.")
+    }
+  }
+
+  spare =
+    played.shop.shelves.map((name, shelf) => shelf.room - load(played.shop.parcels, name)).sum()
+  if spare > 0 and not vans.is_empty() {
+    lines.push("After those, there's room for {spare} more if they're small.")
+  }
+
+  lines
+}
+
+test "the plan agrees with playing the day through on a copy of the shop" (seed: u64) {
+  set_time_limit(120s)
+  var rng = random.new(seed)
+  for _ in 0..5 {
+    shop = random_shop(edit rng)
+    printed = for_tomorrow(shop, march(10)).lines()
+    expect printed[..printed.size - 1].join("\n") == rehearse(shop).join("\n")
+  }
 }
