@@ -2,13 +2,15 @@
 import time { Date }
 import ./parcels { Parcel, ParcelSize, Place, Shelf, load }
 import ./shelving { size_rank }
-import ./shop { Shop }
+import ./shop { Shop, is_moved }
 import ./typed { Tag }
 
 // The spaces on a shelf that are taken by parcels now here, and by those that the vans will bring.
 pub data Usage { shelf: Shelf, held: Int, delivered: Int = 0 }
 
 fn Usage.free(self) -> Int { @shelf.room - @held - @delivered }
+
+fn Usage.fits(self, size: ParcelSize) -> Bool { @shelf.takes(size) and size.spaces <= @free() }
 
 // A parcel that a van is expected to bring, and where it would go.
 pub data Delivery { size: ParcelSize, shelf: Tag }
@@ -19,9 +21,28 @@ pub type Outlook {
   pub readonly parcels: List<Parcel>,
   pub readonly shelves: Map<Tag, Usage>,
 }
+  // What's on each shelf is counted rightly, and with what's delivered, is no more than it holds.
+  claim every name, usage in @shelves {
+    usage.held == load(@parcels, name) and usage.held + usage.delivered <= usage.shelf.room
+  }
+
+  claim every method { @day == old @day and @parcels.size == old @parcels.size }
+  claim every method {
+    every name: Tag { @shelves.get(name)?.shelf == (old @shelves).get(name)?.shelf }
+  }
+
+  claim every method except [deliver] {
+    every name: Tag {
+      @shelves.get(name)?.delivered == (old @shelves).get(name)?.delivered
+    }
+  }
 
 // The start of the day, when nothing has left yet.
 pub fn Outlook.new(shop: Shop, day: Date) -> Outlook {
+  claim result.day == day and result.parcels == shop.parcels.filter(parcel => parcel.is_held())
+  claim every name: Tag { result.shelves.get(name)?.shelf == shop.shelves.get(name) }
+  claim every _, usage in result.shelves { usage.delivered == 0 }
+
   here = shop.parcels.filter(parcel => parcel.is_held())
   var shelves = Map<Tag, Usage>()
   for name, shelf in shop.shelves { shelves[name] = Usage { shelf, held: load(here, name) } }
@@ -30,6 +51,9 @@ pub fn Outlook.new(shop: Shop, day: Date) -> Outlook {
 }
 
 fn Outlook.leave(edit self, at: Size, fate: Place) {
+  require at < @parcels.size and fate is :collected(_) | :returned(_)
+  claim is_moved(old @parcels, @parcels, at, fate)
+
   parcel = @parcels[at]
   if parcel.place is :shelf(name) and edit @shelves.get(name) is some(usage) {
     usage.held -= parcel.details.size.spaces
@@ -40,6 +64,14 @@ fn Outlook.leave(edit self, at: Size, fate: Place) {
 
 // This courier's van takes its own parcels that are due back.
 pub fn Outlook.send_back(edit self, courier: Tag) {
+  claim every at, was in old @parcels {
+    if was.is_held() and was.details.courier == courier and was.last_day < @day {
+      @parcels[at] == Parcel { ..was, place: :returned(@day) }
+    } else {
+      @parcels[at] == was
+    }
+  }
+
   for at in 0..@parcels.size {
     if @parcels[at].details.courier == courier and @parcels[at].is_due_back(@day) {
       @leave(at, :returned(@day))
@@ -49,11 +81,17 @@ pub fn Outlook.send_back(edit self, courier: Tag) {
 
 // The parcels at these positions are collected, if they haven't been already.
 pub fn Outlook.collect(edit self, positions: [Size]) {
+  claim every at, was in old @parcels {
+    @parcels[at] == if positions.has(at) { Parcel { ..was, place: :collected(@day) } } else { was }
+  }
+
   for at in positions { @leave(at, :collected(@day)) }
 }
 
 // Overflow takes what room it can, in the order that it was entered.
 pub fn Outlook.tidy(edit self) {
+  claim every at, was in old @parcels { @parcels[at] == was or is_shelved(was, @parcels[at]) }
+
   for at in 0..@parcels.size {
     size = @parcels[at].details.size
     if @parcels[at].waits_for_shelf(@day) and @best_shelf(size) is some(name) {
@@ -63,8 +101,25 @@ pub fn Outlook.tidy(edit self) {
   }
 }
 
+// The parcel has gone from overflow to a shelf.
+pub spec fn is_shelved(was: Parcel, now: Parcel) -> Bool {
+  was.place is :overflow and now.place is :shelf(_) and now == Parcel { ..was, place: now.place }
+}
+
 // Shelves a new parcel, or returns none if it would overflow.
 pub fn Outlook.deliver(edit self, size: ParcelSize) -> Delivery? {
+  claim @parcels == old @parcels
+  claim if result is some(delivery) {
+    delivery.size == size
+      and @shelves.get(delivery.shelf) is some(usage)
+      and usage.shelf.takes(size)
+  }
+
+  claim every name, was in old @shelves {
+    @shelves.get(name) is some(now)
+      and now.delivered == was.delivered + if result?.shelf == name { size.spaces } else { 0 }
+  }
+
   name = try @best_shelf(size)
   @shelves[name].delivered += size.spaces
   Delivery { size, shelf: name }
@@ -72,9 +127,14 @@ pub fn Outlook.deliver(edit self, size: ParcelSize) -> Delivery? {
 
 // Only size can count, since the names on tomorrow's parcels aren't known.
 fn Outlook.best_shelf(self, size: ParcelSize) -> Tag? {
+  claim if result is some(name) { @shelves.get(name) is some(usage) and usage.fits(size) }
+  claim if result is none {
+    every _, usage in @shelves { not usage.fits(size) }
+  }
+
   var best: Tag? = none, best_rank = (0, 0)
   for name, usage in @shelves {
-    if not usage.shelf.takes(size) or usage.free() < size.spaces { continue }
+    if not usage.fits(size) { continue }
     rank = size_rank(usage.shelf, usage.free(), size)
     if best is none or rank < best_rank {
       best = name
