@@ -1040,6 +1040,12 @@ test "a van and another entry at once act as if one came after the other" with s
   })
 }
 
+test "two changes to one van at once are both kept" with scenarios {
+  with_shop(() => {
+    check_concurrent("van swift mon", each("van swift --share 2", "no-van swift 2027-03-08"))
+  })
+}
+
 test "whatever fails, a van's pile is handed over whole or not at all" with scenarios {
   with_shop(() => {
     for code in ["p1", "p2"] { _ = output_of("arrive swift {code} small Ann") }

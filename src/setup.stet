@@ -93,6 +93,8 @@ pub fn set_courier(edit shop: Shop, name: Tag, options: CourierOptions) -> Text 
         or now.counts_arrival_day == was.counts_arrival_day)
   }
 
+  claim identical(shop.timetables, old shop.timetables)
+
   // A slip can't give the next arrival a long promise, and nothing else is refused.
   claim succeeds == (options.days <= 31 or options.long)
 
@@ -111,6 +113,7 @@ pub fn set_courier(edit shop: Shop, name: Tag, options: CourierOptions) -> Text 
 
 pub fn set_van(edit shop: Shop, courier: Tag, days: [Weekday], options: VanOptions) -> Text {
   claim succeeds == (old shop).couriers.has(courier)
+  claim shop.parcels == old shop.parcels
 
   // The settings that are named are saved, and the others are kept.
   claim if succeeds {
@@ -140,6 +143,7 @@ pub fn set_van(edit shop: Shop, courier: Tag, days: [Weekday], options: VanOptio
 
 pub fn cancel_call(edit shop: Shop, courier: Tag, day: Date, options: NoVanOptions) -> Text {
   claim succeeds == (old shop).couriers.has(courier)
+  claim shop.parcels == old shop.parcels
 
   // Only that van's call on that day changes.
   claim if succeeds {
@@ -169,6 +173,7 @@ pub fn cancel_call(edit shop: Shop, courier: Tag, day: Date, options: NoVanOptio
 
 pub fn set_hours(edit shop: Shop, opens: Time, closes: Time) -> Text {
   claim succeeds == (opens.minutes < closes.minutes)
+  claim shop.parcels == old shop.parcels
   claim if succeeds { shop.opening_hours() == Hours { opens, closes } }
 
   if closes.minutes <= opens.minutes { fail Mistake.closes_first }
