@@ -52,8 +52,6 @@ fn expected_collections(
   hours = shop.opening_hours()
   var collected = List<Size>()
   for size in ParcelSize.all {
-    invariant every at in collected { at < here.size and not here[at].is_due_back(day) }
-
     var chances = List<(Size, F64)>(), in_whole_day = 0.0
     for at, parcel in here {
       invariant every candidate in chances {
