@@ -57,8 +57,12 @@ assert "Anne Lee" in run("correct", "new", "--name", "Anne Lee")
 assert "collected NEW" in run("collect", "new")
 assert "| SHELF S" in run("put-back", "new")
 assert run("labels").count("| SHELF ") == SHELVES
-assert ": accept " in run("tomorrow")
-assert "5 parcels to return" in run("returns")
+assert "Open from 10:00" in run("hours", "10:00", "18:00")
+assert "at 16:00, share 2" in run("van", "swift", "--at", "16:00", "--share", "2")
+assert "No SWIFT van" in run("no-van", "swift", day(0))
+assert "16:00 SWIFT: accept " in run("tomorrow")
+piles = run("returns")
+assert "5 parcels to return" in piles and "SWIFT next calls: Tue 3 Jun 2025." in piles
 assert "5 parcels handed over" in run("hand-over", "swift")
 assert "Now held for longer" in run("close", day(-1))
 assert "Now held for longer" in run("closed-weekly", "sun")
