@@ -462,6 +462,16 @@ test "a file with a missing shelf or an early return is refused" with scenarios 
   })
 }
 
+test "a file with a wrong time, share or hours is refused" with scenarios {
+  with_shop(() => {
+    for entry in ["hours 10:00 18:00", "van swift --at 16:00 --share 2"] { _ = output_of(entry) }
+
+    (was, now) = each(("16:00", "24:00"), (`"share":2`, `"share":0`), ("18:00", "10:00"))
+    edit_by_hand(was, now)
+    expect refusal_of("tomorrow", 2).starts_with("parcels.json is damaged")
+  })
+}
+
 test "a file in which two parcels in the shop share a code is refused" with scenarios {
   with_shop(() => {
     _ = output_of("arrive swift p1 small Ann")
