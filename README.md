@@ -2,7 +2,7 @@
 
 `parcels` remembers where every parcel sits in a corner shop. It picks a shelf for each arrival,
 counts each courier's holding period, and prints shelf labels, the return pile for each van and how
-many parcels to accept tomorrow.
+many parcels to accept from each tomorrow.
 
 Build it with `stet release -o out/parcels`, and put the folder out/ on your PATH.
 
@@ -29,6 +29,16 @@ change. The rest keep their values, and `--no-count-arrival-day` undoes `--count
 A promise can't be taken back. So add `--long` to give a courier more than 31 days, or for a
 `closed-weekly` that puts off any parcel's last day by more than 31 days.
 
+Say when you're open, and when each van calls:
+
+    parcels hours 10:00 18:00                         # 08:00 to 20:00 until you do
+    parcels van kite mon wed fri --at 16:00 --share 2 # every day at 08:00, share 1, until you do
+    parcels no-van owl 2027-03-17                     # cancels one call, and --undo restores it
+
+A van's share, from 1 to 100, is its part of your room beside the other vans that call that day. Days
+that you give replace the list, and whatever you leave out keeps its value. No van calls on a closed
+day. None of this changes a last day or a pile, and `status` shows all of it.
+
 The shop is kept in parcels.json in the current folder, or wherever `--file` or PARCELS_FILE says.
 
 ## Every day
@@ -42,6 +52,15 @@ The shop is kept in parcels.json in the current folder, or wherever `--file` or 
     parcels tidy                                    # says what to move from overflow to a shelf
     parcels labels                                  # a label for each shelf, with what's on it
     parcels tomorrow                                # best run after closing
+
+`tomorrow` plays the next open day through, and gives each van its own number. A van can only use the
+room that there is when it calls, after its own and earlier vans' returns and the collections that
+are expected by then. If a van doesn't call today, `returns` says when it next does.
+
+    Wed 18 Mar 2026: accept 9 parcels.
+    08:00 SWIFT: accept 5 (about 4 small, 1 medium, 0 large). Gone by then: 1 returned, 0 collected.
+    16:00 KITE: accept 4 (about 3 small, 0 medium, 1 large). Gone by then: 3 returned, 2 collected.
+    OWL next calls: Thu 19 Mar 2026.
 
 If a van takes only part of its pile, name those parcels' codes after the courier. To catch up on an
 earlier day's entries, add `--on` and that date. An arrival that's more than 31 days before the latest
@@ -106,23 +125,44 @@ The proofs are about the record, from when the file has been read until it's wri
 - No parcel is recorded as returned on or before its last day. The day that's used for a pile or a
   hand-over is never later than the date read from the machine.
 
+**Vans and the plan for tomorrow**
+- `van` saves the settings that are named and keeps the others, and `no-van` changes just one day's
+  call. Neither changes another van, and each is refused just for an unknown courier. `courier`
+  changes no timetable.
+- `hours` saves the hours, and is refused just when closing isn't after opening.
+- None of those three changes a parcel, so none changes a last day or a pile.
+- A van's next call is the first later day that's open, is one of its days and isn't canceled. It's
+  `never` only if there's no such day.
+- The plan has just the vans that call on its day, in order of time.
+- Each parcel that a van is given has a shelf that takes its size. At each call, no shelf has more
+  than it holds, counting what's expected to be on it still and all that the vans have brought so far.
+- The plan counts on a return only if the parcel's last day has ended, and only from its own van's
+  call on. A parcel that's due back is never counted as collected.
+
 ## What's only tested
 - Which names count as the same or alike, and which ones `find` matches.
-- That a valid entry is accepted, apart from `courier`, `tidy` and a van's whole pile.
-- The defaults for a new shelf or courier, and that `remove-shelf` removes the shelf.
-- Choosing by size among equally good shelves, the order in which `tidy` works, learning how quickly
-  shelves empty, and the advice for tomorrow, which is an estimate.
+- That a valid entry is accepted, apart from `courier`, `van`, `no-van`, `hours`, `tidy` and a van's
+  whole pile.
+- The defaults for a new shelf, courier or van and for the hours, and that `remove-shelf` removes the
+  shelf.
+- Choosing by size among equally good shelves, the order in which `tidy` works, and learning how
+  quickly shelves empty.
+- The rest of the plan for tomorrow, which is an estimate: which day it's for, the order of vans that
+  tie, which collections are expected by each call, that overflow gets its room first, the shares and
+  the mix of sizes, and that a van isn't given fewer parcels than it should be.
 - Reading the machine's date and the command line, and all that's printed, including the text of
   labels, warnings and return lists.
 - Reading and saving the file, under simulated kills, power cuts, disk failures and two entries at
   once, and that a refused entry saves nothing.
 
 One test makes random entries, and compares the record, the shelf labels and the return lists with a
-plain diary after each.
+plain diary after each. Another makes random shops, and compares what `tomorrow` prints with playing
+the day through on a copy, by handing over, collecting, tidying and shelving.
 
 ## What's checked when the file is read
 In case it was edited by hand, the file is refused if it has an overfull shelf, a parcel on a shelf
-that's missing or too small, an early return, or two parcels in the shop with one code.
+that's missing or too small, an early return, or two parcels in the shop with one code. So
+is one with a time, a share or opening hours that the commands would refuse.
 
 Last days aren't counted again then. So if a last day, a parcel's terms or the closed days are edited
 by hand, a customer may get less than the whole period. Nor is a parcel's courier checked, and one

@@ -64,7 +64,7 @@ fn expected_collections(
       in_whole_day += chance
     }
 
-    // Dividing last keeps a whole answer from being rounded down to the one below.
+    // This divides last, since an inexact fraction could cost a parcel when it's rounded down.
     expected =
       in_whole_day * F64(hours.minutes_open_by(by_time)) / F64(hours.minutes_open_by(hours.closes))
     count = expected.floor().to_int(0, chances.size) else panic("no chance is above 1")

@@ -31,8 +31,8 @@ pub data CourierOptions {
 pub CourierOptions is cli.Cli { counting as "--counting" }
 
 pub data VanOptions {
-  at: Time?,      // when it calls; 08:00 until it's set
-  share: Share?,  // its share of the room, from 1 to 100; 1 until it's set
+  at: Time?,      // when it calls, which starts as 08:00
+  share: Share?,  // its share of the room, which starts as 1
 }
 
 pub VanOptions is cli.Cli { at as "--at HH:MM" }
