@@ -6,7 +6,7 @@ pub type Weekday = mon | tue | wed | thu | fri | sat | sun
 pub fn weekday_of(day: Date) -> Weekday { Weekday.all[day.weekday() - 1] }
 
 // The number that a Date gives its weekday.
-spec fn Weekday.number(self) -> Int {
+pub spec fn Weekday.number(self) -> Int {
   match self {
     :mon => 1
     :tue => 2

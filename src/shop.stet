@@ -142,6 +142,8 @@ pub fn Shop.timetable_of(self, courier: Tag) -> Timetable {
 }
 
 pub fn Shop.van_calls(self, courier: Tag, day: Date) -> Bool {
+  claim result == @timetable_of(courier).calls_on(@calendar, day)
+
   @timetable_of(courier).calls_on(@calendar, day)
 }
 

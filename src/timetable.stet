@@ -42,6 +42,12 @@ pub data Timetable {
 }
 
 pub fn Timetable.calls_on(self, calendar: Calendar, day: Date) -> Bool {
+  // The claims about next calls and the plan rest on this, so it's stated without `weekday_of`.
+  claim result
+    == (calendar.is_open(day)
+      and not @canceled.has(day)
+      and any usual in @days { usual.number() == day.weekday() })
+
   calendar.is_open(day) and @days.has(weekday_of(day)) and not @canceled.has(day)
 }
 
