@@ -1,10 +1,11 @@
 # Notes
 
 ## Open questions
-- **Should "There's no history yet, so nothing is expected to leave." be reworded?** It stays, as the
-  ticket asks, but it's now true only of collections. A van's returns are counted without any history.
-- **Does a van that's timed outside the opening hours call?** We take it that it does. Before opening,
-  no collections are counted on, and after closing, the whole day's are.
+- **What should `remove-courier` do while a customer can still collect one of its parcels?** The ticket
+  sends all its parcels back today, but rule 3 and SPEC.md let none go back before its last day has
+  ended, and rule 13 lets none stay behind. So the removal is refused until each has been collected,
+  corrected to another courier or is due back. Until then `tomorrow` still saves that courier a share,
+  except on days canceled by `no-van`.
 
 ## Rules that must always hold
 1. No parcel is lost: every parcel received is on exactly one shelf, in overflow, collected or
@@ -23,6 +24,8 @@
     have room for when it calls.
 12. `tomorrow` never counts on a return before the parcel's last day has ended and its own van has
     called.
+13. No parcel in the shop belongs to a courier that isn't on the list.
+14. Removing a courier changes no other courier's parcels, terms or timetable.
 
 ## Other rules
 - Codes, shelves and couriers ignore case and print in capitals. No shelf may be called overflow.
@@ -65,7 +68,14 @@
 - An arrival or a put-back needs no `--long` when the weekly closed days make its period very long,
   and `closed-weekly` only looks at parcels that are in the shop.
 - Arrivals, collections and returns can be entered on any day, even if it's closed or no van calls.
-- A parcel can't go back early, even if the courier recalls it or the customer refuses it.
+- A parcel can't go back early, even if the courier recalls it or is being removed, or the customer
+  refuses it.
+- `remove-courier` hands over the courier's pile today, whatever its timetable says, and forgets its
+  terms, timetable and canceled calls. Its past parcels stay on record. Added again, it's a new
+  courier, last in order, with the usual defaults.
+- A removal that's refused hands over nothing, and names the parcel that can be collected for longest.
+- `put-back` is refused while the parcel's courier isn't on the list, and doesn't take an earlier parcel
+  with that code instead. Once the courier is added again, the parcel comes back under its old terms.
 - A parcel can be collected after its last day, until it's handed to the van.
 - Today is the machine's local date. `--on` can't be later than that.
 - An arrival's date can't be corrected, only its last day. A parcel that was entered twice can only be
@@ -76,6 +86,8 @@
 - `find` shows a parcel that has left for 30 days, and after that only by its whole code.
 - A van calls on its days of the week, unless the shop is closed or that day's call is canceled. Until
   it's set, it calls every day at 08:00, with share 1. A share is from 1 to 100.
+- A van that's timed outside the opening hours still calls. Before opening, no collections are counted
+  on, and after closing, the whole day's are.
 - `van` replaces the days if any are given, and keeps whatever is left out, canceled calls included.
   `courier` changes none of it.
 - `no-van` takes any date, even a past one or one on which the van isn't due. Its `--undo` never adds
