@@ -253,6 +253,6 @@ fn call_text(call: Call) -> Text {
 
 fn pace_text(learned: Pace) -> Text {
   percent =
-    learned.daily_percent() else return "There's no history yet, so nothing is expected to leave."
+    learned.daily_percent() else return "There's no history yet, so no collections are expected."
   "Lately {percent}% of the parcels here leave each open day, going by {learned.departures()} that left."
 }

@@ -20,7 +20,7 @@ test "a new shop expects the sizes in equal numbers" {
     Tue 2 Mar 2027: accept 7 parcels.
     08:00 SWIFT: accept 7 (about 3 small, 2 medium, 2 large). Gone by then: 0 returned, 0 collected.
     After those, there's room for 1 more if they're small.
-    There's no history yet, so nothing is expected to leave.
+    There's no history yet, so no collections are expected.
 
     """
 }
@@ -79,7 +79,7 @@ test "if no van calls, nothing is accepted and no spare room is offered" {
   expect for_tomorrow(shop, march(1)) == """
     Tue 2 Mar 2027: accept 0 parcels.
     SWIFT next calls: Wed 3 Mar 2027.
-    There's no history yet, so nothing is expected to leave.
+    There's no history yet, so no collections are expected.
 
     """
 }

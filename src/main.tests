@@ -968,7 +968,27 @@ test "when the shop is closed tomorrow, the advice is for its next open day" wit
       The shop is closed tomorrow, so accept none.
       Wed 3 Mar 2027: accept 4 parcels.
       08:00 SWIFT: accept 4 (about 2 small, 1 medium, 1 large). Gone by then: 0 returned, 0 collected.
-      There's no history yet, so nothing is expected to leave.
+      There's no history yet, so no collections are expected.
+
+      """
+  })
+}
+
+test "a van that's timed after closing still calls" with scenarios {
+  with_shop(() => {
+    for entry in [
+      "remove-shelf b",
+      "shelf a --room 5",
+      "courier swift --days 7",
+      "van swift --at 21:00",
+    ] {
+      _ = output_of(entry)
+    }
+
+    expect output_of("--on 2026-03-02 tomorrow") == """
+      Tue 3 Mar 2026: accept 5 parcels.
+      21:00 SWIFT: accept 5 (about 5 small, 0 medium, 0 large). Gone by then: 0 returned, 0 collected.
+      There's no history yet, so no collections are expected.
 
       """
   })
