@@ -61,7 +61,7 @@ pub type Shop {
     if succeeds { keeps_whole_periods(old self, self) }
   }
 
-  // Every parcel has a van to go back in, since no courier is unknown or forgotten.
+  // Every parcel in the shop has a van to go back in, since its courier is on the list.
   claim every method {
     if all_have_a_courier(old self) { all_have_a_courier(self) }
   }
@@ -82,10 +82,12 @@ pub type Shop {
 
   // Each of the shop's settings is changed only by the methods for it.
   claim every method except [set_shelf, remove_shelf] { identical(@shelves, old @shelves) }
-  claim every method except [set_courier] { identical(@couriers, old @couriers) }
+  claim every method except [set_courier, remove_courier] { identical(@couriers, old @couriers) }
   claim every method except [set_calendar] { identical(@calendar, old @calendar) }
   claim every method except [set_hours] { @hours == old @hours }
-  claim every method except [set_timetable] { identical(@timetables, old @timetables) }
+  claim every method except [set_timetable, remove_courier] {
+    identical(@timetables, old @timetables)
+  }
 
 pub Shop is Json { is_saved = true }
 
@@ -94,6 +96,7 @@ pub type Refusal =
   | unknown_courier(Tag)
   | shelf_named_overflow
   | shelf_in_use(Tag)
+  | courier_in_use(courier: Tag, code: Tag, last_day: Date)
   | no_room(shelf: Tag, code: Tag)
   | already_here(Tag)
   | not_here(Tag)
@@ -131,6 +134,20 @@ pub fn Shop.set_courier(edit self, name: Tag, terms: Terms) {
   claim @parcels == old @parcels and @couriers.get(name) == terms
 
   @couriers[name] = terms
+}
+
+// Forgets a courier that has no parcel in the shop. Those that have left stay on record.
+pub fn Shop.remove_courier(edit self, name: Tag) {
+  claim @parcels == old @parcels
+
+  if not @couriers.has(name) { fail Refusal.unknown_courier(name) }
+  held = @parcels.filter(parcel => parcel.is_held() and parcel.details.courier == name)
+  if held.max_by(parcel => parcel.last_day) is some(longest) {
+    fail Refusal.courier_in_use(name, longest.details.code, longest.last_day)
+  }
+
+  @couriers.retain((other, _) => other != name)
+  @timetables.retain((other, _) => other != name)
 }
 
 pub fn Shop.terms_of(self, courier: Tag) -> Terms {
@@ -314,6 +331,8 @@ pub fn Shop.put_back(edit self, code: Tag) -> Size {
 
   @check_code_is_free(code)
   at = last_to_leave(code, @parcels) else fail Refusal.never_received(code)
+  courier = @parcels[at].details.courier
+  if not @couriers.has(courier) { fail Refusal.unknown_courier(courier) }
   last_day = recounted(@parcels[at], @calendar)
   @parcels[at] = Parcel { ..@parcels[at], last_day, place: :overflow }
   at
@@ -444,5 +463,7 @@ pub spec fn is_last_to_leave(code: Tag, parcels: [Parcel], at: Int) -> Bool {
 }
 
 spec fn all_have_a_courier(shop: Shop) -> Bool {
-  every parcel in shop.parcels { shop.couriers.has(parcel.details.courier) }
+  every parcel in shop.parcels {
+    if parcel.is_held() { shop.couriers.has(parcel.details.courier) }
+  }
 }

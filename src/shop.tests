@@ -111,3 +111,38 @@ test "of the parcels that have had a code, the latest is put back, under its own
   expect shop.put_back(tag("P1")) == 2
   expect shop.parcels == [was[0], was[1], Parcel { ..was[2], place: :overflow }]
 }
+
+test "a courier can't be removed while it has a parcel on a shelf or in overflow" {
+  var shop = shop_with_a_parcel()
+  later = shop.receive(details("P2"), march(3))
+  expect shop.remove_courier(tag("kite")) fails :unknown_courier(_)
+  shop.collect(each(0, later), march(3))
+  expect shop.remove_courier(tag("swift")) fails :courier_in_use(_, _, _)
+}
+
+test "a removed courier loses its terms and timetable, and the others keep theirs in order" {
+  var shop = shop_with_a_parcel()
+  shop.collect(0, march(2))
+  timetable = Timetable { share: 2, canceled: Set.of([march(9)]) }
+  for courier in [tag("swift"), tag("kite"), tag("owl")] {
+    shop.set_courier(courier, twenty_open_days)
+    shop.set_timetable(courier, timetable)
+  }
+
+  shop.remove_courier(tag("swift"))
+  expect shop.couriers.keys() == [tag("kite"), tag("owl")]
+  expect shop.timetables == Map.of_pairs([(tag("kite"), timetable), (tag("owl"), timetable)])
+}
+
+test "a removed courier's parcel isn't put back, nor another in its place, until it's added again" {
+  var shop = shop_with_a_parcel()
+  shop.collect(0, march(2))
+  shop.set_courier(tag("kite"), twenty_open_days)
+  at = shop.receive(Details { ..details("P1"), courier: tag("kite") }, march(3))
+  was = shop.parcels[at]
+  shop.collect(at, march(3))
+  shop.remove_courier(tag("kite"))
+  expect shop.put_back(tag("P1")) fails :unknown_courier(_)
+  shop.set_courier(tag("kite"), Terms { ..twenty_open_days, days: 30 })
+  expect shop.put_back(tag("P1")) == at and shop.parcels[at] == was
+}

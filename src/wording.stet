@@ -57,6 +57,7 @@ pub fn refusal_text(refusal: Refusal) -> Text {
     :unknown_courier(name) => "there's no courier {name}"
     :shelf_named_overflow => "a shelf can't be called overflow"
     :shelf_in_use(name) => "shelf {name} has parcels that would no longer fit, so move them first"
+    :courier_in_use(courier, code, last_day) => "{courier} can't be removed yet: {code} can be collected until the end of {day_text(last_day)}"
     :no_room(shelf, code) => "{code} doesn't fit on shelf {shelf}"
     :already_here(code) => "{code} is already in the shop"
     :not_here(code) => "there's no parcel {code} in the shop"
