@@ -37,6 +37,7 @@ type Command =
   | shelf(name: Tag, ShelfOptions)  // add a shelf, or change one
   | remove_shelf(name: Tag)  // remove an empty shelf
   | courier(name: Tag, CourierOptions)  // add a courier, or change its terms for new parcels
+  | remove_courier(name: Tag)  // give a courier's van its last pile, and take it off the list
   // set the days of the week when a courier's van calls, its time or its share
   | van(courier: Tag, days: List<Weekday>, VanOptions)
   | no_van(courier: Tag, day: Date, NoVanOptions)  // cancel one day's call
@@ -77,6 +78,8 @@ fn run(command: Command, file: Path, today: Date) -> Text {
       may_start: true,
       (edit shop) => setup.set_courier(edit shop, name, options),
     )
+    :remove_courier(name) =>
+      storage.change(file, (edit shop) => returns.remove_courier(edit shop, name, today))
     :van(courier, days, options) =>
       storage.change(file, (edit shop) => setup.set_van(edit shop, courier, days, options))
     :no_van(courier, day, options) =>

@@ -77,6 +77,14 @@ pub fn hand_over(edit shop: Shop, courier: Tag, codes: [Tag], today: Date) -> Te
     + tidy_hint(shop, today)
 }
 
+// Records the van's last visit. A parcel that can still be collected isn't on the pile, so it stays
+// in the shop, and the whole entry is refused.
+pub fn remove_courier(edit shop: Shop, courier: Tag, today: Date) -> Text {
+  last_visit = hand_over(edit shop, courier, [], today)
+  shop.remove_courier(courier)
+  "{last_visit}Courier {courier} is removed.\n"
+}
+
 // Just the courier's parcels that were past their last day have gone, and nothing else has changed.
 spec fn pile_has_left(was: [Parcel], now: [Parcel], courier: Tag, today: Date) -> Bool {
   now.size == was.size and every at, parcel in was {
