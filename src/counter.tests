@@ -31,6 +31,7 @@ type Step =
   | reopen(DaysAhead)
   | close_wednesdays(Bool)
   | set_terms(Van, FewDays)
+  | remove_van(Van)
   | resize(Code, ParcelSize)
   | rename(Code, Customer)
   | recode(Code, Code)
@@ -143,7 +144,7 @@ fn Diary.place_afresh(edit self, at: Int, shop: Shop) {
 fn Diary.follow(edit self, step: Step, shop: Shop) -> ()? {
   match step {
     :arrive(code, van, size, customer) => {
-      if @held(code) is not none { return none }
+      if @held(code) is not none or not @days.has(van) { return none }
       @entries.push(Entry {
         code,
         van,
@@ -161,8 +162,11 @@ fn Diary.follow(edit self, step: Step, shop: Shop) -> ()? {
       at = try @held(code)
       @entries[at].gone = :collected(date_of(@today))
     }
-    :hand_over(van) => for at in 0..@entries.size {
-      if @is_due(@entries[at], van) { @entries[at].gone = :returned(date_of(@today)) }
+    :hand_over(van) => {
+      if not @days.has(van) { return none }
+      for at in 0..@entries.size {
+        if @is_due(@entries[at], van) { @entries[at].gone = :returned(date_of(@today)) }
+      }
     }
     :hand_over_one(van, code) => {
       at = try @held(code)
@@ -172,6 +176,7 @@ fn Diary.follow(edit self, step: Step, shop: Shop) -> ()? {
     :put_back(code) => {
       if @held(code) is not none { return none }
       at = try @last_to_leave(code)
+      if not @days.has(@entries[at].van) { return none }
       @entries[at].gone = none
       @place_afresh(at, shop)
     }
@@ -188,6 +193,16 @@ fn Diary.follow(edit self, step: Step, shop: Shop) -> ()? {
       @is_closed_wednesdays = is_closed
     }
     :set_terms(van, days) => @days[van] = days
+    :remove_van(van) => {
+      is_awaited =
+        @entries.any(entry => entry.van == van and entry.gone is none and entry.promised >= @today)
+      if is_awaited or not @days.has(van) { return none }
+      for edit entry in @entries {
+        if entry.van == van and entry.gone is none { entry.gone = :returned(date_of(@today)) }
+      }
+
+      @days.retain((other, _) => other != van)
+    }
     :resize(code, size) => {
       at = try @held(code)
       @entries[at].size = size
@@ -205,7 +220,7 @@ fn Diary.follow(edit self, step: Step, shop: Shop) -> ()? {
     :change_van(code, van) => {
       at = try @held(code)
       if van != @entries[at].van {
-        @entries[at] = Entry { ..@entries[at], van, days: @days[van] }
+        @entries[at] = Entry { ..@entries[at], van, days: try @days.get(van) }
       }
     }
     :hold_until(code, ahead) => {
@@ -278,6 +293,7 @@ fn enter(edit shop: Shop, step: Step, today: Int) -> Text {
       shop.set_courier(tag(van.name), terms_for(van, days))
       ""
     }
+    :remove_van(van) => returns.remove_courier(edit shop, tag(van.name), date_of(today))
     :resize(code, size) => mend(edit shop, code, size: size)
     :rename(code, customer) => mend(edit shop, code, name: Name.read(customer.name))
     :recode(code, right) => mend(edit shop, code, code: tag(right.name))
@@ -296,6 +312,8 @@ fn after_entry(take shop: Shop, step: Step, today: Int) -> Shop? {
 }
 
 fn expect_agreement(shop: Shop, diary: Diary) {
+  expect shop.couriers.map((name, terms) => (name, terms))
+    == diary.days.map((van, days) => (tag(van.name), terms_for(van, FewDays(days))))
   expect shop.parcels.size == diary.entries.size
   for at, entry in diary.entries {
     expect shop.parcels[at] == Parcel {
@@ -319,7 +337,7 @@ fn expect_agreement(shop: Shop, diary: Diary) {
     printed_code = " {tag(code.name)} "
     entry = diary.held(code).map(at => diary.entries[at])
     expect printed_labels.count(printed_code) == if entry is none { 0 } else { 1 }
-    for van in Van.all {
+    for van, _ in diary.days {
       pile = returns.list_piles(shop, tag(van.name), date_of(diary.today))
       expect pile.count(printed_code)
         == if entry is some(held) and diary.is_due(held, van) { 1 } else { 0 }
@@ -368,9 +386,9 @@ test "the record, the labels and the return lists agree with a diary" (
 
   for van in Van.all { shop.set_courier(tag(van.name), terms_for(van, 2)) }
 
-  // The nights at the end bring whatever is left onto a return list.
+  // The nights at the end bring whatever is left onto a return list, for SWIFT's last visit.
   start: List<Step> = if starts_busy { busy_start } else { [] }
-  for step in start + steps + List.filled(4, Step.night) {
+  for step in start + steps + List.filled(4, Step.night) + [Step.remove_van(:swift)] {
     saved = after_entry(shop, step, diary.today)
     is_accepted = saved is not none
     if saved is some(changed) { shop = changed }

@@ -1222,6 +1222,28 @@ test "whatever fails, a van's pile is handed over whole or not at all" with scen
   })
 }
 
+test "a removal and another entry at once act as if one came after the other" with scenarios {
+  set_time_limit(120s)
+  with_shop(() => {
+    for code in ["p1", "p2"] { _ = output_of("arrive swift {code} small Ann") }
+
+    _ = output_of("collect p2")
+    go_to(march(5))
+    check_concurrent(
+      "remove-courier swift",
+      each("arrive swift p3 small Bo", "put-back p2", "close 2027-03-04", "van swift mon"),
+    )
+  })
+}
+
+test "whatever fails, a courier goes with its parcels or not at all" with scenarios {
+  with_shop(() => {
+    _ = output_of("arrive swift p1 small Ann")
+    go_to(march(5))
+    check_all_or_nothing("remove-courier swift", reads: ["status"])
+  })
+}
+
 test "two entries that start a shop at once are both kept" with scenarios {
   scenarios.run(
     main,

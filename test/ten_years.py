@@ -10,9 +10,9 @@ TODAY = datetime.date(2025, 6, 2)
 DAYS, PER_DAY, SHELVES = 3650, 50, 40
 
 
-def run(*arguments):
+def run(*arguments, on=TODAY):
     start = time.monotonic()
-    command = [os.environ["PROGRAM"], "--on", str(TODAY), *arguments]
+    command = [os.environ["PROGRAM"], "--on", str(on), *arguments]
     output = subprocess.run(command, check=True, stdout=subprocess.PIPE, text=True).stdout
     print(f"{time.monotonic() - start:5.2f} s  {' '.join(arguments)}")
     return output
@@ -69,3 +69,5 @@ assert "Now held for longer" in run("closed-weekly", "sun")
 assert "8 calendar days" in run("courier", "swift", "--days", "8")
 assert "21 spaces" in run("shelf", "S0", "--room", "21")
 assert f"Received {DAYS * PER_DAY + 1}:" in run("status")
+assert "Courier SWIFT is removed." in run("remove-courier", "swift", on=day(-30))
+assert f"Received {DAYS * PER_DAY + 1}: 0 on shelves, 0 in overflow," in run("status")
