@@ -3,7 +3,7 @@ import time { Date }
 import unicode
 import ./counter { tidy_hint }
 import ./parcels { Parcel, named_are_moved }
-import ./shop { Shop, keeps_whole_periods }
+import ./shop { Shop, is_forgotten, keeps_whole_periods }
 import ./typed { Tag }
 import ./wording { count_text, day_text, next_call_text, place_text }
 
@@ -80,6 +80,30 @@ pub fn hand_over(edit shop: Shop, courier: Tag, codes: [Tag], today: Date) -> Te
 // Records the van's last visit. A parcel that can still be collected isn't on the pile, so it stays
 // in the shop, and the whole entry is refused.
 pub fn remove_courier(edit shop: Shop, courier: Tag, today: Date) -> Text {
+  // It's refused just for an unknown courier, or while a customer can still collect from it.
+  claim succeeds
+    == ((old shop).couriers.has(courier) and not any parcel in old shop.parcels {
+      parcel.is_held() and parcel.details.courier == courier and parcel.last_day >= today
+    })
+
+  // All that it had in the shop goes back today, and no other parcel changes.
+  claim if succeeds {
+    shop.parcels.size == old shop.parcels.size and every at, was in old shop.parcels {
+      if was.is_held() and was.details.courier == courier {
+        shop.parcels[at] == Parcel { ..was, place: :returned(today) }
+      } else {
+        shop.parcels[at] == was
+      }
+    }
+  }
+
+  claim if succeeds { is_forgotten(old shop, shop, courier) }
+
+  // No customer who comes by the day that they were promised finds that their parcel has gone.
+  claim every at, was in old shop.parcels {
+    if was.last_day >= today { shop.parcels[at] == was }
+  }
+
   last_visit = hand_over(edit shop, courier, [], today)
   shop.remove_courier(courier)
   "{last_visit}Courier {courier} is removed.\n"

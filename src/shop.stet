@@ -139,6 +139,11 @@ pub fn Shop.set_courier(edit self, name: Tag, terms: Terms) {
 // Forgets a courier that has no parcel in the shop. Those that have left stay on record.
 pub fn Shop.remove_courier(edit self, name: Tag) {
   claim @parcels == old @parcels
+  claim succeeds
+    == ((old @couriers).has(name)
+      and not any parcel in @parcels { parcel.is_held() and parcel.details.courier == name })
+
+  claim if succeeds { is_forgotten(old self, self, name) }
 
   if not @couriers.has(name) { fail Refusal.unknown_courier(name) }
   held = @parcels.filter(parcel => parcel.is_held() and parcel.details.courier == name)
@@ -462,7 +467,17 @@ pub spec fn is_last_to_leave(code: Tag, parcels: [Parcel], at: Int) -> Bool {
     }
 }
 
-spec fn all_have_a_courier(shop: Shop) -> Bool {
+// This courier has no terms or timetable any more, and every other has what it had.
+pub spec fn is_forgotten(was: Shop, now: Shop, courier: Tag) -> Bool {
+  not now.couriers.has(courier) and not now.timetables.has(courier) and every other: Tag {
+    if other != courier {
+      now.couriers.get(other) == was.couriers.get(other)
+        and now.timetables.get(other) == was.timetables.get(other)
+    }
+  }
+}
+
+pub spec fn all_have_a_courier(shop: Shop) -> Bool {
   every parcel in shop.parcels {
     if parcel.is_held() { shop.couriers.has(parcel.details.courier) }
   }

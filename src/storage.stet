@@ -2,7 +2,7 @@
 import io
 import json
 import ./parcels { codes_are_distinct, shared_code }
-import ./shop { Shop, keeps_whole_periods }
+import ./shop { Shop, all_have_a_courier, keeps_whole_periods }
 import ./typed { Tag }
 
 pub type Unusable = missing | damaged(json.Error) | shared_code(Tag)
@@ -40,6 +40,7 @@ fn make<E>(edit shop: Shop, entry: pure fn(edit Shop) -> Text fails E) -> Text {
 
   claim if succeeds and codes_are_distinct(old shop.parcels) { codes_are_distinct(shop.parcels) }
   claim if succeeds { keeps_whole_periods(old shop, shop) }
+  claim if succeeds and all_have_a_courier(old shop) { all_have_a_courier(shop) }
 
   entry(edit shop)
 }
