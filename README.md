@@ -39,6 +39,15 @@ A van's share, from 1 to 100, is its part of your room beside the other vans tha
 that you give replace the list, and whatever you leave out keeps its value. No van calls on a closed
 day. None of this changes a last day or a pile, and `status` shows all of it.
 
+To stop working with a courier, or to drop a name that you mistyped:
+
+    parcels remove-courier owl                        # its van's last visit, which takes its parcels
+
+That's refused while a customer can still collect one of its parcels, and says until when. Wait until
+they're collected or due back, or for a mistyped name, `correct` them to the right `--courier` first.
+Its past parcels stay on record, but can't be put back until you add it again. It's then a new courier,
+last in order, with the usual defaults.
+
 The shop is kept in parcels.json in the current folder, or wherever `--file` or PARCELS_FILE says.
 
 ## Every day
@@ -90,6 +99,12 @@ The proofs are about the record, from when the file has been read until it's wri
 - `shelf` and `courier` save the settings that are named. An existing one keeps its other settings,
   and no other shelf or courier changes.
 - `courier` is refused just when `--days` is over 31 and there's no `--long`.
+- No command leaves a parcel in the shop whose courier isn't on the list, unless the file already
+  had one.
+- `remove-courier` is refused just for an unknown courier, or one with a parcel in the shop whose last
+  day hasn't ended. Otherwise all its parcels in the shop are returned that day, and its terms,
+  timetable and canceled calls are gone. No other parcel changes, nor another courier's terms or
+  timetable.
 
 **Where parcels are**
 - Every parcel in the record is in exactly one place: on a shelf that exists, in overflow, collected
@@ -141,8 +156,9 @@ The proofs are about the record, from when the file has been read until it's wri
 
 ## What's only tested
 - Which names count as the same or alike, and which ones `find` matches.
-- That a valid entry is accepted, apart from `courier`, `van`, `no-van`, `hours`, `tidy` and a van's
-  whole pile.
+- That a valid entry is accepted, apart from `courier`, `remove-courier`, `van`, `no-van`, `hours`,
+  `tidy` and a van's whole pile.
+- The order of the couriers after one is removed or added again.
 - The defaults for a new shelf, courier or van and for the hours, and that `remove-shelf` removes the
   shelf.
 - Choosing by size among equally good shelves, the order in which `tidy` works, and learning how
