@@ -93,14 +93,14 @@ still be taken for a surname.
 nothing, 2 for a wrong command line or a file that can't be used, and 3 if the output was lost.
 
 ## What's proved
-The proofs are about the record, from when the file has been read until it's written again.
+The proofs are about the record, from when the file has been read until it's written again. They
+assume that the file hasn't been edited by hand. With `--on`, "today" means that day.
 
 **Shelves and couriers**
 - `shelf` and `courier` save the settings that are named. An existing one keeps its other settings,
   and no other shelf or courier changes.
 - `courier` is refused just when `--days` is over 31 and there's no `--long`.
-- No command leaves a parcel in the shop whose courier isn't on the list, unless the file already
-  had one.
+- No command leaves a parcel in the shop whose courier isn't on the list.
 - `remove-courier` is refused just for an unknown courier, or one with a parcel in the shop whose last
   day hasn't ended. Otherwise all its parcels in the shop are returned that day, and its terms,
   timetable and canceled calls are gone. No other parcel changes, nor another courier's terms or
@@ -112,11 +112,9 @@ The proofs are about the record, from when the file has been read until it's wri
 - No shelf has more than it holds, or a parcel that's too big for it.
 - A parcel that arrives, is put back, or is corrected to a size that doesn't fit on its shelf goes in
   overflow only if no shelf has room. It goes beside a lookalike only if every shelf with room has
-  one, and every parcel on a shelf is compared.
-- `tidy` chooses shelves in the same way, and moves only what's in overflow and not due back. It
-  leaves none of those there while a shelf has room for it.
-- If a shelf with room and no lookalike has the same customer's parcels, a parcel that's shelved in
-  any of those ways is put on a shelf with that customer's parcels.
+  one. It joins its customer's other parcels if one of their shelves has room and no lookalike.
+- `tidy` chooses shelves in the same way, and moves only parcels that are in overflow and not due
+  back. Any of those that it leaves behind fits on no shelf.
 - `arrive`, `collect`, `move`, `correct`, `put-back` and a `hand-over` of named parcels change no other
   parcel. A corrected parcel stays where it is as long as it fits.
 - `put-back` takes the parcel with that code that left on the latest day, and in a tie, the one whose
@@ -125,11 +123,11 @@ The proofs are about the record, from when the file has been read until it's wri
 **Holding periods**
 - After every command, each parcel in the shop has every day that its terms give, and its last day is
   one on which the shop is open. No command brings a last day forward.
-- The last day that's worked out on arrival, after a change to the closed days or for a put-back is
-  the earliest that those rules allow.
+- An arrival, a put-back or a change to the closed days holds a parcel no longer than that requires.
 - Without `--long`, neither a correction nor `closed-weekly` adds more than 31 days to a last day.
 - Without `--long`, no arrival is dated more than 31 days before another that's already on record.
-- A parcel gets its courier's terms when it arrives, and keeps them unless its courier is corrected.
+- A parcel gets the terms that its courier has when you enter it, even if `--on` dates it before they
+  changed. It keeps them unless its courier is corrected.
 - `close`, `reopen` and `closed-weekly` change just the days that they name. A day that was closed,
   from a parcel's arrival up to today, stays closed when the weekly closed days change.
 
@@ -145,12 +143,15 @@ The proofs are about the record, from when the file has been read until it's wri
   call. Neither changes another van, and each is refused just for an unknown courier. `courier`
   changes no timetable.
 - `hours` saves the hours, and is refused just when closing isn't after opening.
-- None of those three changes a parcel, so none changes a last day or a pile.
+- `van`, `no-van` and `hours` change no parcel, so they change no last day or pile.
 - A van's next call is the first later day that's open, is one of its days and isn't canceled. It's
   `never` only if there's no such day.
-- The plan has just the vans that call on its day, in order of time.
-- Each parcel that a van is given has a shelf that takes its size. At each call, no shelf has more
-  than it holds, counting what's expected to be on it still and all that the vans have brought so far.
+- The plan has every van that calls on its day, in order of time, and none whose timetable rules that
+  day out.
+- There's a way to shelve all that each van is given, beside what's expected to be on the shelves when
+  it calls, with no shelf overfull or given a parcel that's too big. It isn't proved that `tidy` and
+  `arrive` choose those shelves, and they may not: they also go by names, and by the order in which
+  parcels are entered. So a parcel that the plan accepts can still end up in overflow.
 - The plan counts on a return only if the parcel's last day has ended, and only from its own van's
   call on. A parcel that's due back is never counted as collected.
 
@@ -158,14 +159,16 @@ The proofs are about the record, from when the file has been read until it's wri
 - Which names count as the same or alike, and which ones `find` matches.
 - That a valid entry is accepted, apart from `courier`, `remove-courier`, `van`, `no-van`, `hours`,
   `tidy` and a van's whole pile.
-- The order of the couriers after one is removed or added again.
+- That `status`, `returns` and `tomorrow` leave out a removed courier, and the order of the couriers
+  after one is removed or added again.
 - The defaults for a new shelf, courier or van and for the hours, and that `remove-shelf` removes the
   shelf.
 - Choosing by size among equally good shelves, the order in which `tidy` works, and learning how
   quickly shelves empty.
-- The rest of the plan for tomorrow, which is an estimate: which day it's for, the order of vans that
-  tie, which collections are expected by each call, that overflow gets its room first, the shares and
-  the mix of sizes, and that a van isn't given fewer parcels than it should be.
+- The rest of the plan for tomorrow, which is an estimate: which day it's for, that each van is in it
+  only once, the order of vans that tie, which collections are expected by each call, that overflow
+  gets its room first, the shares and the mix of sizes, and that a van isn't given fewer parcels than
+  it should be.
 - Reading the machine's date and the command line, and all that's printed, including the text of
   labels, warnings and return lists.
 - Reading and saving the file, under simulated kills, power cuts, disk failures and two entries at
@@ -173,7 +176,8 @@ The proofs are about the record, from when the file has been read until it's wri
 
 One test makes random entries, and compares the record, the shelf labels and the return lists with a
 plain diary after each. Another makes random shops, and compares what `tomorrow` prints with playing
-the day through on a copy, by handing over, collecting, tidying and shelving.
+the day through on a copy, by handing over, collecting, tidying and shelving. Its shops have no
+lookalikes, and no customer with two parcels.
 
 ## What's checked when the file is read
 In case it was edited by hand, the file is refused if it has an overfull shelf, a parcel on a shelf
