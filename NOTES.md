@@ -1,11 +1,7 @@
 # Notes
 
 ## Open questions
-- **What should `remove-courier` do while a customer can still collect one of its parcels?** The ticket
-  sends all its parcels back today, but rule 3 and SPEC.md let none go back before its last day has
-  ended, and rule 13 lets none stay behind. So the removal is refused until each has been collected,
-  corrected to another courier or is due back. Until then `tomorrow` still saves that courier a share,
-  except on days canceled by `no-van`.
+None.
 
 ## Rules that must always hold
 1. No parcel is lost: every parcel received is on exactly one shelf, in overflow, collected or
@@ -73,6 +69,8 @@
 - `remove-courier` hands over the courier's pile today, whatever its timetable says, and forgets its
   terms, timetable and canceled calls. Its past parcels stay on record. Added again, it's a new
   courier, last in order, with the usual defaults.
+- `remove-courier` waits until no customer can still collect one of that courier's parcels. Until then
+  `tomorrow` still saves the courier a share, except on days canceled by `no-van`.
 - A removal that's refused hands over nothing, and names the parcel that can be collected for longest.
 - `put-back` is refused while the parcel's courier isn't on the list, and doesn't take an earlier parcel
   with that code instead. Once the courier is added again, the parcel comes back under its old terms.
