@@ -1036,6 +1036,39 @@ test "after a closed day, the vans come in order of time" with scenarios {
   })
 }
 
+test "a van isn't given the room that tidy will use to join a customer or avoid a lookalike"
+    with scenarios {
+  with_shop(() => {
+    (room_a, room_b, shelf, first, second) =
+      each((2, 3, "b", "Ann Lee", "Ann Lee"), (3, 2, "a", "Ann Smith", "Jo Smyth"))
+    for entry in [
+      "shelf a --room {room_a}",
+      "shelf b --room {room_b} --largest medium",
+      "arrive swift p1 small 'Raj Patel'",
+      "arrive swift p2 small 'Bo Hardy'",
+      "arrive swift p4 medium 'Max Webb'",
+      "collect p1 p2 p4",
+      "arrive swift p3 small '{first}'",
+      "move p3 {shelf}",
+      "arrive swift p5 small '{second}'",
+      "move p5 overflow",
+    ] {
+      _ = output_of("--on 2026-03-02 {entry}")
+    }
+
+    advice = """
+      Tue 3 Mar 2026: accept 1 parcel.
+      08:00 SWIFT: accept 1 (about 1 small, 0 medium, 0 large). Gone by then: 0 returned, 0 collected.
+      After those, there's room for 2 more if they're small.
+      There's no history yet, so no collections are expected.
+
+      """
+    expect output_of("--on 2026-03-02 tomorrow") == advice
+    expect output_of("--on 2026-03-02 tidy") == "Move P5 ({second}) to shelf B.\n"
+    expect output_of("--on 2026-03-02 tomorrow") == advice
+  })
+}
+
 // It's Tuesday 17 March 2026, when OWL's van doesn't call. OWL's and KITE's parcels are due back,
 // SWIFT's aren't, and SWFIT was a slip.
 fn with_four_couriers(scene: fn()) {
