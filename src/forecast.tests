@@ -109,6 +109,9 @@ test "what's accepted without counting on departures gets a shelf" (
   expect not shop.shelves.any((name, _) => shop.has_room(name, :small))
 }
 
+// Some are one customer, and some look alike.
+const regulars: List<Text> = ["Ann Lee", "LEE, ANN", "Tom Lea", "Ann Smith", "Jo Smyth", "Bo Hardy"]
+
 // Ten busy days, up to Wednesday 10 March. Some parcels are overdue, and some are in overflow.
 fn random_shop(edit rng: random.Rng) -> Shop {
   var shop = shop_with([])
@@ -142,7 +145,8 @@ fn random_shop(edit rng: random.Rng) -> Shop {
 
     for _ in 0..rng.below(12) {
       number = shop.parcels.size
-      label = details("P{number}", any_size(edit rng), "{number}")
+      customer = if rng.below(4) == 0 { "{number}" } else { regulars[rng.below(regulars.size)] }
+      label = details("P{number}", any_size(edit rng), customer)
       at = shop.receive(Details { ..label, courier: couriers[rng.below(3)] }, march(day))
       if rng.below(6) > 0 { shelve(edit shop, at) }
     }
@@ -179,7 +183,9 @@ fn Rehearsal.make_room(edit self, courier: Tag, now: Time) {
     var sum = 0.0
     for (_, chance) in chances { sum += chance }
 
-    for rank, (code, _) in chances.sorted_by(((_, chance)) => -chance) {
+    // Of those that are equally likely, the one entered first goes first.
+    in_turn = chances.sorted_by(((code, chance)) => (-chance, @evening.find_held(code)))
+    for rank, (code, _) in in_turn {
       if F64(rank + 1) > sum * F64(passed) / F64(closes.minutes - opens.minutes) { break }
       at = @evening.find_held(code)
       if @shop.parcels[at].is_held() { @shop.collect(at, @day) }

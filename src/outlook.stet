@@ -1,7 +1,8 @@
 // The shelves as they're expected to be, partway through a day that's being played through.
 import time { Date }
+import ./names { NameKey, key_of }
 import ./parcels { Parcel, ParcelSize, Place, Shelf, load }
-import ./shelving { size_rank }
+import ./shelving { holds_customer, holds_lookalike, size_rank }
 import ./shop { Shop, is_moved }
 import ./typed { Tag }
 
@@ -93,12 +94,39 @@ pub fn Outlook.tidy(edit self) {
   claim every at, was in old @parcels { @parcels[at] == was or is_shelved(was, @parcels[at]) }
 
   for at in 0..@parcels.size {
+    if not @parcels[at].waits_for_shelf(@day) { continue }
     size = @parcels[at].details.size
-    if @parcels[at].waits_for_shelf(@day) and @best_shelf(size) is some(name) {
+    if @shelf_for(size, key_of(@parcels[at].details.customer.spelling)) is some(name) {
       @shelves[name].held += size.spaces
       @parcels[at].place = :shelf(name)
     }
   }
+}
+
+// Where the `tidy` command would put a parcel, if the shelves were as they're expected to be.
+fn Outlook.shelf_for(self, size: ParcelSize, customer: NameKey) -> Tag? {
+  claim if result is some(name) { @shelves.get(name) is some(usage) and usage.fits(size) }
+  claim if result is none {
+    every _, usage in @shelves { not usage.fits(size) }
+  }
+
+  // It goes beside a lookalike only if every shelf with room has one.
+  claim if result is some(chosen) and holds_lookalike(@parcels, chosen, customer) {
+    every name, usage in @shelves {
+      if usage.fits(size) { holds_lookalike(@parcels, name, customer) }
+    }
+  }
+
+  // It joins its customer's other parcels if their shelf has room and no lookalike.
+  claim if result is some(chosen) and not holds_customer(@parcels, chosen, customer) {
+    every name, usage in @shelves {
+      if usage.fits(size) and holds_customer(@parcels, name, customer) {
+        holds_lookalike(@parcels, name, customer)
+      }
+    }
+  }
+
+  @best_shelf(size)
 }
 
 // The parcel has gone from overflow to a shelf.

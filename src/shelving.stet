@@ -42,7 +42,7 @@ pub fn lookalikes_on(shop: Shop, shelf: Tag, customer: NameKey) -> List<Name> {
   customers_on(shop, shelf).filter(other => look_alike(key_of(other.spelling), customer))
 }
 
-spec fn holds_lookalike(parcels: [Parcel], shelf: Tag, customer: NameKey) -> Bool {
+pub spec fn holds_lookalike(parcels: [Parcel], shelf: Tag, customer: NameKey) -> Bool {
   any parcel in parcels {
     parcel.place == :shelf(shelf) and look_alike(key_of(parcel.details.customer.spelling), customer)
   }
@@ -54,7 +54,7 @@ fn has_lookalike(shop: Shop, shelf: Tag, customer: NameKey) -> Bool {
   not lookalikes_on(shop, shelf, customer).is_empty()
 }
 
-spec fn holds_customer(parcels: [Parcel], shelf: Tag, customer: NameKey) -> Bool {
+pub spec fn holds_customer(parcels: [Parcel], shelf: Tag, customer: NameKey) -> Bool {
   any parcel in parcels {
     parcel.place == :shelf(shelf) and key_of(parcel.details.customer.spelling) == customer
   }
