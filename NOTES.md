@@ -22,6 +22,7 @@ None.
     called.
 13. No parcel in the shop belongs to a courier that isn't on the list.
 14. Removing a courier changes no other courier's parcels, terms or timetable.
+15. `tomorrow` shelves overflow where `tidy` would, before it gives a van any room.
 
 ## Other rules
 - Codes, shelves and couriers ignore case and print in capitals. No shelf may be called overflow.
@@ -98,9 +99,12 @@ None.
 - `tomorrow` plays the next open day through. Vans come in order of time, with ties in the order that
   couriers were added. Before each delivers, its own parcels that are due back go, then the expected
   collections, and then overflow takes its room. What's been shelved stays put for the rest of the day.
+- The plan shelves overflow by the names of the parcels now here that it expects still to be on each
+  shelf. What the vans bring is shelved by size alone.
 - It learns from the last eight weeks how likely a parcel is to leave on each open day of its stay.
   For each size, it adds up the chances of those now here and not due back, multiplies by the fraction
   of the opening hours that has passed, rounds down, and expects that many of the likeliest to be gone.
+  Of those that are equally likely, the one entered first goes first.
 - It first counts how many parcels would fit if all came at the last call, with overflow tidied just
   once, then. Each van in turn gets what's left of that count, times its share, divided by its own and
   later vans' shares, rounded up. It stops sooner at the first parcel that wouldn't fit when it calls.

@@ -61,7 +61,7 @@ pub fn label_with_notes(shop: Shop, parcel: Parcel) -> Text {
 
 fn lookalike_warning(shop: Shop, parcel: Parcel) -> Text {
   :shelf(shelf) = parcel.place else return ""
-  others = shelving.lookalikes_on(shop, shelf, key_of(parcel.details.customer.spelling))
+  others = shelving.lookalikes_on(shop.parcels, shelf, key_of(parcel.details.customer.spelling))
   others.map(other => "Take care: shelf {shelf} also has {other}.\n").join("")
 }
 

@@ -2,7 +2,7 @@
 import time { Date }
 import ./names { NameKey, key_of }
 import ./parcels { Parcel, ParcelSize, Place, Shelf, load }
-import ./shelving { holds_customer, holds_lookalike, size_rank }
+import ./shelving { choose_among, holds_customer, holds_lookalike, size_rank }
 import ./shop { Shop, is_moved }
 import ./typed { Tag }
 
@@ -126,7 +126,11 @@ fn Outlook.shelf_for(self, size: ParcelSize, customer: NameKey) -> Tag? {
     }
   }
 
-  @best_shelf(size)
+  with_room = @shelves.keys().filter(name => @shelves[name].fits(size))
+  choose_among(with_room, @parcels, customer, name => {
+    usage = @shelves[name]
+    size_rank(usage.shelf, usage.free(), size)
+  })
 }
 
 // The parcel has gone from overflow to a shelf.

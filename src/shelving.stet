@@ -5,19 +5,19 @@ import ./shop { Shop, is_moved }
 import ./typed { Name, Tag }
 
 // The customers who have a parcel on this shelf, each once.
-fn customers_on(shop: Shop, shelf: Tag) -> List<Name> {
-  claim every parcel in shop.parcels {
+fn customers_on(parcels: [Parcel], shelf: Tag) -> List<Name> {
+  claim every parcel in parcels {
     if parcel.place == :shelf(shelf) { result.has(parcel.details.customer) }
   }
 
   claim every name in result {
-    any parcel in shop.parcels {
+    any parcel in parcels {
       parcel.place == :shelf(shelf) and parcel.details.customer == name
     }
   }
 
   var customers = List<Name>()
-  for parcel in shop.parcels {
+  for parcel in parcels {
     if parcel.is_on(shelf) { customers.push_unique(parcel.details.customer) }
   }
 
@@ -25,8 +25,8 @@ fn customers_on(shop: Shop, shelf: Tag) -> List<Name> {
 }
 
 // The names to warn about.
-pub fn lookalikes_on(shop: Shop, shelf: Tag, customer: NameKey) -> List<Name> {
-  claim every parcel in shop.parcels {
+pub fn lookalikes_on(parcels: [Parcel], shelf: Tag, customer: NameKey) -> List<Name> {
+  claim every parcel in parcels {
     if parcel.place == :shelf(shelf) {
       result.has(parcel.details.customer)
         == look_alike(key_of(parcel.details.customer.spelling), customer)
@@ -34,12 +34,12 @@ pub fn lookalikes_on(shop: Shop, shelf: Tag, customer: NameKey) -> List<Name> {
   }
 
   claim every name in result {
-    any parcel in shop.parcels {
+    any parcel in parcels {
       parcel.place == :shelf(shelf) and parcel.details.customer == name
     }
   }
 
-  customers_on(shop, shelf).filter(other => look_alike(key_of(other.spelling), customer))
+  customers_on(parcels, shelf).filter(other => look_alike(key_of(other.spelling), customer))
 }
 
 pub spec fn holds_lookalike(parcels: [Parcel], shelf: Tag, customer: NameKey) -> Bool {
@@ -48,10 +48,12 @@ pub spec fn holds_lookalike(parcels: [Parcel], shelf: Tag, customer: NameKey) ->
   }
 }
 
-fn has_lookalike(shop: Shop, shelf: Tag, customer: NameKey) -> Bool {
-  claim result == holds_lookalike(shop.parcels, shelf, customer)
+fn has_lookalike(parcels: [Parcel], shelf: Tag, customer: NameKey) -> Bool {
+  claim result == holds_lookalike(parcels, shelf, customer)
 
-  not lookalikes_on(shop, shelf, customer).is_empty()
+  parcels.any(
+    parcel => parcel.is_on(shelf) and look_alike(key_of(parcel.details.customer.spelling), customer)
+  )
 }
 
 pub spec fn holds_customer(parcels: [Parcel], shelf: Tag, customer: NameKey) -> Bool {
@@ -60,10 +62,12 @@ pub spec fn holds_customer(parcels: [Parcel], shelf: Tag, customer: NameKey) -> 
   }
 }
 
-fn has_customer(shop: Shop, shelf: Tag, customer: NameKey) -> Bool {
-  claim result == holds_customer(shop.parcels, shelf, customer)
+fn has_customer(parcels: [Parcel], shelf: Tag, customer: NameKey) -> Bool {
+  claim result == holds_customer(parcels, shelf, customer)
 
-  customers_on(shop, shelf).any(other => key_of(other.spelling) == customer)
+  parcels.any(
+    parcel => parcel.is_on(shelf) and key_of(parcel.details.customer.spelling) == customer
+  )
 }
 
 // Ranks a shelf by size alone, and lower is better. The smallest kind of shelf comes first. Parcels
@@ -99,25 +103,46 @@ pub fn choose_shelf(shop: Shop, size: ParcelSize, customer: NameKey) -> Tag? {
   }
 
   with_room = shop.shelves.keys().filter(name => shop.has_room(name, size))
-  apart = preferring(with_room, name => not has_lookalike(shop, name, customer))
-  prove every name in with_room {
-    if not holds_lookalike(shop.parcels, name, customer) {
-      apart.has(name)
-        and every other in apart { not holds_lookalike(shop.parcels, other, customer) }
-    }
-  }
-
-  together = preferring(apart, name => has_customer(shop, name, customer))
-  prove every name in apart {
-    if holds_customer(shop.parcels, name, customer) {
-      every other in together { holds_customer(shop.parcels, other, customer) }
-    }
-  }
-
-  try together.min_by(name => {
+  choose_among(with_room, shop.parcels, customer, name => {
     shelf = shop.shelves[name]
     size_rank(shelf, shelf.room - load(shop.parcels, name), size)
   })
+}
+
+// Chooses by the names that are on these shelves, and then by the lowest rank. The plan for
+// tomorrow comes through here too, so that it expects the choices that will really be made.
+pub fn choose_among(
+  with_room: [Tag],
+  parcels: [Parcel],
+  customer: NameKey,
+  rank: fn(Tag) -> (Int, Int),
+) -> Tag? {
+  claim if result is some(chosen) { with_room.has(chosen) } else { with_room.is_empty() }
+  claim if result is some(chosen) and holds_lookalike(parcels, chosen, customer) {
+    every name in with_room { holds_lookalike(parcels, name, customer) }
+  }
+
+  claim if result is some(chosen) and not holds_customer(parcels, chosen, customer) {
+    every name in with_room {
+      if holds_customer(parcels, name, customer) { holds_lookalike(parcels, name, customer) }
+    }
+  }
+
+  apart = preferring(with_room, name => not has_lookalike(parcels, name, customer))
+  prove every name in with_room {
+    if not holds_lookalike(parcels, name, customer) {
+      apart.has(name) and every other in apart { not holds_lookalike(parcels, other, customer) }
+    }
+  }
+
+  together = preferring(apart, name => has_customer(parcels, name, customer))
+  prove every name in apart {
+    if holds_customer(parcels, name, customer) {
+      every other in together { holds_customer(parcels, other, customer) }
+    }
+  }
+
+  try together.min_by(rank)
 }
 
 // Narrows the choice to the shelves that are wanted, unless that would leave none.

@@ -45,7 +45,7 @@ test "each lookalike on a shelf is named once" {
     shelve(edit shop, shop.receive(details("P{code}", :small, customer), march(1)))
   }
 
-  expect "{lookalikes_on(shop, tag("A"), key_of("Ann Smith"))}" == "[Jo Smyth]"
+  expect "{lookalikes_on(shop.parcels, tag("A"), key_of("Ann Smith"))}" == "[Jo Smyth]"
 }
 
 // Twenty customers whose names look like nobody else's.
@@ -65,7 +65,7 @@ fn busy_shop(customer: Str, position: Int) -> Shop {
 test "a lookalike is noticed anywhere on a busy shelf" {
   shop = busy_shop("Jo Smyth", each(0..=20))
   expect choose_shelf(shop, :small, key_of("Ann Smith")) == tag("B")
-  expect "{lookalikes_on(shop, tag("A"), key_of("Ann Smith"))}" == "[Jo Smyth]"
+  expect "{lookalikes_on(shop.parcels, tag("A"), key_of("Ann Smith"))}" == "[Jo Smyth]"
 }
 
 test "a customer is noticed anywhere on a busy shelf" {
