@@ -93,6 +93,8 @@ fn usual_mix(shop: Shop, today: Date) -> List<Portion> {
 // Deals out parcels in proportion to the mix, and stops at the first that would overflow, since the
 // shopkeeper can't choose what a van brings.
 fn intake(take outlook: Outlook, take mix: List<Portion>) -> List<ParcelSize> {
+  proved require outlook.is_tidy()
+
   var sizes = List<ParcelSize>()
   loop {
     next = mix.find_min_by(portion => (F64(portion.taken) + 0.5) / F64(portion.weight)) else break
@@ -106,6 +108,7 @@ fn intake(take outlook: Outlook, take mix: List<Portion>) -> List<ParcelSize> {
 
 // Shelves these parcels in turn, up to the first that wouldn't fit.
 fn unload(edit outlook: Outlook, sizes: [ParcelSize]) -> List<Delivery> {
+  proved require outlook.is_tidy()
   claim outlook.day == old outlook.day and outlook.parcels == old outlook.parcels
   claim every name: Tag {
     outlook.shelves.get(name)?.shelf == (old outlook).shelves.get(name)?.shelf

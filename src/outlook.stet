@@ -92,6 +92,7 @@ pub fn Outlook.collect(edit self, positions: [Size]) {
 // Overflow takes what room it can, in the order that it was entered.
 pub fn Outlook.tidy(edit self) {
   claim every at, was in old @parcels { @parcels[at] == was or is_shelved(was, @parcels[at]) }
+  claim @is_tidy()
 
   for at in 0..@parcels.size {
     if not @parcels[at].waits_for_shelf(@day) { continue }
@@ -99,6 +100,15 @@ pub fn Outlook.tidy(edit self) {
     if @shelf_for(size, key_of(@parcels[at].details.customer.spelling)) is some(name) {
       @shelves[name].held += size.spaces
       @parcels[at].place = :shelf(name)
+    }
+  }
+}
+
+// No parcel that can still be collected is left in overflow while a shelf has room for it.
+pub spec fn Outlook.is_tidy(self) -> Bool {
+  every parcel in @parcels {
+    if parcel.place == :overflow and parcel.last_day >= @day {
+      every _, usage in @shelves { not usage.fits(parcel.details.size) }
     }
   }
 }
@@ -140,7 +150,8 @@ pub spec fn is_shelved(was: Parcel, now: Parcel) -> Bool {
 
 // Shelves a new parcel, or returns none if it would overflow.
 pub fn Outlook.deliver(edit self, size: ParcelSize) -> Delivery? {
-  claim @parcels == old @parcels
+  proved require @is_tidy()  // Overflow gets its room before any van does.
+  claim @parcels == old @parcels and @is_tidy()
   claim if result is some(delivery) {
     delivery.size == size
       and @shelves.get(delivery.shelf) is some(usage)
