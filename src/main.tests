@@ -381,6 +381,71 @@ test "a customer's parcels stay together, however each courier writes the name" 
   })
 }
 
+test "a door number before the name doesn't part a customer from her shelf" with scenarios {
+  with_shop(() => {
+    for entry in [
+      "shelf a --room 5 --largest large",
+      "shelf b --room 5",
+      "courier swift --days 7",
+      "arrive swift p1 small 'Ann Lee 15'",
+      "arrive swift p2 small '14 Ann Lee'",
+    ] {
+      _ = output_of("--on 2026-03-02 {entry}")
+    }
+
+    expect output_of("--on 2026-03-02 arrive swift P3 small '14 Lee, Ann'") == """
+      +---------------------------+
+      | SHELF B                   |
+      +---------------------------+
+      | 14 Lee, Ann               |
+      | P3, SWIFT, small          |
+      | Collect by Mon 9 Mar 2026 |
+      +---------------------------+
+      14 Ann Lee also has P2 here (shelf B).
+
+      """
+  })
+}
+
+// Shelf A has P1 to P10. The first eight are four customers' pairs, and the last two are
+// namesakes'.
+fn stock_with_door_numbers() {
+  _ = output_of("remove-shelf b")
+  _ = output_of("shelf a --room 20")
+  for at, name in [
+    "Flat 2 Ann Lee",
+    "Flat 2, Ann Lee",
+    "Smith 14, John Jr",
+    "Smith 14, Jr, John",
+    "9 High St, Bo Hardy",
+    "Bo Hardy 9 High St",
+    "7 Raj Patel",
+    "Raj Patel 7",
+    "Flat 3 Ann Lee",
+    "John Smith 14",
+  ] {
+    _ = output_of("arrive swift p{at + 1} small '{name}'")
+  }
+}
+
+test "a collection mentions the customer's other parcels, wherever the door number stands"
+    with scenarios {
+  with_shop(() => {
+    stock_with_door_numbers()
+    expect output_of("collect P1 P3 P5 P7") == """
+      Flat 2 Ann Lee collected P1 from shelf A.
+      Smith 14, John Jr collected P3 from shelf A.
+      9 High St, Bo Hardy collected P5 from shelf A.
+      7 Raj Patel collected P7 from shelf A.
+      Flat 2, Ann Lee also has P2 here (shelf A).
+      Smith 14, Jr, John also has P4 here (shelf A).
+      Bo Hardy 9 High St also has P6 here (shelf A).
+      Raj Patel 7 also has P8 here (shelf A).
+
+      """
+  })
+}
+
 test "a parcel of any size joins its customer's others, whichever entry shelves it" with scenarios {
   with_stocked_shop(() => {
     size = each("small", "medium", "large")
