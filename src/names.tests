@@ -1,8 +1,10 @@
 fn alike(a: Str, b: Str) -> Bool { look_alike(key_of(a), key_of(b)) }
 
+fn same(a: Str, b: Str) -> Bool { key_of(a) == key_of(b) }
+
 test "one customer, however the label is written" {
   written = each("JOSE ONEILL", " jose  o’neill ", "O'Neill, José", "Jose\u{301} O'Neill.")
-  expect key_of(written) == key_of("José O'Neill")
+  expect same(written, "José O'Neill")
   expect not alike(written, "José O'Neill")
 }
 
@@ -93,7 +95,7 @@ test "a door number belongs to one customer, wherever the commas put it" (ending
     "{door}, Ann Lee",
     "Lee，Ann {door}",
   ] {
-    expect key_of(written) == key_of("Ann Lee {door}")
+    expect same(written, "Ann Lee {door}")
   }
 }
 
@@ -113,26 +115,125 @@ test "a suffix and a door number may each be on either side of a comma" (
     "Lee {suffix} {door}, Ann",
     "Lee, {suffix}., Ann {door}",
   ] {
-    expect key_of(written) == key_of("Ann Lee {suffix} {door}")
+    expect same(written, "Ann Lee {suffix} {door}")
   }
+}
+
+table Person | first: Str  | surname: Str | lookalike: Str {
+  ann        | "Ann"       | "Lee"        | "Tom Lea"
+  mary_jane  | "Mary Jane" | "Smith"      | "Jo Smyth"
+  eve        | "Eve"       | "De Souza"   | "Eve DeSouza"
+  initial    | "A"         | "Khan"       | "Eva Kahn"
+}
+
+type Door = plain(DoorNumber) | lettered(DoorNumber, Letter) | in_block(Letter, DoorNumber)
+
+data Addressee { person: Person, home: Home?, door: Door, suffix: Suffix? }
+
+// The door number, and then any suffix.
+fn Addressee.extras(self) -> List<Text> {
+  number = match @door {
+    :plain(digits) => "{digits}"
+    :lettered(digits, letter) => "{digits}{letter}"
+    :in_block(letter, digits) => "{letter}{digits}"
+  }
+
+  door = if @home is some(home) { "{home} {number}" } else { number }
+  if @suffix is some(suffix) { [door, "{suffix}"] } else { [door] }
+}
+
+fn Addressee.plainly(self) -> Text { "{@person.first} {@person.surname} {@extras().join(" ")}" }
+
+// Each way to add these in turn, before the text or after it, with a comma or without.
+fn surrounded(text: Str, extras: [Text]) -> List<Text> {
+  extra = extras.first() else return [text]
+  ["{extra} {text}", "{extra}, {text}", "{text} {extra}", "{text}, {extra}"].flat_map(
+    longer => surrounded(longer, extras[1..])
+  )
+}
+
+// Every way to write this customer. In "Surname, First", an extra may also go beside the surname.
+fn Addressee.labels(self) -> List<Text> {
+  var labels = List<Text>()
+  for extras in [@extras(), @extras().reversed()] {
+    labels.append(surrounded("{@person.first} {@person.surname}", extras))
+    for inner in 0..=extras.size {
+      for surname in surrounded(@person.surname, extras[..inner]) {
+        labels.append(surrounded("{surname}, {@person.first}", extras[inner..]))
+      }
+    }
+  }
+
+  labels
+}
+
+test "every label of a customer is that customer, and looks like the same strangers" (
+  customer: Addressee,
+) {
+  labels = customer.labels()
+  for at, label in labels {
+    for other in [customer.plainly(), labels[labels.size - 1 - at]] {
+      expect same(label, other) and same(other, label) and not alike(label, other)
+    }
+
+    expect alike(label, customer.person.lookalike)
+    expect key_of(label).has_parts(key_of(customer.plainly().replace(" ", "")))
+  }
+}
+
+test "no label is taken for a customer with another name, number or suffix" (
+  one: Addressee,
+  other: Addressee,
+) {
+  for neighbor in [
+    Addressee { ..one, person: other.person },
+    Addressee { ..one, home: other.home },
+    Addressee { ..one, door: other.door },
+    Addressee { ..one, suffix: other.suffix },
+  ] {
+    for label in one.labels() { expect same(label, neighbor.plainly()) == (neighbor == one) }
+  }
+}
+
+test "names that only seem to have a door number in another place" {
+  (a, b) = each(
+    ("JR Smith", "Smith, JR"),
+    ("14 James Lee", "Lee James 14"),
+    ("Ann Lee 2/14", "14/2 Ann Lee"),
+    ("Flat 2 Ann Lee 14", "Flat 14 Ann Lee 2"),
+    ("14 Ann Lee", "Ann Lee"),
+  )
+  expect alike(a, b) and not same(a, b)
+}
+
+test "a street is the same address before a comma or after the name, and hides no surname" {
+  street = each("Broadway", "High St", "Old Mill Lane")
+  name = each("Hardy", "Bo Hardy")
+  for label in ["9 {street}, {name}", "{name}, 9 {street}", "{name}, 9, {street}"] {
+    expect same(label, "{name} 9 {street}") and alike(label, "Jo Handy")
+  }
+}
+
+test "commas that may only part the words don't have to turn the name round" {
+  expect same("14, Ann, Lee", "Ann Lee 14")
 }
 
 test "Flat or Apt is a surname unless a door number follows" {
   surname = each("Flat", "Apt")
   name = each("Tom {surname}", "{surname}, Tom", "Tom {surname} Jr", "{surname} T")
   expect alike(name, "Ann {surname}t") and not alike(name, "Tom Hardy")
-  expect key_of("{surname}, Tom") == key_of("Tom {surname}")
+  expect same("{surname}, Tom", "Tom {surname}")
 }
 
 test "whatever is typed for an apostrophe, it's the same customer" {
-  for mark in "'’‘`´ʼ′＇".chars { expect key_of("Pat O{mark}Neill") == key_of("Pat ONeill") }
+  for mark in "'’‘`´ʼ′＇".chars { expect same("Pat O{mark}Neill", "Pat ONeill") }
 }
 
 test "a character that can't be seen doesn't make another customer" {
   name = "Ann Lee"
   at = each(0..=name.size)
   for unseen in "\u{ad}\u{200b}\u{200c}\u{200d}\u{2060}\u{feff}".chars {
-    expect key_of("{name[..at]}{unseen}{name[at..]}") == key_of(name)
+    expect same("{name[..at]}{unseen}{name[at..]}", name)
   }
 }
 
