@@ -33,8 +33,9 @@ None.
 - Two parcels in the shop can't share a code, but a code can be used again once its parcel has left.
 - Two people with the same name count as one customer.
 - Names are one customer if they differ only in case, accents, apostrophes, characters that can't be
-  seen or "Surname, First" order, wherever that puts a door number. Other punctuation counts as a
-  space, so Mary-Jane is Mary Jane, and only looks like MaryJane.
+  seen, "Surname, First" order or where a door number stands, within README.md's limits. Other
+  punctuation counts as a space, so Mary-Jane is Mary Jane, and only looks like MaryJane.
+- A label lists a customer's parcels together, sorted by the name on the one entered first.
 - Names look alike if their surnames are one slip apart (a letter changed, added, dropped or swapped),
   if one's surname is a word of the other, or if they differ only in spacing. Two different initials
   aren't a slip.

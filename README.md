@@ -89,6 +89,18 @@ as door numbers, and so do Flat and Apt when a door number follows. These are ne
 may be on either side of a comma. The list stops there: Junior, Inc, Unit or the Flat in "Flat B" can
 still be taken for a surname.
 
+A door number, such as 14, 14a or B14, with any Flat or Apt before it, may stand before the name or
+after it, with or without a comma. So "14 Ann Lee", "14 Lee, Ann" and "Ann Lee 14" are one customer.
+Jr, Sr or Ltd may stand before or after the number. The limits of this rule are:
+- The number has to match, and so does its Flat or Apt. "Flat 2", "Apt 2", "2" and no number at all are
+  four customers. Two numbers have to come in the same order.
+- Jr, Sr and Ltd only move before the name along with a number, so "JR Smith" isn't "Smith Jr".
+- Only the number moves, and not a street or a letter that's set apart from it. "9 High St, Bo Hardy" is
+  "Bo Hardy 9 High St", but "9 High St Bo Hardy" needs the comma, and "14-A Ann Lee" isn't "Ann Lee 14-A".
+- A street can't be told from a surname, so "14 Lee, Ann" might also be someone called Ann at 14 Lee.
+  Written that way, she looks like any other Ann as well, and may be kept apart from them.
+- "14, Lee, Ann" may or may not be turned round, so it's taken for both "Ann Lee 14" and "Lee Ann 14".
+
 `parcels --help` lists every command. The exit code is 1 for an entry that's refused, which changes
 nothing, 2 for a wrong command line or a file that can't be used, and 3 if the output was lost.
 

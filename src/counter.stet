@@ -3,7 +3,7 @@ import cli
 import time { Date }
 import ./closures { Mistake, longest_unconfirmed_days }
 import ./labels
-import ./names { key_of }
+import ./names { is_same_customer, key_of }
 import ./parcels { Details, Parcel, named_are_moved, names_overflow }
 import ./shelving
 import ./shop { Refusal, Shop, keeps_whole_periods }
@@ -67,12 +67,13 @@ fn lookalike_warning(shop: Shop, parcel: Parcel) -> Text {
 
 // Lists what else is in the shop for these parcels' customers.
 fn customers_others(shop: Shop, parcels: [Parcel]) -> Text {
-  customers = Set.of(parcels.map(parcel => key_of(parcel.details.customer.spelling)))
+  customers = parcels.map(parcel => key_of(parcel.details.customer.spelling))
   var lines = ""
   for other in shop.parcels {
     if not other.is_held() or parcels.has(other) { continue }
     Details { code, customer, .. } = other.details
-    if customers.has(key_of(customer.spelling)) {
+    key = key_of(customer.spelling)
+    if customers.any(served => is_same_customer(served, key)) {
       lines.add("{customer} also has {code} here ({place_text(other.place)}).\n")
     }
   }

@@ -1,6 +1,6 @@
 // Labels to print, cut out and stick on.
 import unicode
-import ./names { key_of, look_alike }
+import ./names { is_same_customer, key_of, look_alike }
 import ./parcels { Parcel, Place }
 import ./shop { Refusal, Shop }
 import ./typed { Tag }
@@ -45,7 +45,10 @@ fn contents(shop: Shop, place: Place) -> List<Text> {
       "until {day_text(parcel.last_day)}",
     ]
     if keys.any(other => look_alike(other, keys[at])) { row.push("CHECK NAME") }
-    rows.push((keys[at].words, row))
+
+    // A customer's lines go where her first one does, however the others are written.
+    first = keys[..at].first_where(other => is_same_customer(other, keys[at])) else keys[at]
+    rows.push((first.words, row))
   }
 
   table_text = unicode.format_table(rows.sorted().map(((_, row)) => row), [])

@@ -446,6 +446,16 @@ test "a collection mentions the customer's other parcels, wherever the door numb
   })
 }
 
+test "a shelf's label lists a customer's parcels together, wherever the door number stands"
+    with scenarios {
+  with_shop(() => {
+    stock_with_door_numbers()
+    codes =
+      output_of("labels a").words().filter(word => word.starts_with("P") and word[1].is_digit())
+    expect codes.join(" ") == "P7 P8 P5 P6 P1 P2 P9 P10 P3 P4"
+  })
+}
+
 test "a parcel of any size joins its customer's others, whichever entry shelves it" with scenarios {
   with_stocked_shop(() => {
     size = each("small", "medium", "large")

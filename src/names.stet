@@ -3,11 +3,31 @@ import text_search
 import unicode
 
 // A name as it's compared: its words, without case, accents or punctuation.
-pub data NameKey { words: List<Text> }
+pub type NameKey {
+  // With "Surname, First" turned round. A surname still comes before any door number and street.
+  pub readonly words: List<Text>,
+  // The same words with the door number after all of the name, if there is one.
+  door_last: List<Text>?,
+}
 
-// Couriers write one customer as "José O'Neill 14" and "ONEILL, JOSE 14", and both get one key.
 pub fn key_of(name: Str) -> NameKey {
-  (before_comma, after_comma) = split_at_comma(plain_spelling(name))
+  parts = plain_spelling(name).split(',').map(part => words_of(part))
+  words = turned_round(parts)
+  if not words.any(word => is_door_number(word)) { return NameKey { words, door_last: none } }
+  NameKey { words, door_last: with_door_last(turned_round(with_doors_attached(parts))) }
+}
+
+// Couriers write one customer as "José O'Neill 14" and as "14 ONEILL, JOSE". Either order will do,
+// since the commas in "14, Ann, Lee" may or may not turn the name round.
+pub fn is_same_customer(a: NameKey, b: NameKey) -> Bool {
+  claim if a == b { result }
+
+  a.words == b.words or (a.door_last is not none and a.door_last == b.door_last)
+}
+
+// Joins the parts that commas set apart, with "Surname, First" as "First Surname".
+fn turned_round(parts: [List<Text>]) -> List<Text> {
+  (before_comma, after_comma) = split_at_comma(parts)
   (surname, first_door) = split_at_door(before_comma)
   (first_names, second_door) = split_at_door(after_comma)
 
@@ -18,7 +38,37 @@ pub fn key_of(name: Str) -> NameKey {
     first_door + second_door
   }
 
-  NameKey { words: first_names + surname + doors }
+  first_names + surname + doors
+}
+
+// Drops the commas around a door number that stands alone, so "14, Lee, Ann" is "14 Lee, Ann".
+fn with_doors_attached(parts: [List<Text>]) -> List<List<Text>> {
+  var attached = List<List<Text>>()
+  for part in parts {
+    if attached.last() is some(last) and not (has_name(last) and has_name(part)) {
+      attached[attached.size - 1].extend(part)
+    } else {
+      attached.push(part)
+    }
+  }
+
+  attached
+}
+
+// Puts the name first, then the numbers and then the suffixes, each in the order that they came.
+fn with_door_last(words: [Text]) -> List<Text> {
+  var name = List<Text>(), numbers = List<Text>(), suffixes = List<Text>()
+  for at, word in words {
+    if is_suffix(word) {
+      suffixes.push(word)
+    } else if starts_with_door(words[at..]) {
+      numbers.push(word)
+    } else {
+      name.push(word)
+    }
+  }
+
+  name + numbers + suffixes
 }
 
 // Drops case, accents, apostrophes and characters that can't be seen.
@@ -33,14 +83,13 @@ fn words_of(text: Str) -> List<Text> {
 }
 
 // Returns the words on each side of the first comma, passing over one as in "Lee, Jr, Ann".
-fn split_at_comma(text: Str) -> (List<Text>, List<Text>) {
+fn split_at_comma(parts: [List<Text>]) -> (List<Text>, List<Text>) {
   var before = List<Text>(), after = List<Text>()
-  for at, part in text.split(',') {
-    words = words_of(part)
+  for at, words in parts {
     if at == 0 or (after.is_empty() and starts_with_suffix(words)) {
-      before.append(words)
+      before.extend(words)
     } else {
-      after.append(words)
+      after.extend(words)
     }
   }
 
@@ -55,12 +104,26 @@ fn split_at_door(take words: List<Text>) -> (List<Text>, List<Text>) {
 
 // The position of the first door number or word that counts as one, or else the number of words.
 fn find_door(words: [Text]) -> Size {
-  for at, word in words {
-    is_home = word is "flat" | "apt" and words.get(at + 1) is some(next) and is_door_number(next)
-    if is_home or is_suffix(word) or is_door_number(word) { return at }
+  for at in 0..words.size {
+    if starts_with_door(words[at..]) { return at }
   }
 
   words.size
+}
+
+// Whether there's a word that doesn't count as a door number.
+fn has_name(words: [Text]) -> Bool {
+  for at in 0..words.size {
+    if not starts_with_door(words[at..]) { return true }
+  }
+
+  false
+}
+
+fn starts_with_door(words: [Text]) -> Bool {
+  word = words.first() else return false
+  is_home = word is "flat" | "apt" and words.get(1) is some(next) and is_door_number(next)
+  is_home or is_suffix(word) or is_door_number(word)
 }
 
 fn is_suffix(word: Str) -> Bool { word is "jr" | "sr" | "ltd" }
@@ -73,9 +136,15 @@ fn is_door_number(word: Str) -> Bool { word.bytes.first_items(2).any(byte => byt
 // The runs of words that could be the name itself, each of which ends in a possible surname. A door
 // number, an address or initials may have been added to tell two people apart.
 fn NameKey.readings(self) -> List<[Text]> {
+  var readings = readings_of(@words)
+  if @door_last is some(words) and words != @words { readings.append(readings_of(words)) }
+  readings
+}
+
+fn readings_of(words: [Text]) -> List<[Text]> {
   var readings = List<[Text]>(), start = 0
-  while start < @words.size {
-    run = @words[start..start + find_door(@words[start..])]
+  while start < words.size {
+    run = words[start..start + find_door(words[start..])]
     last_full_word = run.find_last_where(word => word.char_count() > 1) else 0
     for last in last_full_word..run.size { readings.push(run[..last + 1]) }
     start += run.size + 1
@@ -86,13 +155,15 @@ fn NameKey.readings(self) -> List<[Text]> {
 
 // Whether each word of the query is somewhere in this name, in any order.
 pub fn NameKey.has_parts(self, query: NameKey) -> Bool {
-  not query.words.is_empty() and query.words.all(part => @has_part(part))
+  not query.words.is_empty() and query.words.all(part => {
+    has_part(@words, part) or (@door_last is some(words) and has_part(words, part))
+  })
 }
 
 // A part may be inside one word, or run on from the start of one, as "desou" does in Eve De Souza.
-fn NameKey.has_part(self, part: Str) -> Bool {
-  for at, word in @words {
-    if word.contains(part) or @words[at..].join("").starts_with(part) { return true }
+fn has_part(words: [Text], part: Str) -> Bool {
+  for at, word in words {
+    if word.contains(part) or words[at..].join("").starts_with(part) { return true }
   }
 
   false
@@ -100,12 +171,13 @@ fn NameKey.has_part(self, part: Str) -> Bool {
 
 // Whether these are different customers whose parcels could be mixed up in a hurry.
 pub fn look_alike(a: NameKey, b: NameKey) -> Bool {
-  claim if a == b { not result }
+  claim if is_same_customer(a, b) { not result }
 
-  if a == b { return false }
+  if is_same_customer(a, b) { return false }
   if a.words.join("") == b.words.join("") { return true }
+  b_readings = b.readings()
   for a_name in a.readings() {
-    for b_name in b.readings() {
+    for b_name in b_readings {
       a_surname = a_name[a_name.size - 1]
       b_surname = b_name[b_name.size - 1]
       if b.words.has(a_surname)

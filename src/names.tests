@@ -1,6 +1,6 @@
 fn alike(a: Str, b: Str) -> Bool { look_alike(key_of(a), key_of(b)) }
 
-fn same(a: Str, b: Str) -> Bool { key_of(a) == key_of(b) }
+fn same(a: Str, b: Str) -> Bool { is_same_customer(key_of(a), key_of(b)) }
 
 test "one customer, however the label is written" {
   written = each("JOSE ONEILL", " jose  o’neill ", "O'Neill, José", "Jose\u{301} O'Neill.")

@@ -1,5 +1,5 @@
 // Chooses a shelf for a parcel.
-import ./names { NameKey, key_of, look_alike }
+import ./names { NameKey, is_same_customer, key_of, look_alike }
 import ./parcels { Parcel, ParcelSize, Shelf, load }
 import ./shop { Shop, is_moved }
 import ./typed { Name, Tag }
@@ -58,7 +58,8 @@ fn has_lookalike(parcels: [Parcel], shelf: Tag, customer: NameKey) -> Bool {
 
 pub spec fn holds_customer(parcels: [Parcel], shelf: Tag, customer: NameKey) -> Bool {
   any parcel in parcels {
-    parcel.place == :shelf(shelf) and key_of(parcel.details.customer.spelling) == customer
+    parcel.place == :shelf(shelf)
+      and is_same_customer(key_of(parcel.details.customer.spelling), customer)
   }
 }
 
@@ -66,7 +67,8 @@ fn has_customer(parcels: [Parcel], shelf: Tag, customer: NameKey) -> Bool {
   claim result == holds_customer(parcels, shelf, customer)
 
   parcels.any(
-    parcel => parcel.is_on(shelf) and key_of(parcel.details.customer.spelling) == customer
+    parcel => parcel.is_on(shelf)
+      and is_same_customer(key_of(parcel.details.customer.spelling), customer)
   )
 }
 
@@ -226,7 +228,7 @@ spec fn holds_another(parcels: [Parcel], at: Int, shelf: Tag, customer: NameKey)
   any other, parcel in parcels {
     other != at
       and parcel.place == :shelf(shelf)
-      and key_of(parcel.details.customer.spelling) == customer
+      and is_same_customer(key_of(parcel.details.customer.spelling), customer)
   }
 }
 
