@@ -4,7 +4,7 @@ import ./parcels { Parcel, ParcelSize, Shelf, load }
 import ./shop { Shop, is_moved }
 import ./typed { Name, Tag }
 
-// The customers who have a parcel on this shelf, each once.
+// The customer of each parcel on this shelf.
 fn customers_on(parcels: [Parcel], shelf: Tag) -> List<Name> {
   claim every parcel in parcels {
     if parcel.place == :shelf(shelf) { result.has(parcel.details.customer) }
@@ -18,13 +18,13 @@ fn customers_on(parcels: [Parcel], shelf: Tag) -> List<Name> {
 
   var customers = List<Name>()
   for parcel in parcels {
-    if parcel.is_on(shelf) { customers.push_unique(parcel.details.customer) }
+    if parcel.is_on(shelf) { customers.push(parcel.details.customer) }
   }
 
   customers
 }
 
-// The names to warn about.
+// The names to warn about, each once.
 pub fn lookalikes_on(parcels: [Parcel], shelf: Tag, customer: NameKey) -> List<Name> {
   claim every parcel in parcels {
     if parcel.place == :shelf(shelf) {
@@ -39,7 +39,9 @@ pub fn lookalikes_on(parcels: [Parcel], shelf: Tag, customer: NameKey) -> List<N
     }
   }
 
-  customers_on(parcels, shelf).filter(other => look_alike(key_of(other.spelling), customer))
+  Set.of(customers_on(parcels, shelf))
+    .keys()
+    .filter(other => look_alike(key_of(other.spelling), customer))
 }
 
 pub spec fn holds_lookalike(parcels: [Parcel], shelf: Tag, customer: NameKey) -> Bool {
@@ -51,9 +53,7 @@ pub spec fn holds_lookalike(parcels: [Parcel], shelf: Tag, customer: NameKey) ->
 fn has_lookalike(parcels: [Parcel], shelf: Tag, customer: NameKey) -> Bool {
   claim result == holds_lookalike(parcels, shelf, customer)
 
-  parcels.any(
-    parcel => parcel.is_on(shelf) and look_alike(key_of(parcel.details.customer.spelling), customer)
-  )
+  customers_on(parcels, shelf).any(other => look_alike(key_of(other.spelling), customer))
 }
 
 pub spec fn holds_customer(parcels: [Parcel], shelf: Tag, customer: NameKey) -> Bool {
@@ -66,10 +66,7 @@ pub spec fn holds_customer(parcels: [Parcel], shelf: Tag, customer: NameKey) -> 
 fn has_customer(parcels: [Parcel], shelf: Tag, customer: NameKey) -> Bool {
   claim result == holds_customer(parcels, shelf, customer)
 
-  parcels.any(
-    parcel => parcel.is_on(shelf)
-      and is_same_customer(key_of(parcel.details.customer.spelling), customer)
-  )
+  customers_on(parcels, shelf).any(other => is_same_customer(key_of(other.spelling), customer))
 }
 
 // Ranks a shelf by size alone, and lower is better. The smallest kind of shelf comes first. Parcels
