@@ -1144,6 +1144,45 @@ test "a van isn't given the room that tidy will use to join a customer or avoid 
   })
 }
 
+// Three parcels came on Saturday 7 March 2026, and were collected that Sunday. It's now Thursday,
+// and four more fill the shelf.
+fn with_sunday_trade(scene: fn()) {
+  scenarios.run(main, autostart: false, () => {
+    go_to(Date.of(2026, 3, 12) else panic("that's a date"))
+    for entry in [
+      "shelf a --room 4 --largest small",
+      "courier swift --days 7",
+      "van swift --at 20:00",
+    ] {
+      _ = output_of(entry)
+    }
+
+    for number in 1..=3 {
+      _ = output_of("--on 2026-03-07 arrive swift o{number} small 'Ann Lee'")
+    }
+
+    _ = output_of("--on 2026-03-08 collect o1 o2 o3")
+    for number in 1..=4 { _ = output_of("arrive swift n{number} small 'Bo Hardy'") }
+
+    scene()
+  })
+}
+
+const advice_from_sunday = """
+  Fri 13 Mar 2026: accept 3 parcels.
+  20:00 SWIFT: accept 3 (about 3 small, 0 medium, 0 large). Gone by then: 0 returned, 3 collected.
+  Lately 100% of the parcels here leave each open day, going by 3 that left.
+
+  """
+
+test "closing Sundays from now on keeps what was learned on one" with scenarios {
+  with_sunday_trade(() => {
+    expect output_of("tomorrow") == advice_from_sunday
+    expect output_of("closed-weekly sun") == "Closed every sun.\n"
+    expect output_of("tomorrow") == advice_from_sunday
+  })
+}
+
 // It's Tuesday 17 March 2026, when OWL's van doesn't call. OWL's and KITE's parcels are due back,
 // SWIFT's aren't, and SWFIT was a slip.
 fn with_four_couriers(scene: fn()) {
