@@ -41,6 +41,9 @@ pub fn Calendar.is_open(self, day: Date) -> Bool {
   not @closed_days.has(day) and not @closed_weekdays.has(weekday_of(day))
 }
 
+// Whether `tomorrow` counts this as an open day, in what it learns and in how long a parcel has waited.
+pub fn Calendar.was_open(self, day: Date) -> Bool { @is_open(day) }
+
 // Changes the weekly closed days. A `past` day that this would open is closed by its date.
 pub fn Calendar.with_weekly(self, closed_weekdays: ClosedWeekdays, past: [Date]) -> Calendar {
   changed = Calendar { ..self, closed_weekdays }

@@ -99,6 +99,17 @@ pub fn close_weekly(
     }
   }
 
+  // For `tomorrow`, each day on record stays as it was, whether open or closed.
+  claim if succeeds {
+    every parcel in old shop.parcels {
+      every day: Date {
+        if parcel.arrived <= day <= today {
+          shop.calendar.was_open(day) == (old shop).calendar.was_open(day)
+        }
+      }
+    }
+  }
+
   claim if succeeds {
     every weekday: Weekday {
       shop.calendar.closed_weekdays.has(weekday) == weekdays.has(weekday)

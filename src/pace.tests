@@ -1,4 +1,7 @@
+import ./calendar { Weekday }
+import ./closures { CloseOptions, WeeklyOptions }
 import ./helpers { details, march, shop_with, tag }
+import ./holding { Terms }
 
 // Nine parcels came on 1 March. Six were collected on the 2nd, one on the 3rd, and one went back on
 // the 9th. The last is still here.
@@ -35,4 +38,50 @@ test "a closed day isn't a day on which nobody came" {
   shop.collect(shop.receive(details("P1"), march(1)), march(4))
   expect learn(shop, march(5)).tallies.get(:waiting(1)) == Tally { began: 1, left: 1 }
   expect learn(shop, march(5)).daily_percent() == 100
+}
+
+type DaysAgo = Int where 0 <= it <= 9
+type Change = nothing | weekly(Weekday?, Weekday?) | close(DaysAgo)
+
+// Each day a parcel comes, one may be collected, and the calendar may change. A second shop has the
+// same parcels and no weekly days, and is closed by date on just the days that the first really
+// was.
+test "whatever happens to the weekly days, it learns from the days that were really open" (
+  days: [(Change, DaysAgo); 24],
+) {
+  var shop = shop_with([]), plain = shop_with([]), shut = Set<Date>()
+  terms = Terms { days: 99, counting: :calendar, counts_arrival_day: false }
+  shop.set_courier(tag("swift"), terms)
+  plain.set_courier(tag("swift"), terms)
+  for at, (change, waited) in days {
+    today = march(at + 1)
+    if not shop.calendar.is_open(today) { shut.add(today) }
+    _ = shop.receive(details("P{at}"), today)
+    _ = plain.receive(details("P{at}"), today)
+    if waited <= at and shop.parcels[at - waited].is_held() {
+      shop.collect(at - waited, today)
+      plain.collect(at - waited, today)
+    }
+
+    match change {
+      :nothing => {}
+      :weekly(one, other) => {
+        weekdays = [one, other].filter_map(weekday => weekday)
+        _ = closures.close_weekly(edit shop, weekdays, WeeklyOptions { long: false }, today)
+      }
+      :close(ago) => {
+        day = march(max(at + 1 - ago, 1))
+        _ = closures.close(edit shop, day, none, CloseOptions { long: false })
+        shut.add(day)
+      }
+    }
+
+    plain.set_calendar(Calendar { closed_days: shut })
+    learned = learn(shop, today)
+    expect learned == learn(plain, today)
+    for parcel in shop.parcels {
+      expect learned.chance_of_leaving(today, parcel, shop.calendar)
+        == learned.chance_of_leaving(today, parcel, plain.calendar)
+    }
+  }
 }
