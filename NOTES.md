@@ -23,6 +23,7 @@ None.
 13. No parcel in the shop belongs to a courier that isn't on the list.
 14. Removing a courier changes no other courier's parcels, terms or timetable.
 15. `tomorrow` shelves overflow where `tidy` would, before it gives a van any room.
+16. Changing the weekly closed days never changes which past days on record `tomorrow` counts as open.
 
 ## Other rules
 - Codes, shelves and couriers ignore case and print in capitals. No shelf may be called overflow.
@@ -57,7 +58,13 @@ None.
 - A closed day extends a promise that was already made, and opening the day again doesn't take that
   back, since the customer may have been told.
 - A closure can be entered after the day, and may then take a parcel off a return pile. A weekday
-  that's newly closed counts for the whole stay of each parcel in the shop, past days included.
+  that's newly closed counts for the whole holding period of each parcel in the shop, past days included.
+- For `tomorrow`, a newly closed weekday's dates that were open, from the first arrival on record up to
+  today, stay open, in what it learns and in how long a parcel has waited. `close` closes one, and
+  `reopen` undoes that. A date that was already closed when its weekday was stays closed for as long as
+  the weekday is, even after `reopen`. The day that's planned goes by the weekly days as they are now,
+  even with `--on`.
+- In a file that was saved before dates were kept open, a closed weekday's past dates stay closed.
 - A weekday that's newly opened is open from tomorrow. Its dates from the first arrival on record up
   to today stay closed, and `reopen` cancels any on which the shop was really open.
 - Closing for more than 31 days needs `--long`. So does a correction that holds a parcel more than 31

@@ -24,7 +24,8 @@ days from Monday to Friday. A period that would end on a closed day runs to the 
 A new shelf takes parcels up to large, and a new courier counts calendar days after arrival, unless
 you say otherwise. To change one, give its `--room` or `--days`, and any other option that should
 change. The rest keep their values, and `--no-count-arrival-day` undoes `--count-arrival-day`.
-`closed-weekly` replaces the whole list, so with no days the shop is open all week.
+`closed-weekly` replaces the whole list, so with no days the shop is open all week. It doesn't change
+which past days `tomorrow` learns from, so if you really were closed on one, enter that with `close`.
 
 A promise can't be taken back. So add `--long` to give a courier more than 31 days, or for a
 `closed-weekly` that puts off any parcel's last day by more than 31 days.

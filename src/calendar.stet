@@ -21,7 +21,14 @@ pub spec fn Weekday.number(self) -> Int {
 pub type ClosedWeekdays = Set<Weekday>
   where it.size < 7, "the shop has to open on some day of the week"
 
-pub data Calendar { closed_weekdays: ClosedWeekdays = Set(), closed_days: Set<Date> = Set() }
+pub data Calendar {
+  closed_weekdays: ClosedWeekdays = Set(),
+  closed_days: Set<Date> = Set(),
+  // Dates that had been open when their weekday was closed. Only holding periods count them closed.
+  kept_open: Set<Date> = Set(),
+  // Dates that `close` has taken out of `kept_open`, and that `reopen` would put back.
+  overruled: Set<Date> = Set(),
+}
 
 // Dates end with the year 9999.
 pub data OffCalendar {}
@@ -41,14 +48,39 @@ pub fn Calendar.is_open(self, day: Date) -> Bool {
   not @closed_days.has(day) and not @closed_weekdays.has(weekday_of(day))
 }
 
-// Whether `tomorrow` counts this as an open day, in what it learns and in how long a parcel has waited.
-pub fn Calendar.was_open(self, day: Date) -> Bool { @is_open(day) }
+// Whether `tomorrow` counts this as an open day, in what it learns and in how long a parcel has
+// waited.
+pub fn Calendar.was_open(self, day: Date) -> Bool { @is_open(day) or @kept_open.has(day) }
 
-// Changes the weekly closed days. A `past` day that this would open is closed by its date.
+// Changes the weekly closed days. A `past` day that this would open is closed by its date, and one
+// that it closes is kept open for `tomorrow`.
 pub fn Calendar.with_weekly(self, closed_weekdays: ClosedWeekdays, past: [Date]) -> Calendar {
   changed = Calendar { ..self, closed_weekdays }
-  kept = past.filter(day => changed.is_open(day) and not @is_open(day))
-  Calendar { closed_weekdays, closed_days: @closed_days.union(Set.of(kept)) }
+  opened = past.filter(day => changed.is_open(day) and not @is_open(day))
+  closed = past.filter(day => @is_open(day) and not changed.is_open(day))
+  Calendar {
+    ..changed,
+    closed_days: @closed_days.union(Set.of(opened)),
+    kept_open: @kept_open.union(Set.of(closed)),
+  }
+}
+
+pub fn Calendar.with_closure(self, days: Set<Date>) -> Calendar {
+  Calendar {
+    ..self,
+    closed_days: @closed_days.union(days),
+    kept_open: @kept_open.difference(days),
+    overruled: @overruled.union(@kept_open.intersection(days)),
+  }
+}
+
+pub fn Calendar.without_closure(self, days: Set<Date>) -> Calendar {
+  Calendar {
+    ..self,
+    closed_days: @closed_days.difference(days),
+    kept_open: @kept_open.union(@overruled.intersection(days)),
+    overruled: @overruled.difference(days),
+  }
 }
 
 // Returns the first open day that isn't before `earliest`.

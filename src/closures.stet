@@ -54,10 +54,18 @@ pub fn close(edit shop: Shop, first: Date, last: Date?, options: CloseOptions) -
     }
   }
 
+  // The same goes for `tomorrow`, even for a day that had been kept open for it.
+  claim if succeeds {
+    every day: Date {
+      shop.calendar.was_open(day)
+        == ((old shop).calendar.was_open(day) and not (first <= day <= (last else first)))
+    }
+  }
+
   days = days_from(first, last)
   if days.size > longest_unconfirmed_days and not options.long { fail Mistake.too_long }
-  closed_days = shop.calendar.closed_days.union(Set.of(days))
-  "Closed {span_text(first, last)}.\n" + apply(edit shop, Calendar { ..shop.calendar, closed_days })
+  calendar = shop.calendar.with_closure(Set.of(days))
+  "Closed {span_text(first, last)}.\n" + apply(edit shop, calendar)
 }
 
 pub fn reopen(edit shop: Shop, first: Date, last: Date?) -> Text {
@@ -68,11 +76,19 @@ pub fn reopen(edit shop: Shop, first: Date, last: Date?) -> Text {
     }
   }
 
+  // For `tomorrow`, it closes no day, and opens none but these.
+  claim if succeeds {
+    every day: Date {
+      shop.calendar.was_open(day) == (old shop).calendar.was_open(day)
+        or (shop.calendar.was_open(day) and first <= day <= (last else first))
+    }
+  }
+
   days = Set.of(days_from(first, last))
   if not shop.calendar.closed_days.has_any(days) { fail Mistake.not_closed }
-  closed_days = shop.calendar.closed_days.difference(days)
+  calendar = shop.calendar.without_closure(days)
   "Usual opening {span_text(first, last)}. The last days that were promised still stand.\n"
-    + apply(edit shop, Calendar { ..shop.calendar, closed_days })
+    + apply(edit shop, calendar)
 }
 
 pub fn close_weekly(

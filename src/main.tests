@@ -1183,6 +1183,48 @@ test "closing Sundays from now on keeps what was learned on one" with scenarios 
   })
 }
 
+test "a Sunday that was open stays so through later weekly changes, unless it's closed by date"
+    with scenarios {
+  with_sunday_trade(() => {
+    _ = output_of("closed-weekly sun")
+    for weekdays in ["", "sun", each("", "sun", "mon")] {
+      _ = output_of("closed-weekly {weekdays}")
+      expect output_of("tomorrow") == advice_from_sunday
+    }
+
+    _ = output_of("close 2026-03-08")
+    _ = output_of("closed-weekly {each("", "sun")}")
+    expect output_of("tomorrow")
+      .ends_with("There's no history yet, so no collections are expected.\n")
+    _ = output_of("reopen 2026-03-08")
+    expect output_of("tomorrow") == advice_from_sunday
+  })
+}
+
+test "a Sunday that stays open for tomorrow is still closed for a holding period" with scenarios {
+  with_sunday_trade(() => {
+    _ = output_of("courier kite --days 7 --counting open")
+    _ = output_of("--on 2026-03-07 arrive kite k1 small Cy")
+    expect output_of("closed-weekly sun").contains("K1  until Mon 16 Mar 2026")
+    _ = output_of("closed-weekly")
+    expect output_of("--on 2026-03-07 arrive kite k2 small Di").contains("Sun 15 Mar 2026")
+  })
+}
+
+test "in a file from before days were kept open, a closed weekday's past dates stay closed"
+    with scenarios {
+  with_sunday_trade(() => {
+    edit_by_hand(
+      `"closed_weekdays":[],"closed_days":[],"kept_open":[],"overruled":[]`,
+      `"closed_weekdays":["sun"],"closed_days":[]`,
+    )
+    for weekdays in ["sun", "", "sun"] {
+      _ = output_of("closed-weekly {weekdays}")
+      expect output_of("tomorrow").contains("There's no history yet")
+    }
+  })
+}
+
 // It's Tuesday 17 March 2026, when OWL's van doesn't call. OWL's and KITE's parcels are due back,
 // SWIFT's aren't, and SWFIT was a slip.
 fn with_four_couriers(scene: fn()) {
