@@ -778,7 +778,6 @@ test "a van takes some of its pile, or all of it" with scenarios {
 
     go_to(march(5))
     expect refusal_of("hand-over kite p1") == "P1 belongs to SWIFT"
-    expect refusal_of("hand-over swift p1 p1") == "there's no parcel P1 in the shop"
     expect refusal_of("{each("returns", "hand-over")} owl") == "there's no courier OWL"
     expect output_of("hand-over swift p2") == """
       SWIFT van, Fri 5 Mar 2027: 1 parcel handed over
@@ -788,6 +787,37 @@ test "a van takes some of its pile, or all of it" with scenarios {
     _ = output_of("collect p1")  // The customer got there before the second van.
     expect output_of("hand-over swift").contains("1 parcel handed over\n[x] shelf B  P3")
     expect output_of("status").ends_with("0 on shelves, 0 in overflow, 1 collected, 2 returned.\n")
+  })
+}
+
+test "a code that's named again counts once, where it's first named" with scenarios {
+  with_shop(() => {
+    stock_with_door_numbers()
+    expect refusal_of("collect p1 p1 p99") == "there's no parcel P99 in the shop"
+    expect output_of("collect P1 P3 p1 P5 P7 P3").starts_with("""
+      Flat 2 Ann Lee collected P1 from shelf A.
+      Smith 14, John Jr collected P3 from shelf A.
+      9 High St, Bo Hardy collected P5 from shelf A.
+      7 Raj Patel collected P7 from shelf A.
+      Flat 2, Ann Lee also has P2 here (shelf A).
+      """)
+    expect refusal_of("collect p1 p1") == "there's no parcel P1 in the shop"
+  })
+}
+
+test "a van takes a parcel once, though its code is scanned twice" with scenarios {
+  with_shop(() => {
+    _ = output_of("courier swift --days 7")
+    for parcel in ["p1 small 'Ann Lee'", "p2 small 'Bo Hardy'"] {
+      _ = output_of("--on 2026-03-02 arrive swift {parcel}")
+    }
+
+    expect refusal_of("hand-over swift p1 p1 p9") == "there's no parcel P9 in the shop"
+    expect output_of("--on 2026-03-10 hand-over swift P1 p1") == """
+      SWIFT van, Tue 10 Mar 2026: 1 parcel handed over
+      [x] shelf A  P1  Ann Lee  small  last day Mon 9 Mar 2026
+
+      """
   })
 }
 
