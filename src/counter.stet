@@ -4,7 +4,7 @@ import time { Date }
 import ./closures { Mistake, longest_unconfirmed_days }
 import ./labels
 import ./names { is_same_customer, key_of }
-import ./parcels { Details, Parcel, named_are_moved, names_overflow }
+import ./parcels { Details, Parcel, codes_are_distinct, named_are_moved, names_overflow }
 import ./shelving
 import ./shop { Refusal, Shop, keeps_whole_periods }
 import ./typed { Tag }
@@ -88,6 +88,11 @@ pub fn collect(edit shop: Shop, codes: [Tag], today: Date) -> Text {
 
   claim if succeeds { keeps_whole_periods(old shop, shop) }
 
+  // It's refused just if a code isn't that of a parcel in the shop that had come by today.
+  claim if codes_are_distinct(old shop.parcels) {
+    succeeds == every code in codes { can_collect(old shop.parcels, code, today) }
+  }
+
   var lines = "", collected = List<Parcel>()
   for done, code in codes {
     invariant named_are_moved(old shop.parcels, shop.parcels, codes[..done], :collected(today))
@@ -100,6 +105,12 @@ pub fn collect(edit shop: Shop, codes: [Tag], today: Date) -> Text {
   }
 
   lines + customers_others(shop, collected) + tidy_hint(shop, today)
+}
+
+spec fn can_collect(parcels: [Parcel], code: Tag, today: Date) -> Bool {
+  any parcel in parcels {
+    parcel.is_held() and parcel.details.code == code and parcel.arrived <= today
+  }
 }
 
 pub fn move(edit shop: Shop, code: Tag, to: Tag) -> Text {

@@ -2,7 +2,7 @@
 import time { Date }
 import unicode
 import ./counter { tidy_hint }
-import ./parcels { Parcel, named_are_moved }
+import ./parcels { Parcel, codes_are_distinct, named_are_moved }
 import ./shop { Shop, is_forgotten, keeps_whole_periods }
 import ./typed { Tag }
 import ./wording { count_text, day_text, next_call_text, place_text }
@@ -65,6 +65,13 @@ pub fn hand_over(edit shop: Shop, courier: Tag, codes: [Tag], today: Date) -> Te
     named_are_moved(old shop.parcels, shop.parcels, codes, :returned(today))
   }
 
+  // It's refused just for an unknown courier, or a code that isn't on that courier's pile.
+  claim if codes_are_distinct(old shop.parcels) {
+    succeeds
+      == ((old shop).couriers.has(courier)
+        and every code in codes { is_on_pile(old shop.parcels, code, courier, today) })
+  }
+
   _ = shop.terms_of(courier)
   taken = if codes.is_empty() {
     send_pile(edit shop, courier, today)
@@ -120,6 +127,15 @@ spec fn pile_has_left(was: [Parcel], now: [Parcel], courier: Tag, today: Date) -
   }
 }
 
+spec fn is_on_pile(parcels: [Parcel], code: Tag, courier: Tag, today: Date) -> Bool {
+  any parcel in parcels {
+    parcel.is_held()
+      and parcel.details.code == code
+      and parcel.details.courier == courier
+      and parcel.last_day < today
+  }
+}
+
 // This and `send_named` return the parcels as they were, to say where each is fetched from.
 fn send_pile(edit shop: Shop, courier: Tag, today: Date) -> List<Parcel> {
   claim succeeds and pile_has_left(old shop.parcels, shop.parcels, courier, today)
@@ -145,6 +161,9 @@ fn send_named(edit shop: Shop, courier: Tag, codes: [Tag], today: Date) -> List<
   }
 
   claim if succeeds { keeps_whole_periods(old shop, shop) }
+  claim if codes_are_distinct(old shop.parcels) {
+    succeeds == every code in codes { is_on_pile(old shop.parcels, code, courier, today) }
+  }
 
   var taken = List<Parcel>()
   for done, code in codes {
