@@ -87,7 +87,8 @@ None.
 - Today is the machine's local date. `--on` can't be later than that.
 - An arrival's date can't be corrected, only its last day. A parcel that was entered twice can only be
   cleared by `collect`.
-- A command that names several parcels is refused as a whole if one of them is wrong.
+- A command that names several parcels is refused as a whole if one of them is wrong. A code that's
+  named again counts once, where it's first named.
 - Each word given to `find` matches inside a word of the name, or from the start of one on into the
   next ones, so `desou` finds Eve De Souza and `esouza` doesn't. "Surname, First" is turned round first.
 - `find` shows a parcel that has left for 30 days, and after that only by its whole code.

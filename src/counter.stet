@@ -97,6 +97,7 @@ pub fn collect(edit shop: Shop, codes: [Tag], today: Date) -> Text {
   for done, code in codes {
     invariant named_are_moved(old shop.parcels, shop.parcels, codes[..done], :collected(today))
 
+    if codes[..done].has(code) { continue }  // It was scanned twice.
     at = shop.find_held(code)
     parcel = shop.parcels[at]
     shop.collect(at, today)

@@ -169,6 +169,7 @@ fn send_named(edit shop: Shop, courier: Tag, codes: [Tag], today: Date) -> List<
   for done, code in codes {
     invariant named_are_moved(old shop.parcels, shop.parcels, codes[..done], :returned(today))
 
+    if codes[..done].has(code) { continue }  // It was scanned twice.
     at = shop.find_held(code)
     taken.push(shop.parcels[at])
     shop.send_back(at, courier, today)
