@@ -1174,6 +1174,34 @@ test "a van isn't given the room that tidy will use to join a customer or avoid 
   })
 }
 
+test "six parcels with a chance of 1 in 3 make two collections in a whole day" with scenarios {
+  with_shop(() => {
+    for entry in [
+      "remove-shelf b",
+      "shelf a --room 6",
+      "courier swift --days 7",
+      "van swift --at 20:00",
+      "--on 2026-03-02 arrive swift o1 small 'Ann Lee'",
+      "--on 2026-03-02 arrive swift o2 small 'Ann Lee'",
+      "--on 2026-03-03 collect o1",
+      "--on 2026-03-04 collect o2",
+    ] {
+      _ = output_of(entry)
+    }
+
+    for number in 1..=6 {
+      _ = output_of("--on 2026-03-05 arrive swift n{number} small 'Bo Hardy'")
+    }
+
+    expect output_of("--on 2026-03-05 tomorrow") == """
+      Fri 6 Mar 2026: accept 2 parcels.
+      20:00 SWIFT: accept 2 (about 2 small, 0 medium, 0 large). Gone by then: 0 returned, 2 collected.
+      Lately 67% of the parcels here leave each open day, going by 2 that left.
+
+      """
+  })
+}
+
 // Three parcels came on Saturday 7 March 2026, and were collected that Sunday. It's now Thursday,
 // and four more fill the shelf.
 fn with_sunday_trade(scene: fn()) {
