@@ -2,7 +2,7 @@
 import time { Date }
 import ./calendar { day_after }
 import ./outlook { Delivery, Outlook, is_shelved }
-import ./pace { Pace, memory_days }
+import ./pace { Chance, Pace, expected_to_leave, memory_days }
 import ./parcels { Parcel, ParcelSize, load }
 import ./shop { Shop }
 import ./timetable { Share, Time }
@@ -52,24 +52,25 @@ fn expected_collections(
   hours = shop.opening_hours()
   var collected = List<Size>()
   for size in ParcelSize.all {
-    var chances = List<(Size, F64)>(), in_whole_day = 0.0
+    var chances = List<(Size, Chance)>()
     for at, parcel in here {
       invariant every candidate in chances {
         candidate.0 < here.size and not here[candidate.0].is_due_back(day)
       }
 
       if parcel.is_due_back(day) or parcel.details.size != size { continue }
-      chance = learned.chance_of_leaving(day, parcel, shop.calendar)
-      chances.push((at, chance))
-      in_whole_day += chance
+      chances.push((at, learned.chance_of_leaving(day, parcel, shop.calendar)))
     }
 
-    // This divides last, since an inexact fraction could cost a parcel when it's rounded down.
-    expected =
-      in_whole_day * F64(hours.minutes_open_by(by_time)) / F64(hours.minutes_open_by(hours.closes))
-    count = expected.floor().to_int(0, chances.size) else panic("no chance is above 1")
-    likeliest = chances.sorted_by(((_, chance)) => -chance).first_items(count)
-    collected.append(likeliest.map(((at, _)) => at))
+    count = expected_to_leave(
+      chances.map(((_, chance)) => chance),
+      hours.minutes_open_by(by_time),
+      hours.minutes_open_by(hours.closes),
+    )
+
+    // The sort is stable, so in a tie the parcel that was entered first goes first.
+    chances.sort_with((one, other) => one.1.is_above(other.1))
+    collected.append(chances[..count].map(((at, _)) => at))
   }
 
   collected

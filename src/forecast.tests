@@ -180,13 +180,19 @@ fn Rehearsal.make_room(edit self, courier: Tag, now: Time) {
       .map(
         parcel => (parcel.details.code, learned.chance_of_leaving(@day, parcel, @evening.calendar))
       )
-    var sum = 0.0
-    for (_, chance) in chances { sum += chance }
+
+    // Each chance is a whole number of parts of this, so nothing is rounded.
+    var whole = i128(1)
+    for out_of in Set.of(chances.map(((_, chance)) => chance.out_of)) { whole *= out_of }
+
+    parts = chances.map(((code, chance)) => (code, whole / chance.out_of * chance.times))
+    var sum = i128(0)
+    for (_, part) in parts { sum += part }
 
     // Of those that are equally likely, the one entered first goes first.
-    in_turn = chances.sorted_by(((code, chance)) => (-chance, @evening.find_held(code)))
+    in_turn = parts.sorted_by(((code, part)) => (-part, @evening.find_held(code)))
     for rank, (code, _) in in_turn {
-      if F64(rank + 1) > sum * F64(passed) / F64(closes.minutes - opens.minutes) { break }
+      if whole * (rank + 1) * (closes.minutes - opens.minutes) > sum * passed { break }
       at = @evening.find_held(code)
       if @shop.parcels[at].is_held() { @shop.collect(at, @day) }
     }

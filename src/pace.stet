@@ -18,6 +18,9 @@ type Stage = waiting(Int) | due_back
 
 data Tally { began: Int = 0, left: Int = 0 }
 
+// So many in so many. It's kept as a fraction, since a float can't hold 1 in 3.
+pub data Chance { times: Int, out_of: Int } where 0 <= times < out_of
+
 pub type Pace { tallies: Map<Stage, Tally> }
 
 fn stage_on(day: Date, parcel: Parcel, calendar: Calendar) -> Stage {
@@ -53,11 +56,25 @@ pub fn learn(shop: Shop, today: Date) -> Pace {
 
 // The chance that a parcel leaves on this open day. One extra parcel that stayed is counted at each
 // stage, so a short history errs toward full shelves, and with none, nothing is expected to leave.
-pub fn Pace.chance_of_leaving(self, day: Date, parcel: Parcel, calendar: Calendar) -> F64 {
+pub fn Pace.chance_of_leaving(self, day: Date, parcel: Parcel, calendar: Calendar) -> Chance {
   claim never uses Calendar.is_open except [Calendar.was_open]
 
   tally = @tallies.get(stage_on(day, parcel, calendar)) else Tally {}
-  F64(tally.left) / F64(tally.began + 1)
+  Chance { times: tally.left, out_of: tally.began + 1 }
+}
+
+// How many of the parcels with these chances are expected to leave in this much of an open day,
+// rounded down.
+pub fn expected_to_leave(chances: [Chance], minutes: Int, day_minutes: Int) -> Int {
+  var in_whole_day = 0.0
+  for chance in chances { in_whole_day += F64(chance.times) / F64(chance.out_of) }
+
+  expected = in_whole_day * F64(minutes) / F64(day_minutes)
+  expected.floor().to_int(0, chances.size) else panic("no chance is above 1")
+}
+
+pub fn Chance.is_above(self, other: Chance) -> Bool {
+  @times * other.out_of > other.times * @out_of
 }
 
 // How many departures it has learned from.

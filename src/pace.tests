@@ -21,7 +21,7 @@ test "each stage of a stay has its own chance" {
   at = shop.receive(details("NEW"), march(10))
   chances =
     [11, 12, 13, 18].map(day => pace.chance_of_leaving(march(day), shop.parcels[at], shop.calendar))
-  expect chances == [6.0 / 10.0, 1.0 / 4.0, 0.0, 1.0 / 3.0]
+  expect chances.map(chance => (chance.times, chance.out_of)) == [(6, 10), (1, 4), (0, 3), (1, 3)]
   expect pace.departures() == 8 and pace.daily_percent() == 33  // 8 of 9 + 3 + 2 * 6
 }
 
@@ -38,6 +38,36 @@ test "a closed day isn't a day on which nobody came" {
   shop.collect(shop.receive(details("P1"), march(1)), march(4))
   expect learn(shop, march(5)).tallies.get(:waiting(1)) == Tally { began: 1, left: 1 }
   expect learn(shop, march(5)).daily_percent() == 100
+}
+
+type FewTimes = Int where 1 <= it <= 30
+type Stages = List<(FewTimes, FewTimes)> where it.size <= 9
+type DayMinutes = Int where 1 <= it < 24 * 60
+
+test "an expected number is exact at every minute, so a whole one is never rounded down" (
+  stages: Stages,
+  day_minutes: DayMinutes,
+) {
+  // With as many parcels at a stage as its chance is out of, they add up to a whole number.
+  chances = stages.flat_map(((left, stayed)) => {
+    List.filled(left + stayed, Chance { times: left, out_of: left + stayed })
+  })
+
+  in_whole_day = stages.sum(((left, _)) => left)
+  for minutes in 0..=day_minutes {
+    expect expected_to_leave(chances, minutes, day_minutes) == in_whole_day * minutes / day_minutes
+  }
+}
+
+test "a number that's short of whole by a hair is still rounded down" {
+  var chances = List<Chance>()
+  for stage in 1..=4 {
+    many = stage * 1_000_000_000
+    chances.push(Chance { times: many - 1, out_of: many })
+    chances.push(Chance { times: 1, out_of: many + 1 })
+  }
+
+  expect expected_to_leave(chances, 720, 720) == 3
 }
 
 type DaysAgo = Int where 0 <= it <= 9
