@@ -113,7 +113,8 @@ None.
 - It learns from the last eight weeks how likely a parcel is to leave on each open day of its stay.
   For each size, it adds up the chances of those now here and not due back, multiplies by the fraction
   of the opening hours that has passed, rounds down, and expects that many of the likeliest to be gone.
-  Of those that are equally likely, the one entered first goes first.
+  The sum is exact, so a whole number is never rounded down. Of those that are equally likely, the one
+  entered first goes first.
 - It first counts how many parcels would fit if all came at the last call, with overflow tidied just
   once, then. Each van in turn gets what's left of that count, times its share, divided by its own and
   later vans' shares, rounded up. It stops sooner at the first parcel that wouldn't fit when it calls.

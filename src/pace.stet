@@ -3,6 +3,7 @@
 // For each stage of a parcel's stay, it counts how often a parcel that began an open day at that
 // stage was gone by the end of it. Parcels that are still here count too, so slow ones aren't
 // missed.
+import big { Integer }
 import time { Date }
 import ./calendar { Calendar }
 import ./parcels { Parcel }
@@ -66,11 +67,21 @@ pub fn Pace.chance_of_leaving(self, day: Date, parcel: Parcel, calendar: Calenda
 // How many of the parcels with these chances are expected to leave in this much of an open day,
 // rounded down.
 pub fn expected_to_leave(chances: [Chance], minutes: Int, day_minutes: Int) -> Int {
-  var in_whole_day = 0.0
-  for chance in chances { in_whole_day += F64(chance.times) / F64(chance.out_of) }
+  require 0 <= minutes <= day_minutes and day_minutes > 0
 
-  expected = in_whole_day * F64(minutes) / F64(day_minutes)
-  expected.floor().to_int(0, chances.size) else panic("no chance is above 1")
+  // There are few stages, so adding up each one's chances first keeps the fraction short.
+  var totals = Map<Int, Int>()
+  for chance in chances { totals.get_or_insert(chance.out_of, 0) += chance.times }
+
+  // The product of nine busy stages' counts can be too much for an Int.
+  var numerator = Integer.from_int(0), denominator = Integer.from_int(1)
+  for out_of, times in totals {
+    numerator = numerator.mul_int(out_of).add(denominator.mul_int(times))
+    denominator = denominator.mul_int(out_of)
+  }
+
+  division = numerator.mul_int(minutes).div_rem_floor(denominator.mul_int(day_minutes))
+  division?.quotient.to_int() else panic("no chance is out of 0, or above 1")
 }
 
 pub fn Chance.is_above(self, other: Chance) -> Bool {
