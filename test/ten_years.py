@@ -52,9 +52,10 @@ assert "| SHELF S" in run("arrive", "swift", "new", "large", "Ann Lee")
 assert "NEW" in run("find", "lee")
 assert "NEW" in run("find", "annle")
 assert "| OVERFLOW" in run("move", "new", "overflow")
+assert "accept " in run("tomorrow")
 assert "Move NEW" in run("tidy")
 assert "Anne Lee" in run("correct", "new", "--name", "Anne Lee")
-assert "collected NEW" in run("collect", "new")
+assert run("collect", "new", "NEW").count("collected NEW") == 1
 assert "| SHELF S" in run("put-back", "new")
 assert run("labels").count("| SHELF ") == SHELVES
 assert "Open from 10:00" in run("hours", "10:00", "18:00")
@@ -65,7 +66,9 @@ piles = run("returns")
 assert "5 parcels to return" in piles and "SWIFT next calls: Tue 3 Jun 2025." in piles
 assert "5 parcels handed over" in run("hand-over", "swift")
 assert "Now held for longer" in run("close", day(-1))
+learned = run("tomorrow").splitlines()[-1]
 assert "Now held for longer" in run("closed-weekly", "sun")
+assert run("tomorrow").splitlines()[-1] == learned
 assert "8 calendar days" in run("courier", "swift", "--days", "8")
 assert "21 spaces" in run("shelf", "S0", "--room", "21")
 assert f"Received {DAYS * PER_DAY + 1}:" in run("status")
