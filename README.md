@@ -72,10 +72,11 @@ are expected by then. If a van doesn't call today, `returns` says when it next d
     16:00 KITE: accept 4 (about 3 small, 0 medium, 1 large). Gone by then: 3 returned, 2 collected.
     OWL next calls: Thu 19 Mar 2026.
 
-If a van takes only part of its pile, name those parcels' codes after the courier. To catch up on an
-earlier day's entries, add `--on` and that date. An arrival that's more than 31 days before the latest
-one on record, counting parcels that have left, also needs `--long`. With no parcels on record,
-nothing is checked. An arrival can't be canceled. To mend other mistakes:
+If a van takes only part of its pile, name those parcels' codes after the courier. There and in
+`collect`, a code that's scanned twice counts once. To catch up on an earlier day's entries, add `--on`
+and that date. An arrival that's more than 31 days before the latest one on record, counting parcels
+that have left, also needs `--long`. With no parcels on record, nothing is checked. An arrival can't be
+canceled. To mend other mistakes:
 
     parcels put-back SW1001                         # it wasn't collected or returned after all
     parcels correct SW1001 --size medium            # or --name, --code, --courier, --until
@@ -130,6 +131,8 @@ assume that the file hasn't been edited by hand. With `--on`, "today" means that
   back. Any of those that it leaves behind fits on no shelf.
 - `arrive`, `collect`, `move`, `correct`, `put-back` and a `hand-over` of named parcels change no other
   parcel. A corrected parcel stays where it is as long as it fits.
+- `collect` is refused just for a code that isn't in the shop, or whose parcel hadn't come by that day.
+  Naming a code again is never a reason.
 - `put-back` takes the parcel with that code that left on the latest day, and in a tie, the one whose
   arrival was entered last.
 
@@ -147,7 +150,8 @@ assume that the file hasn't been edited by hand. With `--on`, "today" means that
 **Returns**
 - The pile worked out for a van has just that courier's parcels that are still in the shop after
   their last day, and each of them once. Handing over the whole pile takes exactly those, and is
-  refused only for an unknown courier.
+  refused only for an unknown courier. Handing over named parcels is refused just for that, or for a
+  code that isn't on the pile.
 - No parcel is recorded as returned on or before its last day. The day that's used for a pile or a
   hand-over is never later than the date read from the machine.
 
@@ -162,16 +166,22 @@ assume that the file hasn't been edited by hand. With `--on`, "today" means that
 - The plan has every van that calls on its day, in order of time, and none whose timetable rules that
   day out.
 - There's a way to shelve all that each van is given, beside what's expected to be on the shelves when
-  it calls, with no shelf overfull or given a parcel that's too big. It isn't proved that `tidy` and
-  `arrive` choose those shelves, and they may not: they also go by names, and by the order in which
-  parcels are entered. So a parcel that the plan accepts can still end up in overflow.
+  it calls, with no shelf overfull or given a parcel that's too big. `arrive` may choose other
+  shelves, since it also goes by names, and by the order in which parcels are entered. So a parcel that
+  the plan accepts can still end up in overflow.
+- The plan gives a van no room while a parcel that it expects in overflow, and that isn't due back,
+  fits on a shelf. The shelf that it picks for such a parcel follows the rules above for lookalikes and
+  for a customer's other parcels. That it's the very shelf that `tidy` would pick is only tested.
+- `closed-weekly` changes no day, from a parcel's arrival up to today, between open and closed for what
+  `tomorrow` learns and how long a parcel has waited. `close` closes just the days that it names for
+  those too, and `reopen` opens no others.
 - The plan counts on a return only if the parcel's last day has ended, and only from its own van's
   call on. A parcel that's due back is never counted as collected.
 
 ## What's only tested
 - Which names count as the same or alike, and which ones `find` matches.
 - That a valid entry is accepted, apart from `courier`, `remove-courier`, `van`, `no-van`, `hours`,
-  `tidy` and a van's whole pile.
+  `tidy`, `collect` and `hand-over`.
 - That `status`, `returns` and `tomorrow` leave out a removed courier, and the order of the couriers
   after one is removed or added again.
 - The defaults for a new shelf, courier or van and for the hours, and that `remove-shelf` removes the
@@ -179,9 +189,9 @@ assume that the file hasn't been edited by hand. With `--on`, "today" means that
 - Choosing by size among equally good shelves, the order in which `tidy` works, and learning how
   quickly shelves empty.
 - The rest of the plan for tomorrow, which is an estimate: which day it's for, that each van is in it
-  only once, the order of vans that tie, which collections are expected by each call, that overflow
-  gets its room first, the shares and the mix of sizes, and that a van isn't given fewer parcels than
-  it should be.
+  only once, the order of vans that tie, which collections are expected by each call and the exact
+  sum behind them, the shares and the mix of sizes, and that a van isn't given fewer parcels than it
+  should be.
 - Reading the machine's date and the command line, and all that's printed, including the text of
   labels, warnings and return lists.
 - Reading and saving the file, under simulated kills, power cuts, disk failures and two entries at
@@ -189,8 +199,9 @@ assume that the file hasn't been edited by hand. With `--on`, "today" means that
 
 One test makes random entries, and compares the record, the shelf labels and the return lists with a
 plain diary after each. Another makes random shops, and compares what `tomorrow` prints with playing
-the day through on a copy, by handing over, collecting, tidying and shelving. Its shops have no
-lookalikes, and no customer with two parcels.
+the day through on a copy, by handing over, collecting, tidying and shelving. Its shops have
+lookalikes, and customers with several parcels. A third changes the weekly closed days at random, and
+compares what's learned with a shop that's closed by date on the days when the first really was.
 
 ## What's checked when the file is read
 In case it was edited by hand, the file is refused if it has an overfull shelf, a parcel on a shelf

@@ -1,4 +1,5 @@
 # Reviews
+Bugs 1 to 5 and 7 below have since been mended. Bug 6 is still open.
 
 ## 9 Jan 2027, after `remove-courier`
 Tried on the built program: 15,000 random entries, some backdated, checking room, couriers, piles and
