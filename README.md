@@ -170,8 +170,8 @@ assume that the file hasn't been edited by hand. With `--on`, "today" means that
   shelves, since it also goes by names, and by the order in which parcels are entered. So a parcel that
   the plan accepts can still end up in overflow.
 - The plan gives a van no room while a parcel that it expects in overflow, and that isn't due back,
-  fits on a shelf. The shelf that it picks for such a parcel follows the rules above for lookalikes and
-  for a customer's other parcels. That it's the very shelf that `tidy` would pick is only tested.
+  fits on a shelf. Its way of choosing a shelf for a name follows the rules above for lookalikes and for
+  a customer's other parcels. That each parcel ends up just where `tidy` would put it is only tested.
 - `closed-weekly` changes no day, from a parcel's arrival up to today, between open and closed for what
   `tomorrow` learns and how long a parcel has waited. `close` closes just the days that it names for
   those too, and `reopen` opens no others.
