@@ -58,7 +58,8 @@ None.
 - A closed day extends a promise that was already made, and opening the day again doesn't take that
   back, since the customer may have been told.
 - A closure can be entered after the day, and may then take a parcel off a return pile. A weekday
-  that's newly closed counts for the whole holding period of each parcel in the shop, past days included.
+  that's newly closed counts for the whole holding period of each parcel in the shop, past days
+  included.
 - For `tomorrow`, a newly closed weekday's dates that were open, from the first arrival on record up to
   today, stay open, in what it learns and in how long a parcel has waited. `close` closes one, and
   `reopen` undoes that. A date that was already closed when its weekday was stays closed for as long as

@@ -96,9 +96,10 @@ after it, with or without a comma. So "14 Ann Lee", "14 Lee, Ann" and "Ann Lee 1
 Jr, Sr or Ltd may stand before or after the number. The limits of this rule are:
 - The number has to match, and so does its Flat or Apt. "Flat 2", "Apt 2", "2" and no number at all are
   four customers. Two numbers have to come in the same order.
-- Jr, Sr and Ltd only move before the name along with a number, so "JR Smith" isn't "Smith Jr".
-- Only the number moves, and not a street or a letter that's set apart from it. "9 High St, Bo Hardy" is
-  "Bo Hardy 9 High St", but "9 High St Bo Hardy" needs the comma, and "14-A Ann Lee" isn't "Ann Lee 14-A".
+- With no number, Jr, Sr or Ltd needs a comma to stand before the name, so "JR Smith" isn't "Smith Jr".
+- Only the number moves, and not a street or a letter that's set apart from it. "9 High St, Bo Hardy"
+  is "Bo Hardy 9 High St", but "9 High St Bo Hardy" needs the comma, and "14-A Ann Lee" isn't
+  "Ann Lee 14-A".
 - A street can't be told from a surname, so "14 Lee, Ann" might also be someone called Ann at 14 Lee.
   Written that way, she looks like any other Ann as well, and may be kept apart from them.
 - "14, Lee, Ann" may or may not be turned round, so it's taken for both "Ann Lee 14" and "Lee Ann 14".
