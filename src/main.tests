@@ -11,6 +11,15 @@ fn output_of(command: Str) -> Text {
   result.stdout
 }
 
+// Runs a command that has to succeed, whatever it prints.
+fn enter(entry: Str) { _ = output_of(entry) }
+
+fn enter_all(entries: [Text]) {
+  for entry in entries { enter(entry) }
+}
+
+fn enter_on(day: Str, entries: [Text]) { enter_all(entries.map(entry => "--on {day} {entry}")) }
+
 // Runs a command that has to be refused and change nothing, and returns the reason.
 fn refusal_of(command: Str, exit_code: u8 = 1) -> Text {
   before = read_file("parcels.json")
@@ -25,9 +34,9 @@ fn go_to(day: Date, hours: Duration = 12h) { move_clock(day.start_of_day() + hou
 fn with_shop(scene: fn()) {
   scenarios.run(main, autostart: false, () => {
     go_to(march(1))
-    _ = output_of("shelf a --room 2 --largest small")
-    _ = output_of("shelf b --room 6")
-    _ = output_of("courier swift --days 3")
+    enter("shelf a --room 2 --largest small")
+    enter("shelf b --room 6")
+    enter("courier swift --days 3")
     scene()
   })
 }
@@ -36,7 +45,7 @@ fn with_shop(scene: fn()) {
 fn with_stocked_shop(scene: fn()) {
   scenarios.run(main, autostart: false, () => {
     go_to(Date.of(2026, 3, 3) else panic("that's a date"))
-    for entry in [
+    enter_on("2026-03-02", [
       "shelf a --room 10 --largest small",
       "shelf b --room 12 --largest medium",
       "shelf c --room 8",
@@ -49,9 +58,7 @@ fn with_stocked_shop(scene: fn()) {
       "move s8 d",
       "arrive owl o1 small 'John Smith Jr'",
       "arrive swift s9 medium 'Eve De Souza'",
-    ] {
-      _ = output_of("--on 2026-03-02 {entry}")
-    }
+    ])
 
     scene()
   })
@@ -62,7 +69,7 @@ fn with_stocked_shop(scene: fn()) {
 fn with_full_shop(scene: fn()) {
   scenarios.run(main, autostart: false, () => {
     go_to(Date.of(2026, 3, 21) else panic("that's a date"))
-    for entry in [
+    enter_all([
       "shelf a --room 6 --largest small",
       "shelf b --room 14",
       "courier swift --days 7",
@@ -78,13 +85,11 @@ fn with_full_shop(scene: fn()) {
       "--on 2026-03-09 arrive kite k1 large 'Raj Patel'",
       "--on 2026-03-10 arrive swift s1 medium 'Mia Green'",
       "--on 2026-03-10 arrive kite k2 small 'Tom Jones'",
-    ] {
-      _ = output_of(entry)
-    }
+    ])
 
     // Four of these fill shelf A, and the rest go on shelf B.
     for number in 2..=9 {
-      _ = output_of("--on 2026-03-17 arrive swift s{number} small {number}")
+      enter("--on 2026-03-17 arrive swift s{number} small {number}")
     }
 
     scene()
@@ -92,14 +97,12 @@ fn with_full_shop(scene: fn()) {
 }
 
 fn set_timetables() {
-  for entry in [
+  enter_on("2026-03-17", [
     "van kite fri mon wed --at 16:00 --share 2",
     "van swift --share 3",
     "hours 10:00 18:00",
     "no-van owl 2026-03-18",
-  ] {
-    _ = output_of("--on 2026-03-17 {entry}")
-  }
+  ])
 }
 
 test "shelves and couriers are remembered" with scenarios {
@@ -159,7 +162,7 @@ test "a setting that's named is changed, even to its default" with scenarios {
 
 test "a courier's changed terms are saved, and the next arrival gets them" with scenarios {
   with_stocked_shop(() => {
-    _ = output_of("--on 2026-03-02 courier kite --days 6")
+    enter("--on 2026-03-02 courier kite --days 6")
     expect output_of("arrive kite K1 large 'Mia Green'") == """
       +----------------------------+
       | SHELF D                    |
@@ -180,7 +183,7 @@ test "a wrong setup is refused" with scenarios {
     expect refusal_of("shelf overflow --room 9") == "a shelf can't be called overflow"
     expect refusal_of("shelf c --room 0", 2).contains("--room")
     expect refusal_of("shelf c --room 10001", 2).contains("--room")
-    _ = output_of("shelf c --room 10000")
+    enter("shelf c --room 10000")
     expect refusal_of("courier kite --days 0", 2).contains("has to be at least 1")
     expect refusal_of("shelf ' ' --room 1", 2).contains("isn't blank")
   })
@@ -200,7 +203,7 @@ test "a van keeps whatever is left out, even when its courier's terms change" wi
   with_stocked_shop(() => {
     expect output_of("van kite fri mon wed --at 16:00 --share 2")
       == "KITE calls mon, wed, fri at 16:00, share 2.\n"
-    _ = output_of("courier kite --days 6")
+    enter("courier kite --days 6")
     expect output_of("van kite") == "KITE calls mon, wed, fri at 16:00, share 2.\n"
     expect output_of("van kite sun tue tue") == "KITE calls tue, sun at 16:00, share 2.\n"
     expect output_of("van kite --share 100") == "KITE calls tue, sun at 16:00, share 100.\n"
@@ -233,11 +236,9 @@ test "a call is canceled or restored, and repeating either is harmless" with sce
 test "status lists the canceled calls from today on, which other changes leave alone"
     with scenarios {
   with_stocked_shop(() => {
-    for day in ["18", "02", "03"] { _ = output_of("no-van kite 2026-03-{day}") }
+    enter_all(["no-van kite 2026-03-18", "no-van kite 2026-03-02", "no-van kite 2026-03-03"])
 
-    for entry in ["van kite mon", "courier kite --days 6", "no-van owl 2026-03-18 --undo"] {
-      _ = output_of(entry)
-    }
+    enter_all(["van kite mon", "courier kite --days 6", "no-van owl 2026-03-18 --undo"])
 
     expect output_of("status").contains("""
       KITE calls mon at 08:00, share 1.
@@ -276,7 +277,7 @@ test "a file from before there were hours and timetables gets the usual ones" wi
 
 test "the option, and then the variable, chooses the file" with scenarios {
   with_shop(() => {
-    _ = output_of("PARCELS_FILE=two.json shelf z --room 1")
+    enter("PARCELS_FILE=two.json shelf z --room 1")
     expect output_of("--file two.json status").contains("\nZ ")
     expect not output_of("PARCELS_FILE=two.json --file parcels.json status").contains("\nZ ")
     expect refusal_of("--file three.json {each("status", "remove-shelf a")}", 2)
@@ -320,12 +321,12 @@ test "an arrival prints its label, and a collection says what's left" with scena
 test "a label names every lookalike on the shelf, and all the customer's other parcels"
     with scenarios {
   with_shop(() => {
-    _ = output_of("remove-shelf a")
+    enter("remove-shelf a")
     for number, name in ["Jo Smyth", "Bo Hardy", "Ann Smith", "Cy Smith", "Di Smit"] {
-      _ = output_of("arrive swift p{number} small '{name}'")
+      enter("arrive swift p{number} small '{name}'")
     }
 
-    _ = output_of("arrive swift p5 large 'Ann Smith'")
+    enter("arrive swift p5 large 'Ann Smith'")
     expect output_of("arrive swift p6 small 'Ann Smith'").lines()[7..].join("\n") == """
       Take care: shelf B also has Jo Smyth.
       Take care: shelf B also has Cy Smith.
@@ -362,7 +363,7 @@ test "Jr doesn't hide a lookalike" with scenarios {
 
 test "two customers who live in flats aren't lookalikes" with scenarios {
   with_shop(() => {
-    _ = output_of("arrive swift p1 small 'Ann Lee Flat 2'")
+    enter("arrive swift p1 small 'Ann Lee Flat 2'")
     label = output_of("arrive swift p2 small 'Bo Hardy Flat 3'")
     expect label.contains("| SHELF A ") and not label.contains("Take care")
   })
@@ -375,7 +376,7 @@ test "a customer's parcels stay together, however each courier writes the name" 
       ("Ann Lee 14", "Ann Lee, 14"),
       ("Pat O’Neill", "Pat O´Neill"),
     )
-    _ = output_of("arrive swift p1 small '{first}'")
+    enter("arrive swift p1 small '{first}'")
     expect output_of("arrive swift p2 small '{second}'").contains("| SHELF A ")
     expect output_of("collect p1").ends_with("{second} also has P2 here (shelf A).\n")
   })
@@ -383,15 +384,13 @@ test "a customer's parcels stay together, however each courier writes the name" 
 
 test "a door number before the name doesn't part a customer from her shelf" with scenarios {
   with_shop(() => {
-    for entry in [
+    enter_on("2026-03-02", [
       "shelf a --room 5 --largest large",
       "shelf b --room 5",
       "courier swift --days 7",
       "arrive swift p1 small 'Ann Lee 15'",
       "arrive swift p2 small '14 Ann Lee'",
-    ] {
-      _ = output_of("--on 2026-03-02 {entry}")
-    }
+    ])
 
     expect output_of("--on 2026-03-02 arrive swift P3 small '14 Lee, Ann'") == """
       +---------------------------+
@@ -410,8 +409,8 @@ test "a door number before the name doesn't part a customer from her shelf" with
 // Shelf A has P1 to P10. The first eight are four customers' pairs, and the last two are
 // namesakes'.
 fn stock_with_door_numbers() {
-  _ = output_of("remove-shelf b")
-  _ = output_of("shelf a --room 20")
+  enter("remove-shelf b")
+  enter("shelf a --room 20")
   for at, name in [
     "Flat 2 Ann Lee",
     "Flat 2, Ann Lee",
@@ -424,7 +423,7 @@ fn stock_with_door_numbers() {
     "Flat 3 Ann Lee",
     "John Smith 14",
   ] {
-    _ = output_of("arrive swift p{at + 1} small '{name}'")
+    enter("arrive swift p{at + 1} small '{name}'")
   }
 }
 
@@ -461,20 +460,20 @@ test "a parcel of any size joins its customer's others, whichever entry shelves 
     size = each("small", "medium", "large")
     expect output_of("arrive kite k1 {size} 'Mia Green'").contains("| SHELF D ")
     for (away, back) in [("move k1 overflow", "tidy"), ("collect k1", "put-back k1")] {
-      _ = output_of(away)
-      _ = output_of(back)
+      enter(away)
+      enter(back)
       expect output_of("find k1").starts_with("shelf D ")
     }
 
-    _ = output_of("correct k1 --size small")
-    _ = output_of("move k1 a")
+    enter("correct k1 --size small")
+    enter("move k1 a")
     expect output_of("correct k1 --size {each("medium", "large")}").contains("| SHELF D ")
   })
 }
 
 test "a wrong entry changes nothing" with scenarios {
   with_shop(() => {
-    _ = output_of("arrive swift p1 small Ann")
+    enter("arrive swift p1 small Ann")
     expect refusal_of("arrive swift P1 small Bo") == "P1 is already in the shop"
     expect refusal_of("arrive kite p2 small Bo") == "there's no courier KITE"
     expect refusal_of("collect p1 p2") == "there's no parcel P2 in the shop"
@@ -500,10 +499,10 @@ test "an arrival with last year typed in --on is refused" with scenarios {
 
 test "an arrival needs --long 32 days before the latest, even one that has left" with scenarios {
   with_shop(() => {
-    _ = output_of("arrive swift p1 small Ann --on 2026-03-01")  // There's nothing to compare with.
-    _ = output_of("arrive swift p2 small Bo --on 2027-02-10")
-    _ = output_of(each("find p2", "collect p2", "hand-over swift p2"))
-    _ = output_of("arrive swift p3 small Cy --on 2027-01-10")
+    enter("arrive swift p1 small Ann --on 2026-03-01")  // There's nothing to compare with.
+    enter("arrive swift p2 small Bo --on 2027-02-10")
+    enter(each("find p2", "collect p2", "hand-over swift p2"))
+    enter("arrive swift p3 small Cy --on 2027-01-10")
     expect refusal_of("arrive swift p4 small Di --on 2027-01-09")
       == "that's more than 31 days before the latest arrival, so add --long if it's right"
     expect output_of("arrive swift p4 small Di --on 2027-01-09 --long").contains("Tue 12 Jan 2027")
@@ -518,7 +517,7 @@ fn edit_by_hand(was: Str, now: Str) {
 
 test "a file whose shelf was overfilled by hand is refused" with scenarios {
   with_shop(() => {
-    _ = output_of("arrive swift p1 large Ann")
+    enter("arrive swift p1 large Ann")
     edit_by_hand(`"room":6`, `"room":3`)
     expect refusal_of("status", 2).contains("a shelf has more than it holds")
   })
@@ -526,7 +525,7 @@ test "a file whose shelf was overfilled by hand is refused" with scenarios {
 
 test "a file with a missing shelf or an early return is refused" with scenarios {
   with_shop(() => {
-    _ = output_of("arrive swift p1 large Ann")
+    enter("arrive swift p1 large Ann")
     (place, reason) = each(
       (`{"shelf":"Z"}`, "a shelf that's missing or too small"),
       (`{"shelf":"A"}`, "a shelf that's missing or too small"),
@@ -539,7 +538,7 @@ test "a file with a missing shelf or an early return is refused" with scenarios 
 
 test "a file with a wrong time, share or hours is refused" with scenarios {
   with_shop(() => {
-    for entry in ["hours 10:00 18:00", "van swift --at 16:00 --share 2"] { _ = output_of(entry) }
+    enter_all(["hours 10:00 18:00", "van swift --at 16:00 --share 2"])
 
     (was, now) = each(("16:00", "24:00"), (`"share":2`, `"share":0`), ("18:00", "10:00"))
     edit_by_hand(was, now)
@@ -549,8 +548,8 @@ test "a file with a wrong time, share or hours is refused" with scenarios {
 
 test "a file in which two parcels in the shop share a code is refused" with scenarios {
   with_shop(() => {
-    _ = output_of("arrive swift p1 small Ann")
-    _ = output_of("arrive swift p2 small Bo --on 2027-02-20")
+    enter("arrive swift p1 small Ann")
+    enter("arrive swift p2 small Bo --on 2027-02-20")
     edit_by_hand(`"P2"`, each(`"P1"`, `"p1"`))
     expect refusal_of(each("returns", "hand-over swift"), 2)
       == "parcels.json is damaged: two parcels in the shop have the code P1"
@@ -559,9 +558,7 @@ test "a file in which two parcels in the shop share a code is refused" with scen
 
 test "a file in which a code was used again is read" with scenarios {
   with_shop(() => {
-    for entry in ["arrive swift p1 small Ann", "collect p1", "arrive swift p1 small Bo"] {
-      _ = output_of(entry)
-    }
+    enter_all(["arrive swift p1 small Ann", "collect p1", "arrive swift p1 small Bo"])
 
     expect output_of("collect p1") == "Bo collected P1 from shelf A.\n"
     expect output_of("status").ends_with("2 collected, 0 returned.\n")
@@ -570,9 +567,9 @@ test "a file in which a code was used again is read" with scenarios {
 
 test "closed days extend the parcels that they affect" with scenarios {
   with_shop(() => {
-    _ = output_of("courier kite --days 3 --counting open")
-    _ = output_of("arrive swift p1 small Ann")
-    _ = output_of("arrive kite p2 large Bo")
+    enter("courier kite --days 3 --counting open")
+    enter("arrive swift p1 small Ann")
+    enter("arrive kite p2 large Bo")
     expect output_of("close 2027-03-02 2027-03-03") == """
       Closed from Tue 2 Mar 2027 to Wed 3 Mar 2027.
       Now held for longer:
@@ -594,8 +591,8 @@ test "closed days extend the parcels that they affect" with scenarios {
 
 test "a day that was closed still is after the weekly closed day has moved" with scenarios {
   with_shop(() => {
-    _ = output_of("courier kite --days 5 --counting open")
-    _ = output_of("closed-weekly sun")
+    enter("courier kite --days 5 --counting open")
+    enter("closed-weekly sun")
     go_to(march(5))
     expect output_of("arrive kite p1 small Ann").contains("Thu 11 Mar")
     go_to(march(each(7, 8)), 20h)
@@ -612,26 +609,29 @@ test "a day that was closed still is after the weekly closed day has moved" with
 test "a past weekly closed day counts for a parcel that's put back, until it's reopened"
     with scenarios {
   with_shop(() => {
-    _ = output_of("courier kite --days 5 --counting open")
-    _ = output_of("closed-weekly sun")
+    enter("courier kite --days 5 --counting open")
+    enter("closed-weekly sun")
     go_to(march(5))
-    for entry in ["arrive kite p1 small Ann", "collect p1"] { _ = output_of(entry) }
+    enter_all(["arrive kite p1 small Ann", "collect p1"])
 
     go_to(march(8))
-    _ = output_of("closed-weekly wed")
+    enter("closed-weekly wed")
     was_open = each(false, true)
-    if was_open { _ = output_of("reopen 2027-03-07") }
+    if was_open { enter("reopen 2027-03-07") }
     expect output_of("put-back p1").contains(if was_open { "Thu 11 Mar" } else { "Fri 12 Mar" })
   })
 }
 
 test "a closure lists each parcel whose label is out of date, wherever it is" with scenarios {
   with_shop(() => {
-    for parcel in ["p1 small Ann", "p2 large Bo", "p3 large Cy", "p4 small Di"] {
-      _ = output_of("arrive swift {parcel}")
-    }
+    enter_all([
+      "arrive swift p1 small Ann",
+      "arrive swift p2 large Bo",
+      "arrive swift p3 large Cy",
+      "arrive swift p4 small Di",
+    ])
 
-    _ = output_of("collect p4")
+    enter("collect p4")
     expect output_of("close 2027-03-04") == """
       Closed on Thu 4 Mar 2027.
       Now held for longer:
@@ -649,8 +649,8 @@ test "a closure that looks like a slip is refused" with scenarios {
     expect refusal_of("close 2027-03-01 2027-04-01").contains("--long")
     expect refusal_of("reopen 2027-03-05").starts_with("no closure was entered")
     expect refusal_of("closed-weekly mon tue wed thu fri sat sun").contains("has to open")
-    _ = output_of("close 2027-03-01 2027-03-31")
-    _ = output_of("close 2027-03-01 2027-04-01 --long")
+    enter("close 2027-03-01 2027-03-31")
+    enter("close 2027-03-01 2027-04-01 --long")
   })
 }
 
@@ -668,18 +668,21 @@ test "a slip in a courier's days is refused" with scenarios {
 
 test "closed-weekly needs --long to put off any last day by 32 days, but not by 31" with scenarios {
   with_shop(() => {
-    _ = output_of("courier kite --days 6 --counting open")
-    for parcel in ["swift p1", "kite p2", "kite p3", "swift p4"] {
-      _ = output_of("arrive {parcel} small Ann")
-    }
+    enter("courier kite --days 6 --counting open")
+    enter_all([
+      "arrive swift p1 small Ann",
+      "arrive kite p2 small Ann",
+      "arrive kite p3 small Ann",
+      "arrive swift p4 small Ann",
+    ])
 
-    _ = output_of("collect p3")  // Nothing is promised for a parcel that has left.
+    enter("collect p3")  // Nothing is promised for a parcel that has left.
     only_mondays = "closed-weekly tue wed thu fri sat sun"
-    _ = output_of("correct p2 --until 2027-03-11")
+    enter("correct p2 --until 2027-03-11")
     expect refusal_of(only_mondays)
       == "that puts off a last day by more than 31 days, so add --long if it's right"
     is_confirmed = each(false, true)
-    if not is_confirmed { _ = output_of("correct p2 --until 2027-03-12") }
+    if not is_confirmed { enter("correct p2 --until 2027-03-12") }
     expect output_of(if is_confirmed { "{only_mondays} --long" } else { only_mondays })
       .contains("P2  until Mon 12 Apr 2027")
   })
@@ -687,8 +690,8 @@ test "closed-weekly needs --long to put off any last day by 32 days, but not by 
 
 test "a courier that's saved with more than 31 days goes on working" with scenarios {
   with_shop(() => {
-    _ = output_of("courier kite --days 31")
-    _ = output_of("courier kite --days 40 --long")
+    enter("courier kite --days 31")
+    enter("courier kite --days 40 --long")
     expect output_of("arrive kite p1 small Ann").contains("Sat 10 Apr 2027")
     expect refusal_of("courier kite --days 40 --counting open").contains("--long")
   })
@@ -696,10 +699,10 @@ test "a courier that's saved with more than 31 days goes on working" with scenar
 
 test "a parcel joins its van's pile only when its last day has ended" with scenarios {
   with_shop(() => {
-    _ = output_of("courier kite --days 9")
-    _ = output_of("arrive swift p1 large Ann")
-    _ = output_of("arrive swift p2 small Bo")
-    _ = output_of("arrive kite p3 small Cy")
+    enter("courier kite --days 9")
+    enter("arrive swift p1 large Ann")
+    enter("arrive swift p2 small Bo")
+    enter("arrive kite p3 small Cy")
     go_to(march(4), 23h + 59m)
     expect output_of("returns swift") == "SWIFT van, Thu 4 Mar 2027: 0 parcels to return\n"
     expect refusal_of("hand-over swift p1") == "P1 can be collected until the end of Thu 4 Mar 2027"
@@ -737,17 +740,17 @@ test "a van that doesn't call today still has a pile, and its next call" with sc
 
 test "no van calls on a closed day, so one may never call" with scenarios {
   with_shop(() => {
-    _ = output_of("closed-weekly mon")
+    enter("closed-weekly mon")
     heading = "SWIFT van, Mon 1 Mar 2027: 0 parcels to return\n"
     expect output_of("returns") == heading + "SWIFT next calls: Tue 2 Mar 2027.\n"
-    _ = output_of("van swift mon")
+    enter("van swift mon")
     expect output_of("returns") == heading + "SWIFT next calls: never.\n"
   })
 }
 
 test "the pile goes by the shop's own midnight, and never by a later day" with scenarios {
   with_shop(() => {
-    _ = output_of("arrive swift p1 small Ann")
+    enter("arrive swift p1 small Ann")
     go_to(march(5), 4h + 59m)  // It's still the 4th in New York.
     command = each("returns", "hand-over swift")
     expect not output_of("TZ=EST5 {command}").contains("P1")
@@ -760,21 +763,25 @@ test "the pile goes by the shop's own midnight, and never by a later day" with s
 
 test "entries can be made on a closed day" with scenarios {
   with_shop(() => {
-    _ = output_of("close 2027-03-01")
-    _ = output_of("close 2027-03-05")
-    for code in ["p1", "p2"] { _ = output_of("arrive swift {code} small Ann") }
+    enter("close 2027-03-01")
+    enter("close 2027-03-05")
+    enter_all(["arrive swift p1 small Ann", "arrive swift p2 small Ann"])
 
-    _ = output_of("collect p1")
+    enter("collect p1")
     go_to(march(5))
-    _ = output_of("hand-over swift")
+    enter("hand-over swift")
     expect output_of("find p2").starts_with("returned Fri 5 Mar 2027")
   })
 }
 
 test "a van takes some of its pile, or all of it" with scenarios {
   with_shop(() => {
-    _ = output_of("courier kite --days 1")
-    for code in ["p1", "p2", "p3"] { _ = output_of("arrive swift {code} small Ann") }
+    enter("courier kite --days 1")
+    enter_all([
+      "arrive swift p1 small Ann",
+      "arrive swift p2 small Ann",
+      "arrive swift p3 small Ann",
+    ])
 
     go_to(march(5))
     expect refusal_of("hand-over kite p1") == "P1 belongs to SWIFT"
@@ -784,7 +791,7 @@ test "a van takes some of its pile, or all of it" with scenarios {
       [x] shelf A  P2  Ann  small  last day Thu 4 Mar 2027
 
       """
-    _ = output_of("collect p1")  // The customer got there before the second van.
+    enter("collect p1")  // The customer got there before the second van.
     expect output_of("hand-over swift").contains("1 parcel handed over\n[x] shelf B  P3")
     expect output_of("status").ends_with("0 on shelves, 0 in overflow, 1 collected, 2 returned.\n")
   })
@@ -807,10 +814,11 @@ test "a code that's named again counts once, where it's first named" with scenar
 
 test "a van takes a parcel once, though its code is scanned twice" with scenarios {
   with_shop(() => {
-    _ = output_of("courier swift --days 7")
-    for parcel in ["p1 small 'Ann Lee'", "p2 small 'Bo Hardy'"] {
-      _ = output_of("--on 2026-03-02 arrive swift {parcel}")
-    }
+    enter("courier swift --days 7")
+    enter_all([
+      "--on 2026-03-02 arrive swift p1 small 'Ann Lee'",
+      "--on 2026-03-02 arrive swift p2 small 'Bo Hardy'",
+    ])
 
     expect refusal_of("hand-over swift p1 p1 p9") == "there's no parcel P9 in the shop"
     expect output_of("--on 2026-03-10 hand-over swift P1 p1") == """
@@ -823,20 +831,20 @@ test "a van takes a parcel once, though its code is scanned twice" with scenario
 
 test "a closure that's entered afterward takes a parcel off the pile" with scenarios {
   with_shop(() => {
-    _ = output_of("arrive swift p1 small Ann")
+    enter("arrive swift p1 small Ann")
     go_to(march(5))
     expect output_of("returns").contains("P1")
-    _ = output_of("close 2027-03-04")
+    enter("close 2027-03-04")
     expect not output_of("returns").contains("P1")
   })
 }
 
 test "parcels are found by part of a name or a code" with scenarios {
   with_shop(() => {
-    _ = output_of("arrive swift sw100 small 'Zoë Smith'")
-    _ = output_of("arrive swift sw200 small 'Zoë Smith'")
-    _ = output_of("arrive swift sw300 small 'Jo Smyth'")
-    _ = output_of("collect sw100")
+    enter("arrive swift sw100 small 'Zoë Smith'")
+    enter("arrive swift sw200 small 'Zoë Smith'")
+    enter("arrive swift sw300 small 'Jo Smyth'")
+    enter("collect sw100")
     expect output_of("find 'smith zoe'").contains("SW200")
     expect output_of("find smith") == """
       shelf A                   Zoë Smith  SW200  SWIFT  small  until Thu 4 Mar 2027
@@ -865,9 +873,9 @@ test "a name is found when its words are typed as one" with scenarios {
 
 test "shelf labels list what's there, and flag lookalikes" with scenarios {
   with_shop(() => {
-    _ = output_of("arrive swift p1 large 'Zoë Smith'")
-    _ = output_of("arrive swift p2 medium 'Jo Smyth'")
-    _ = output_of("arrive swift p3 large 王伟")
+    enter("arrive swift p1 large 'Zoë Smith'")
+    enter("arrive swift p2 medium 'Jo Smyth'")
+    enter("arrive swift p3 large 王伟")
     expect output_of("labels") == """
       +----------------------+
       | SHELF A, up to small |
@@ -896,9 +904,7 @@ test "shelf labels list what's there, and flag lookalikes" with scenarios {
 
 test "overflow goes onto the shelves, oldest first, when the shopkeeper tidies" with scenarios {
   with_shop(() => {
-    for parcel in ["p1 large Ann", "p2 large Bo", "p3 large Cy"] {
-      _ = output_of("arrive swift {parcel}")
-    }
+    enter_all(["arrive swift p1 large Ann", "arrive swift p2 large Bo", "arrive swift p3 large Cy"])
 
     expect output_of("tidy") == "Nothing to move.\n"
     expect output_of("collect p1").ends_with("run `parcels tidy`.\n")
@@ -913,21 +919,21 @@ test "overflow goes onto the shelves, oldest first, when the shopkeeper tidies" 
 
 test "tidying or putting back a parcel beside a lookalike gives a warning" with scenarios {
   with_shop(() => {
-    _ = output_of("arrive swift p1 large 'Ann Smith'")
-    _ = output_of("arrive swift p2 medium 'Jo Smyth'")
+    enter("arrive swift p1 large 'Ann Smith'")
+    enter("arrive swift p2 medium 'Jo Smyth'")
     (away, back) = each(("move p2 overflow", "tidy"), ("collect p2", "put-back p2"))
-    _ = output_of(away)
+    enter(away)
     expect output_of(back).ends_with("\nTake care: shelf B also has Ann Smith.\n")
   })
 }
 
 test "the totals account for every parcel" with scenarios {
   with_shop(() => {
-    for number in 1..=10 { _ = output_of("arrive swift p{number} medium Ann") }
+    for number in 1..=10 { enter("arrive swift p{number} medium Ann") }
 
     go_to(march(5))
-    _ = output_of("collect p4")
-    _ = output_of("hand-over swift p5 p6")
+    enter("collect p4")
+    enter("hand-over swift p5 p6")
     expect output_of("status")
       .ends_with("Received 10: 3 on shelves, 4 in overflow, 1 collected, 2 returned.\n")
     expect refusal_of("shelf b --room 5")
@@ -937,8 +943,8 @@ test "the totals account for every parcel" with scenarios {
 
 test "the shopkeeper can move a parcel to anywhere that it fits" with scenarios {
   with_shop(() => {
-    _ = output_of("arrive swift p1 small 'Ann Lee'")
-    _ = output_of("arrive swift p2 large 'Tom Lea'")
+    enter("arrive swift p1 small 'Ann Lee'")
+    enter("arrive swift p2 large 'Tom Lea'")
     expect refusal_of("move p2 a") == "P2 doesn't fit on shelf A"
     expect refusal_of("move p2 z") == "there's no shelf Z"
     expect output_of("move p2 b").contains("| SHELF B ")
@@ -949,9 +955,9 @@ test "the shopkeeper can move a parcel to anywhere that it fits" with scenarios 
 
 test "a parcel's details can be corrected, but its promise never shrinks" with scenarios {
   with_shop(() => {
-    _ = output_of("courier kite --days 9")
-    _ = output_of("arrive swift p1 small Ann")
-    _ = output_of("arrive swift p2 small Bo")
+    enter("courier kite --days 9")
+    enter("arrive swift p1 small Ann")
+    enter("arrive swift p2 small Bo")
     expect output_of("correct p1 --name Anna").contains("| SHELF A ")
     expect output_of("correct p1 --code p9 --size large --courier kite") == """
       +----------------------------+
@@ -966,7 +972,7 @@ test "a parcel's details can be corrected, but its promise never shrinks" with s
     expect output_of("correct p9 --courier swift").contains("Wed 10 Mar")
     expect refusal_of("correct p9 --until 2027-03-09")
       == "P9 is already promised until Wed 10 Mar 2027"
-    _ = output_of("closed-weekly sun")
+    enter("closed-weekly sun")
     expect output_of("correct p9 --until 2027-03-14").contains("Mon 15 Mar")
     expect refusal_of("correct p9 --until 2028-03-16").contains("--long")
     expect output_of("correct p9 --until 2028-03-16 --long").contains("Thu 16 Mar 2028")
@@ -977,10 +983,10 @@ test "a parcel's details can be corrected, but its promise never shrinks" with s
 
 test "a correction that adds more than 31 days needs --long, however it adds them" with scenarios {
   with_shop(() => {
-    _ = output_of("courier kite --days 34 --long")
-    _ = output_of("courier owl --days 35 --long")
-    _ = output_of("arrive swift p1 small Ann")
-    _ = output_of("arrive swift p2 small Bo")
+    enter("courier kite --days 34 --long")
+    enter("courier owl --days 35 --long")
+    enter("arrive swift p1 small Ann")
+    enter("arrive swift p2 small Bo")
     expect output_of("correct p1 {each("--until 2027-04-04", "--courier kite")}")
       .contains("Sun 4 Apr")
     too_long = each("--until 2027-04-05", "--courier owl", "--courier kite --until 2027-04-05")
@@ -991,8 +997,8 @@ test "a correction that adds more than 31 days needs --long, however it adds the
 
 test "a correction never quotes a promise that wasn't made" with scenarios {
   with_shop(() => {
-    _ = output_of("courier kite --days 9")
-    _ = output_of("arrive swift p1 small Ann")
+    enter("courier kite --days 9")
+    enter("arrive swift p1 small Ann")
     expect refusal_of("correct p1 --courier kite --until 2027-03-03")
       == "P1 is already promised until Thu 4 Mar 2027"
 
@@ -1004,11 +1010,11 @@ test "a correction never quotes a promise that wasn't made" with scenarios {
 test "a corrected parcel stays where it is, though a new arrival would go elsewhere"
     with scenarios {
   with_shop(() => {
-    _ = output_of("courier kite --days 9")
-    _ = output_of("arrive swift p1 medium Ann")
-    _ = output_of("correct p1 --size small")  // Shelf A is for small parcels, and is empty.
+    enter("courier kite --days 9")
+    enter("arrive swift p1 medium Ann")
+    enter("correct p1 --size small")  // Shelf A is for small parcels, and is empty.
     place = each("b", "overflow")
-    _ = output_of("move p1 {place}")
+    enter("move p1 {place}")
     correction = each(
       "--name Bo",
       "--code p2",
@@ -1024,8 +1030,8 @@ test "a corrected parcel stays where it is, though a new arrival would go elsewh
 
 test "a name that's corrected to a lookalike stays on its shelf, with a warning" with scenarios {
   with_shop(() => {
-    _ = output_of("arrive swift p1 small 'Ann Smith'")
-    _ = output_of("arrive swift p2 small 'Jo Hardy'")
+    enter("arrive swift p1 small 'Ann Smith'")
+    enter("arrive swift p2 small 'Jo Hardy'")
     label = output_of("correct p2 --name 'Jo Smyth'")
     expect label.contains("| SHELF A ")
       and label.ends_with("Take care: shelf A also has Ann Smith.\n")
@@ -1034,25 +1040,25 @@ test "a name that's corrected to a lookalike stays on its shelf, with a warning"
 
 test "a parcel that's put back gets a shelf, and the closures that it missed" with scenarios {
   with_shop(() => {
-    _ = output_of("arrive swift p1 small Ann")
+    enter("arrive swift p1 small Ann")
     expect refusal_of("put-back p1") == "P1 is already in the shop"
     expect refusal_of("put-back p2") == "no parcel P2 was ever received"
     go_to(march(5))
-    _ = output_of(each("collect p1", "hand-over swift"))
-    _ = output_of("close 2027-03-04")
-    _ = output_of("put-back p1")
+    enter(each("collect p1", "hand-over swift"))
+    enter("close 2027-03-04")
+    enter("put-back p1")
     expect output_of("find p1") == "shelf A  Ann  P1  SWIFT  small  until Fri 5 Mar 2027\n"
   })
 }
 
 test "put-back takes the parcel that left last, though it was entered first" with scenarios {
   with_stocked_shop(() => {
-    _ = output_of("--on 2026-03-02 arrive swift s1 small 'Ann Lee'")
-    _ = output_of("--on 2026-03-02 arrive swift s2 small 'Bo Hardy'")
-    _ = output_of("collect s2")
+    enter("--on 2026-03-02 arrive swift s1 small 'Ann Lee'")
+    enter("--on 2026-03-02 arrive swift s2 small 'Bo Hardy'")
+    enter("collect s2")
     move_clock(24h)
-    _ = output_of("correct s1 --code s2")
-    _ = output_of("collect s2")
+    enter("correct s1 --code s2")
+    enter("collect s2")
     expect output_of("put-back S2") == """
       +---------------------------+
       | SHELF A                   |
@@ -1068,7 +1074,7 @@ test "put-back takes the parcel that left last, though it was entered first" wit
 
 test "when the shop is closed tomorrow, the advice is for its next open day" with scenarios {
   with_shop(() => {
-    _ = output_of("close 2027-03-02")
+    enter("close 2027-03-02")
     expect output_of("tomorrow") == """
       The shop is closed tomorrow, so accept none.
       Wed 3 Mar 2027: accept 4 parcels.
@@ -1081,14 +1087,12 @@ test "when the shop is closed tomorrow, the advice is for its next open day" wit
 
 test "a van that's timed after closing still calls" with scenarios {
   with_shop(() => {
-    for entry in [
+    enter_all([
       "remove-shelf b",
       "shelf a --room 5",
       "courier swift --days 7",
       "van swift --at 21:00",
-    ] {
-      _ = output_of(entry)
-    }
+    ])
 
     expect output_of("--on 2026-03-02 tomorrow") == """
       Tue 3 Mar 2026: accept 5 parcels.
@@ -1146,7 +1150,7 @@ test "a van isn't given the room that tidy will use to join a customer or avoid 
   with_shop(() => {
     (room_a, room_b, shelf, first, second) =
       each((2, 3, "b", "Ann Lee", "Ann Lee"), (3, 2, "a", "Ann Smith", "Jo Smyth"))
-    for entry in [
+    enter_on("2026-03-02", [
       "shelf a --room {room_a}",
       "shelf b --room {room_b} --largest medium",
       "arrive swift p1 small 'Raj Patel'",
@@ -1157,9 +1161,7 @@ test "a van isn't given the room that tidy will use to join a customer or avoid 
       "move p3 {shelf}",
       "arrive swift p5 small '{second}'",
       "move p5 overflow",
-    ] {
-      _ = output_of("--on 2026-03-02 {entry}")
-    }
+    ])
 
     advice = """
       Tue 3 Mar 2026: accept 1 parcel.
@@ -1176,7 +1178,7 @@ test "a van isn't given the room that tidy will use to join a customer or avoid 
 
 test "six parcels with a chance of 1 in 3 make two collections in a whole day" with scenarios {
   with_shop(() => {
-    for entry in [
+    enter_all([
       "remove-shelf b",
       "shelf a --room 6",
       "courier swift --days 7",
@@ -1185,12 +1187,10 @@ test "six parcels with a chance of 1 in 3 make two collections in a whole day" w
       "--on 2026-03-02 arrive swift o2 small 'Ann Lee'",
       "--on 2026-03-03 collect o1",
       "--on 2026-03-04 collect o2",
-    ] {
-      _ = output_of(entry)
-    }
+    ])
 
     for number in 1..=6 {
-      _ = output_of("--on 2026-03-05 arrive swift n{number} small 'Bo Hardy'")
+      enter("--on 2026-03-05 arrive swift n{number} small 'Bo Hardy'")
     }
 
     expect output_of("--on 2026-03-05 tomorrow") == """
@@ -1207,20 +1207,18 @@ test "six parcels with a chance of 1 in 3 make two collections in a whole day" w
 fn with_sunday_trade(scene: fn()) {
   scenarios.run(main, autostart: false, () => {
     go_to(Date.of(2026, 3, 12) else panic("that's a date"))
-    for entry in [
+    enter_all([
       "shelf a --room 4 --largest small",
       "courier swift --days 7",
       "van swift --at 20:00",
-    ] {
-      _ = output_of(entry)
-    }
+    ])
 
     for number in 1..=3 {
-      _ = output_of("--on 2026-03-07 arrive swift o{number} small 'Ann Lee'")
+      enter("--on 2026-03-07 arrive swift o{number} small 'Ann Lee'")
     }
 
-    _ = output_of("--on 2026-03-08 collect o1 o2 o3")
-    for number in 1..=4 { _ = output_of("arrive swift n{number} small 'Bo Hardy'") }
+    enter("--on 2026-03-08 collect o1 o2 o3")
+    for number in 1..=4 { enter("arrive swift n{number} small 'Bo Hardy'") }
 
     scene()
   })
@@ -1244,27 +1242,27 @@ test "closing Sundays from now on keeps what was learned on one" with scenarios 
 test "a Sunday that was open stays so through later weekly changes, unless it's closed by date"
     with scenarios {
   with_sunday_trade(() => {
-    _ = output_of("closed-weekly sun")
+    enter("closed-weekly sun")
     for weekdays in ["", "sun", each("", "sun", "mon")] {
-      _ = output_of("closed-weekly {weekdays}")
+      enter("closed-weekly {weekdays}")
       expect output_of("tomorrow") == advice_from_sunday
     }
 
-    _ = output_of("close 2026-03-08")
-    _ = output_of("closed-weekly {each("", "sun")}")
+    enter("close 2026-03-08")
+    enter("closed-weekly {each("", "sun")}")
     expect output_of("tomorrow")
       .ends_with("There's no history yet, so no collections are expected.\n")
-    _ = output_of("reopen 2026-03-08")
+    enter("reopen 2026-03-08")
     expect output_of("tomorrow") == advice_from_sunday
   })
 }
 
 test "a Sunday that stays open for tomorrow is still closed for a holding period" with scenarios {
   with_sunday_trade(() => {
-    _ = output_of("courier kite --days 7 --counting open")
-    _ = output_of("--on 2026-03-07 arrive kite k1 small Cy")
+    enter("courier kite --days 7 --counting open")
+    enter("--on 2026-03-07 arrive kite k1 small Cy")
     expect output_of("closed-weekly sun").contains("K1  until Mon 16 Mar 2026")
-    _ = output_of("closed-weekly")
+    enter("closed-weekly")
     expect output_of("--on 2026-03-07 arrive kite k2 small Di").contains("Sun 15 Mar 2026")
   })
 }
@@ -1277,7 +1275,7 @@ test "in a file from before days were kept open, a closed weekday's past dates s
       `"closed_weekdays":["sun"],"closed_days":[]`,
     )
     for weekdays in ["sun", "", "sun"] {
-      _ = output_of("closed-weekly {weekdays}")
+      enter("closed-weekly {weekdays}")
       expect output_of("tomorrow").contains("There's no history yet")
     }
   })
@@ -1288,7 +1286,7 @@ test "in a file from before days were kept open, a closed weekday's past dates s
 fn with_four_couriers(scene: fn()) {
   scenarios.run(main, autostart: false, () => {
     go_to(Date.of(2026, 3, 17) else panic("that's a date"))
-    for entry in [
+    enter_all([
       "shelf a --room 3 --largest small",
       "shelf b --room 8",
       "courier owl --days 10 --counting open --count-arrival-day",
@@ -1307,9 +1305,7 @@ fn with_four_couriers(scene: fn()) {
       "--on 2026-03-09 arrive kite k1 medium 'Max Webb'",
       "--on 2026-03-14 arrive swift s1 medium 'Ann Lee'",
       "--on 2026-03-16 arrive swift s2 medium 'Bo Hardy'",
-    ] {
-      _ = output_of(entry)
-    }
+    ])
 
     scene()
   })
@@ -1348,7 +1344,7 @@ test "a removed courier's van takes its parcels, and its past ones stay on recor
 
 test "a removed courier is no longer listed, and is unknown to every command" with scenarios {
   with_four_couriers(() => {
-    _ = output_of("remove-courier owl")
+    enter("remove-courier owl")
     for report in ["status", "returns", "tomorrow"] { expect not output_of(report).contains("OWL") }
 
     for command in [
@@ -1369,7 +1365,7 @@ test "a removed courier is no longer listed, and is unknown to every command" wi
 
 test "a courier that's added again is a new one, last in order" with scenarios {
   with_four_couriers(() => {
-    for courier in ["swfit", "owl"] { _ = output_of("remove-courier {courier}") }
+    enter_all(["remove-courier swfit", "remove-courier owl"])
 
     expect output_of("courier owl --days 5")
       == "OWL parcels are held for 5 calendar days after arrival.\n"
@@ -1404,17 +1400,17 @@ test "a courier isn't removed until the last day of each of its parcels has ende
 
 test "a mistyped courier can be removed once its parcel is corrected or collected" with scenarios {
   with_four_couriers(() => {
-    _ = output_of("arrive swfit s3 small 'Cal Webb'")
+    enter("arrive swfit s3 small 'Cal Webb'")
     expect refusal_of("remove-courier swfit").contains("S3")
-    _ = output_of(each("correct s3 --courier swift", "collect s3"))
+    enter(each("correct s3 --courier swift", "collect s3"))
     expect output_of("remove-courier swfit").contains("0 parcels handed over")
   })
 }
 
 test "the only courier can be removed, even on a closed day" with scenarios {
   with_shop(() => {
-    _ = output_of("close 2027-03-01")
-    _ = output_of("remove-courier swift")
+    enter("close 2027-03-01")
+    enter("remove-courier swift")
     expect output_of("returns") == "There are no couriers yet.\n"
     expect output_of("tomorrow").starts_with("Tue 2 Mar 2027: accept 0 parcels.\n")
   })
@@ -1433,7 +1429,7 @@ test "two entries at once act as if one came after the other" with scenarios {
   first = each(Concurrent.all)
   second = each(Concurrent.all)
   with_shop(() => {
-    _ = output_of("arrive swift p1 large Cyril")  // This leaves room for one medium parcel.
+    enter("arrive swift p1 large Cyril")  // This leaves room for one medium parcel.
     check_concurrent(first.arguments, second.arguments)
   })
 }
@@ -1445,7 +1441,7 @@ test "whatever fails, an arrival is saved whole or not at all" with scenarios {
 test "a van and another entry at once act as if one came after the other" with scenarios {
   set_time_limit(120s)
   with_shop(() => {
-    _ = output_of("arrive swift p1 small Ann")
+    enter("arrive swift p1 small Ann")
     go_to(march(5))
     check_concurrent(
       "hand-over swift",
@@ -1462,7 +1458,7 @@ test "two changes to one van at once are both kept" with scenarios {
 
 test "whatever fails, a van's pile is handed over whole or not at all" with scenarios {
   with_shop(() => {
-    for code in ["p1", "p2"] { _ = output_of("arrive swift {code} small Ann") }
+    enter_all(["arrive swift p1 small Ann", "arrive swift p2 small Ann"])
 
     go_to(march(5))
     check_all_or_nothing("hand-over swift", reads: ["status"])
@@ -1472,9 +1468,9 @@ test "whatever fails, a van's pile is handed over whole or not at all" with scen
 test "a removal and another entry at once act as if one came after the other" with scenarios {
   set_time_limit(120s)
   with_shop(() => {
-    for code in ["p1", "p2"] { _ = output_of("arrive swift {code} small Ann") }
+    enter_all(["arrive swift p1 small Ann", "arrive swift p2 small Ann"])
 
-    _ = output_of("collect p2")
+    enter("collect p2")
     go_to(march(5))
     check_concurrent(
       "remove-courier swift",
@@ -1485,7 +1481,7 @@ test "a removal and another entry at once act as if one came after the other" wi
 
 test "whatever fails, a courier goes with its parcels or not at all" with scenarios {
   with_shop(() => {
-    _ = output_of("arrive swift p1 small Ann")
+    enter("arrive swift p1 small Ann")
     go_to(march(5))
     check_all_or_nothing("remove-courier swift", reads: ["status"])
   })
