@@ -1,4 +1,4 @@
-import ./helpers { march }
+import ./helpers { date, march }
 
 test "weekdays run from Monday to Sunday" {
   expect weekday_of(march(1)) == :mon and weekday_of(march(7)) == :sun
@@ -13,6 +13,6 @@ test "the shop is closed on its weekly days and on single dates" {
 }
 
 test "there's no open day after the end of the calendar" {
-  last = Date { year: 9999, month: 12, day: 31 }
+  last = date("9999-12-31")
   expect Calendar { closed_days: Set.of([last]) }.first_open_from(last) fails OffCalendar {}
 }

@@ -4,7 +4,10 @@ import ./parcels { Details, ParcelSize, Room, Shelf }
 import ./shop { Shop }
 import ./typed { Name, Tag }
 
-// Most tests take place in March 2027, which starts on a Monday.
+// A day that's written as it is on the command line, as in 2026-03-02.
+pub fn date(text: Str) -> Date { Date.parse(text) else panic("that's not a date") }
+
+// The tests of single modules count in days of March 2027, which starts on a Monday.
 pub fn march(day: Int) -> Date { Date.of(2027, 3, day) else panic("March has no such day") }
 
 pub fn tag(text: Str) -> Tag { Tag.read(text) else panic("that's not a tag") }

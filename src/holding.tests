@@ -1,4 +1,4 @@
-import ./helpers { march }
+import ./helpers { date, march }
 import ./calendar { OffCalendar, Weekday }
 
 fn terms(days: Days, counting: Counting, counts_arrival_day: Bool = false) -> Terms {
@@ -31,7 +31,7 @@ test "a period that ends on a closed day runs to the next open one" {
 }
 
 test "a period can't run past the end of the calendar" {
-  arrived = Date { year: 9999, month: 12, day: 30 }
+  arrived = date("9999-12-30")
   expect terms(2, :calendar).last_day(Calendar {}, arrived) fails OffCalendar {}
 }
 

@@ -2,7 +2,7 @@
 import server/scenarios {
   check_all_or_nothing, check_concurrent, move_clock, read_file, run_command, write_file,
 }
-import ./helpers { march }
+import ./helpers { date }
 
 // Runs a command that has to succeed, and returns what it printed.
 fn output_of(command: Str) -> Text {
@@ -29,22 +29,29 @@ fn refusal_of(command: Str, exit_code: u8 = 1) -> Text {
   result.stderr.trim_prefix("parcels: ").trim()
 }
 
-fn go_to(day: Date, hours: Duration = 12h) { move_clock(day.start_of_day() + hours - Clock.now()) }
+fn go_to(day: Str, time_of_day: Duration = 12h) {
+  move_clock(date(day).start_of_day() + time_of_day - Clock.now())
+}
 
-fn with_shop(scene: fn()) {
+// Plays the scene in an empty folder, from noon on this day.
+fn with_no_shop(today: Str, scene: fn()) {
   scenarios.run(main, autostart: false, () => {
-    go_to(march(1))
-    enter("shelf a --room 2 --largest small")
-    enter("shelf b --room 6")
-    enter("courier swift --days 3")
+    go_to(today)
+    scene()
+  })
+}
+
+// A small shop with no parcels yet. It's Monday 1 March 2027.
+fn with_shop(scene: fn()) {
+  with_no_shop("2027-03-01", () => {
+    enter_all(["shelf a --room 2 --largest small", "shelf b --room 6", "courier swift --days 3"])
     scene()
   })
 }
 
 // A shop in use, whose three parcels came on Monday 2 March 2026. It's now the day after.
 fn with_stocked_shop(scene: fn()) {
-  scenarios.run(main, autostart: false, () => {
-    go_to(Date.of(2026, 3, 3) else panic("that's a date"))
+  with_no_shop("2026-03-03", () => {
     enter_on("2026-03-02", [
       "shelf a --room 10 --largest small",
       "shelf b --room 12 --largest medium",
@@ -67,8 +74,7 @@ fn with_stocked_shop(scene: fn()) {
 // A nearly full shop, whose last entries were on Tuesday 17 March 2026. O1 and K1 were due back by
 // then, and S1 and K2 the day after. It's now Saturday.
 fn with_full_shop(scene: fn()) {
-  scenarios.run(main, autostart: false, () => {
-    go_to(Date.of(2026, 3, 21) else panic("that's a date"))
+  with_no_shop("2026-03-21", () => {
     enter_all([
       "shelf a --room 6 --largest small",
       "shelf b --room 14",
@@ -320,8 +326,8 @@ test "an arrival prints its label, and a collection says what's left" with scena
 
 test "a label names every lookalike on the shelf, and all the customer's other parcels"
     with scenarios {
-  with_shop(() => {
-    enter("remove-shelf a")
+  with_no_shop("2027-03-01", () => {
+    enter_all(["shelf b --room 6", "courier swift --days 3"])
     for number, name in ["Jo Smyth", "Bo Hardy", "Ann Smith", "Cy Smith", "Di Smit"] {
       enter("arrive swift p{number} small '{name}'")
     }
@@ -383,9 +389,9 @@ test "a customer's parcels stay together, however each courier writes the name" 
 }
 
 test "a door number before the name doesn't part a customer from her shelf" with scenarios {
-  with_shop(() => {
+  with_no_shop("2026-03-31", () => {
     enter_on("2026-03-02", [
-      "shelf a --room 5 --largest large",
+      "shelf a --room 5",
       "shelf b --room 5",
       "courier swift --days 7",
       "arrive swift p1 small 'Ann Lee 15'",
@@ -408,29 +414,31 @@ test "a door number before the name doesn't part a customer from her shelf" with
 
 // Shelf A has P1 to P10. The first eight are four customers' pairs, and the last two are
 // namesakes'.
-fn stock_with_door_numbers() {
-  enter("remove-shelf b")
-  enter("shelf a --room 20")
-  for at, name in [
-    "Flat 2 Ann Lee",
-    "Flat 2, Ann Lee",
-    "Smith 14, John Jr",
-    "Smith 14, Jr, John",
-    "9 High St, Bo Hardy",
-    "Bo Hardy 9 High St",
-    "7 Raj Patel",
-    "Raj Patel 7",
-    "Flat 3 Ann Lee",
-    "John Smith 14",
-  ] {
-    enter("arrive swift p{at + 1} small '{name}'")
-  }
+fn with_door_numbers(scene: fn()) {
+  with_no_shop("2027-03-01", () => {
+    enter_all(["shelf a --room 20 --largest small", "courier swift --days 3"])
+    for at, name in [
+      "Flat 2 Ann Lee",
+      "Flat 2, Ann Lee",
+      "Smith 14, John Jr",
+      "Smith 14, Jr, John",
+      "9 High St, Bo Hardy",
+      "Bo Hardy 9 High St",
+      "7 Raj Patel",
+      "Raj Patel 7",
+      "Flat 3 Ann Lee",
+      "John Smith 14",
+    ] {
+      enter("arrive swift p{at + 1} small '{name}'")
+    }
+
+    scene()
+  })
 }
 
 test "a collection mentions the customer's other parcels, wherever the door number stands"
     with scenarios {
-  with_shop(() => {
-    stock_with_door_numbers()
+  with_door_numbers(() => {
     expect output_of("collect P1 P3 P5 P7") == """
       Flat 2 Ann Lee collected P1 from shelf A.
       Smith 14, John Jr collected P3 from shelf A.
@@ -447,8 +455,7 @@ test "a collection mentions the customer's other parcels, wherever the door numb
 
 test "a shelf's label lists a customer's parcels together, wherever the door number stands"
     with scenarios {
-  with_shop(() => {
-    stock_with_door_numbers()
+  with_door_numbers(() => {
     codes =
       output_of("labels a").words().filter(word => word.starts_with("P") and word[1].is_digit())
     expect codes.join(" ") == "P7 P8 P5 P6 P1 P2 P9 P10 P3 P4"
@@ -484,7 +491,7 @@ test "a wrong entry changes nothing" with scenarios {
 
 test "the day is the local one, unless an earlier one is given" with scenarios {
   with_shop(() => {
-    go_to(march(1), 23h)
+    go_to("2027-03-01", 23h)
     expect output_of("arrive swift p1 small Ann").contains("Thu 4 Mar")
     expect output_of("TZ=JST-9 arrive swift p2 small Bo").contains("Fri 5 Mar")
     expect output_of("arrive swift p3 small Cy --on 2027-02-27").contains("Tue 2 Mar")
@@ -567,9 +574,11 @@ test "a file in which a code was used again is read" with scenarios {
 
 test "closed days extend the parcels that they affect" with scenarios {
   with_shop(() => {
-    enter("courier kite --days 3 --counting open")
-    enter("arrive swift p1 small Ann")
-    enter("arrive kite p2 large Bo")
+    enter_all([
+      "courier kite --days 3 --counting open",
+      "arrive swift p1 small Ann",
+      "arrive kite p2 large Bo",
+    ])
     expect output_of("close 2027-03-02 2027-03-03") == """
       Closed from Tue 2 Mar 2027 to Wed 3 Mar 2027.
       Now held for longer:
@@ -593,14 +602,14 @@ test "a day that was closed still is after the weekly closed day has moved" with
   with_shop(() => {
     enter("courier kite --days 5 --counting open")
     enter("closed-weekly sun")
-    go_to(march(5))
+    go_to("2027-03-05")
     expect output_of("arrive kite p1 small Ann").contains("Thu 11 Mar")
-    go_to(march(each(7, 8)), 20h)
+    go_to(each("2027-03-07", "2027-03-08"), 20h)
     expect output_of("closed-weekly wed")
       .starts_with("Closed every wed.\nDays that were closed, up to today, stay closed.\n")
 
     // The shop was shut on Sunday and on Wednesday, so Friday is Ann's fifth open day.
-    go_to(march(12))
+    go_to("2027-03-12")
     expect output_of("returns kite") == "KITE van, Fri 12 Mar 2027: 0 parcels to return\n"
     expect output_of("find p1").ends_with("until Fri 12 Mar 2027\n")
   })
@@ -611,10 +620,10 @@ test "a past weekly closed day counts for a parcel that's put back, until it's r
   with_shop(() => {
     enter("courier kite --days 5 --counting open")
     enter("closed-weekly sun")
-    go_to(march(5))
+    go_to("2027-03-05")
     enter_all(["arrive kite p1 small Ann", "collect p1"])
 
-    go_to(march(8))
+    go_to("2027-03-08")
     enter("closed-weekly wed")
     was_open = each(false, true)
     if was_open { enter("reopen 2027-03-07") }
@@ -699,14 +708,16 @@ test "a courier that's saved with more than 31 days goes on working" with scenar
 
 test "a parcel joins its van's pile only when its last day has ended" with scenarios {
   with_shop(() => {
-    enter("courier kite --days 9")
-    enter("arrive swift p1 large Ann")
-    enter("arrive swift p2 small Bo")
-    enter("arrive kite p3 small Cy")
-    go_to(march(4), 23h + 59m)
+    enter_all([
+      "courier kite --days 9",
+      "arrive swift p1 large Ann",
+      "arrive swift p2 small Bo",
+      "arrive kite p3 small Cy",
+    ])
+    go_to("2027-03-04", 23h + 59m)
     expect output_of("returns swift") == "SWIFT van, Thu 4 Mar 2027: 0 parcels to return\n"
     expect refusal_of("hand-over swift p1") == "P1 can be collected until the end of Thu 4 Mar 2027"
-    go_to(march(5), 0s)
+    go_to("2027-03-05", 0s)
     expect output_of("returns") == """
       SWIFT van, Fri 5 Mar 2027: 2 parcels to return
       [ ] shelf A  P2  Bo   small  last day Thu 4 Mar 2027
@@ -751,11 +762,11 @@ test "no van calls on a closed day, so one may never call" with scenarios {
 test "the pile goes by the shop's own midnight, and never by a later day" with scenarios {
   with_shop(() => {
     enter("arrive swift p1 small Ann")
-    go_to(march(5), 4h + 59m)  // It's still the 4th in New York.
+    go_to("2027-03-05", 4h + 59m)  // It's still the 4th in New York.
     command = each("returns", "hand-over swift")
     expect not output_of("TZ=EST5 {command}").contains("P1")
     expect refusal_of("TZ=EST5 {command} --on 2027-03-05") == "--on can't be later than today"
-    go_to(march(5), 5h)
+    go_to("2027-03-05", 5h)
     expect not output_of("TZ=EST5 {command} --on 2027-03-04").contains("P1")
     expect output_of("TZ=EST5 {command}").contains("P1")
   })
@@ -768,7 +779,7 @@ test "entries can be made on a closed day" with scenarios {
     enter_all(["arrive swift p1 small Ann", "arrive swift p2 small Ann"])
 
     enter("collect p1")
-    go_to(march(5))
+    go_to("2027-03-05")
     enter("hand-over swift")
     expect output_of("find p2").starts_with("returned Fri 5 Mar 2027")
   })
@@ -783,7 +794,7 @@ test "a van takes some of its pile, or all of it" with scenarios {
       "arrive swift p3 small Ann",
     ])
 
-    go_to(march(5))
+    go_to("2027-03-05")
     expect refusal_of("hand-over kite p1") == "P1 belongs to SWIFT"
     expect refusal_of("{each("returns", "hand-over")} owl") == "there's no courier OWL"
     expect output_of("hand-over swift p2") == """
@@ -798,8 +809,7 @@ test "a van takes some of its pile, or all of it" with scenarios {
 }
 
 test "a code that's named again counts once, where it's first named" with scenarios {
-  with_shop(() => {
-    stock_with_door_numbers()
+  with_door_numbers(() => {
     expect refusal_of("collect p1 p1 p99") == "there's no parcel P99 in the shop"
     expect output_of("collect P1 P3 p1 P5 P7 P3").starts_with("""
       Flat 2 Ann Lee collected P1 from shelf A.
@@ -813,11 +823,12 @@ test "a code that's named again counts once, where it's first named" with scenar
 }
 
 test "a van takes a parcel once, though its code is scanned twice" with scenarios {
-  with_shop(() => {
-    enter("courier swift --days 7")
-    enter_all([
-      "--on 2026-03-02 arrive swift p1 small 'Ann Lee'",
-      "--on 2026-03-02 arrive swift p2 small 'Bo Hardy'",
+  with_no_shop("2026-03-31", () => {
+    enter_on("2026-03-02", [
+      "shelf a --room 2 --largest small",
+      "courier swift --days 7",
+      "arrive swift p1 small 'Ann Lee'",
+      "arrive swift p2 small 'Bo Hardy'",
     ])
 
     expect refusal_of("hand-over swift p1 p1 p9") == "there's no parcel P9 in the shop"
@@ -832,7 +843,7 @@ test "a van takes a parcel once, though its code is scanned twice" with scenario
 test "a closure that's entered afterward takes a parcel off the pile" with scenarios {
   with_shop(() => {
     enter("arrive swift p1 small Ann")
-    go_to(march(5))
+    go_to("2027-03-05")
     expect output_of("returns").contains("P1")
     enter("close 2027-03-04")
     expect not output_of("returns").contains("P1")
@@ -841,10 +852,12 @@ test "a closure that's entered afterward takes a parcel off the pile" with scena
 
 test "parcels are found by part of a name or a code" with scenarios {
   with_shop(() => {
-    enter("arrive swift sw100 small 'Zoë Smith'")
-    enter("arrive swift sw200 small 'Zoë Smith'")
-    enter("arrive swift sw300 small 'Jo Smyth'")
-    enter("collect sw100")
+    enter_all([
+      "arrive swift sw100 small 'Zoë Smith'",
+      "arrive swift sw200 small 'Zoë Smith'",
+      "arrive swift sw300 small 'Jo Smyth'",
+      "collect sw100",
+    ])
     expect output_of("find 'smith zoe'").contains("SW200")
     expect output_of("find smith") == """
       shelf A                   Zoë Smith  SW200  SWIFT  small  until Thu 4 Mar 2027
@@ -853,9 +866,9 @@ test "parcels are found by part of a name or a code" with scenarios {
       shelf B  Jo Smyth  SW300  SWIFT  small  until Thu 4 Mar 2027
 
       """
-    go_to(march(31))
+    go_to("2027-03-31")
     expect output_of("find 100").starts_with("collected Mon 1 Mar 2027")
-    go_to(march(31), 24h)
+    go_to("2027-04-01", 0s)
     expect output_of("find 300")
       == "shelf B  Jo Smyth  SW300  SWIFT  small  due back, last day was Thu 4 Mar 2027\n"
     expect output_of("find 100") == "Nothing matches 100.\n"
@@ -873,9 +886,11 @@ test "a name is found when its words are typed as one" with scenarios {
 
 test "shelf labels list what's there, and flag lookalikes" with scenarios {
   with_shop(() => {
-    enter("arrive swift p1 large 'Zoë Smith'")
-    enter("arrive swift p2 medium 'Jo Smyth'")
-    enter("arrive swift p3 large 王伟")
+    enter_all([
+      "arrive swift p1 large 'Zoë Smith'",
+      "arrive swift p2 medium 'Jo Smyth'",
+      "arrive swift p3 large 王伟",
+    ])
     expect output_of("labels") == """
       +----------------------+
       | SHELF A, up to small |
@@ -911,7 +926,7 @@ test "overflow goes onto the shelves, oldest first, when the shopkeeper tidies" 
     expect output_of("find p2").starts_with("overflow")
     expect output_of("tidy") == "Move P2 (Bo) to shelf B.\n"
 
-    go_to(march(5))
+    go_to("2027-03-05")
     expect not output_of("hand-over swift p2").contains("tidy")  // P3 is due back too.
     expect output_of("tidy") == "Nothing to move.\n"
   })
@@ -931,7 +946,7 @@ test "the totals account for every parcel" with scenarios {
   with_shop(() => {
     for number in 1..=10 { enter("arrive swift p{number} medium Ann") }
 
-    go_to(march(5))
+    go_to("2027-03-05")
     enter("collect p4")
     enter("hand-over swift p5 p6")
     expect output_of("status")
@@ -955,9 +970,7 @@ test "the shopkeeper can move a parcel to anywhere that it fits" with scenarios 
 
 test "a parcel's details can be corrected, but its promise never shrinks" with scenarios {
   with_shop(() => {
-    enter("courier kite --days 9")
-    enter("arrive swift p1 small Ann")
-    enter("arrive swift p2 small Bo")
+    enter_all(["courier kite --days 9", "arrive swift p1 small Ann", "arrive swift p2 small Bo"])
     expect output_of("correct p1 --name Anna").contains("| SHELF A ")
     expect output_of("correct p1 --code p9 --size large --courier kite") == """
       +----------------------------+
@@ -983,10 +996,12 @@ test "a parcel's details can be corrected, but its promise never shrinks" with s
 
 test "a correction that adds more than 31 days needs --long, however it adds them" with scenarios {
   with_shop(() => {
-    enter("courier kite --days 34 --long")
-    enter("courier owl --days 35 --long")
-    enter("arrive swift p1 small Ann")
-    enter("arrive swift p2 small Bo")
+    enter_all([
+      "courier kite --days 34 --long",
+      "courier owl --days 35 --long",
+      "arrive swift p1 small Ann",
+      "arrive swift p2 small Bo",
+    ])
     expect output_of("correct p1 {each("--until 2027-04-04", "--courier kite")}")
       .contains("Sun 4 Apr")
     too_long = each("--until 2027-04-05", "--courier owl", "--courier kite --until 2027-04-05")
@@ -1043,7 +1058,7 @@ test "a parcel that's put back gets a shelf, and the closures that it missed" wi
     enter("arrive swift p1 small Ann")
     expect refusal_of("put-back p1") == "P1 is already in the shop"
     expect refusal_of("put-back p2") == "no parcel P2 was ever received"
-    go_to(march(5))
+    go_to("2027-03-05")
     enter(each("collect p1", "hand-over swift"))
     enter("close 2027-03-04")
     enter("put-back p1")
@@ -1053,9 +1068,11 @@ test "a parcel that's put back gets a shelf, and the closures that it missed" wi
 
 test "put-back takes the parcel that left last, though it was entered first" with scenarios {
   with_stocked_shop(() => {
-    enter("--on 2026-03-02 arrive swift s1 small 'Ann Lee'")
-    enter("--on 2026-03-02 arrive swift s2 small 'Bo Hardy'")
-    enter("collect s2")
+    enter_all([
+      "--on 2026-03-02 arrive swift s1 small 'Ann Lee'",
+      "--on 2026-03-02 arrive swift s2 small 'Bo Hardy'",
+      "collect s2",
+    ])
     move_clock(24h)
     enter("correct s1 --code s2")
     enter("collect s2")
@@ -1086,10 +1103,9 @@ test "when the shop is closed tomorrow, the advice is for its next open day" wit
 }
 
 test "a van that's timed after closing still calls" with scenarios {
-  with_shop(() => {
+  with_no_shop("2026-03-31", () => {
     enter_all([
-      "remove-shelf b",
-      "shelf a --room 5",
+      "shelf a --room 5 --largest small",
       "courier swift --days 7",
       "van swift --at 21:00",
     ])
@@ -1147,12 +1163,13 @@ test "after a closed day, the vans come in order of time" with scenarios {
 
 test "a van isn't given the room that tidy will use to join a customer or avoid a lookalike"
     with scenarios {
-  with_shop(() => {
+  with_no_shop("2026-03-31", () => {
     (room_a, room_b, shelf, first, second) =
       each((2, 3, "b", "Ann Lee", "Ann Lee"), (3, 2, "a", "Ann Smith", "Jo Smyth"))
     enter_on("2026-03-02", [
-      "shelf a --room {room_a}",
+      "shelf a --room {room_a} --largest small",
       "shelf b --room {room_b} --largest medium",
+      "courier swift --days 3",
       "arrive swift p1 small 'Raj Patel'",
       "arrive swift p2 small 'Bo Hardy'",
       "arrive swift p4 medium 'Max Webb'",
@@ -1177,10 +1194,9 @@ test "a van isn't given the room that tidy will use to join a customer or avoid 
 }
 
 test "six parcels with a chance of 1 in 3 make two collections in a whole day" with scenarios {
-  with_shop(() => {
+  with_no_shop("2026-03-31", () => {
     enter_all([
-      "remove-shelf b",
-      "shelf a --room 6",
+      "shelf a --room 6 --largest small",
       "courier swift --days 7",
       "van swift --at 20:00",
       "--on 2026-03-02 arrive swift o1 small 'Ann Lee'",
@@ -1205,8 +1221,7 @@ test "six parcels with a chance of 1 in 3 make two collections in a whole day" w
 // Three parcels came on Saturday 7 March 2026, and were collected that Sunday. It's now Thursday,
 // and four more fill the shelf.
 fn with_sunday_trade(scene: fn()) {
-  scenarios.run(main, autostart: false, () => {
-    go_to(Date.of(2026, 3, 12) else panic("that's a date"))
+  with_no_shop("2026-03-12", () => {
     enter_all([
       "shelf a --room 4 --largest small",
       "courier swift --days 7",
@@ -1284,8 +1299,7 @@ test "in a file from before days were kept open, a closed weekday's past dates s
 // It's Tuesday 17 March 2026, when OWL's van doesn't call. OWL's and KITE's parcels are due back,
 // SWIFT's aren't, and SWFIT was a slip.
 fn with_four_couriers(scene: fn()) {
-  scenarios.run(main, autostart: false, () => {
-    go_to(Date.of(2026, 3, 17) else panic("that's a date"))
+  with_no_shop("2026-03-17", () => {
     enter_all([
       "shelf a --room 3 --largest small",
       "shelf b --room 8",
@@ -1442,7 +1456,7 @@ test "a van and another entry at once act as if one came after the other" with s
   set_time_limit(120s)
   with_shop(() => {
     enter("arrive swift p1 small Ann")
-    go_to(march(5))
+    go_to("2027-03-05")
     check_concurrent(
       "hand-over swift",
       each("collect p1", "close 2027-03-04", "correct p1 --until 2027-03-09"),
@@ -1460,7 +1474,7 @@ test "whatever fails, a van's pile is handed over whole or not at all" with scen
   with_shop(() => {
     enter_all(["arrive swift p1 small Ann", "arrive swift p2 small Ann"])
 
-    go_to(march(5))
+    go_to("2027-03-05")
     check_all_or_nothing("hand-over swift", reads: ["status"])
   })
 }
@@ -1471,7 +1485,7 @@ test "a removal and another entry at once act as if one came after the other" wi
     enter_all(["arrive swift p1 small Ann", "arrive swift p2 small Ann"])
 
     enter("collect p2")
-    go_to(march(5))
+    go_to("2027-03-05")
     check_concurrent(
       "remove-courier swift",
       each("arrive swift p3 small Bo", "put-back p2", "close 2027-03-04", "van swift mon"),
@@ -1482,15 +1496,11 @@ test "a removal and another entry at once act as if one came after the other" wi
 test "whatever fails, a courier goes with its parcels or not at all" with scenarios {
   with_shop(() => {
     enter("arrive swift p1 small Ann")
-    go_to(march(5))
+    go_to("2027-03-05")
     check_all_or_nothing("remove-courier swift", reads: ["status"])
   })
 }
 
 test "two entries that start a shop at once are both kept" with scenarios {
-  scenarios.run(
-    main,
-    autostart: false,
-    () => check_concurrent("shelf a --room 2", "courier swift --days 3"),
-  )
+  with_no_shop("2027-03-01", () => check_concurrent("shelf a --room 2", "courier swift --days 3"))
 }

@@ -1,6 +1,6 @@
 import ./calendar { Weekday }
 import ./closures { CloseOptions, WeeklyOptions }
-import ./helpers { details, march, shop_with, tag }
+import ./helpers { date, details, march, shop_with, tag }
 import ./holding { Terms }
 
 // Nine parcels came on 1 March. Six were collected on the 2nd, one on the 3rd, and one went back on
@@ -28,8 +28,8 @@ test "each stage of a stay has its own chance" {
 test "nothing is learned from today, or from more than eight weeks ago" {
   shop = shop_with_history()
   expect learn(shop, march(2)).daily_percent() is none
-  expect learn(shop, Date { year: 2027, month: 4, day: 27 }).departures() == 8
-  expect learn(shop, Date { year: 2027, month: 4, day: 28 }).departures() == 2
+  expect learn(shop, date("2027-04-27")).departures() == 8
+  expect learn(shop, date("2027-04-28")).departures() == 2
 }
 
 test "a closed day isn't a day on which nobody came" {

@@ -1,4 +1,4 @@
-import ./helpers { march }
+import ./helpers { date, march }
 
 test "every time of day reads back as it's printed" {
   for minutes in 0..24 * 60 { expect Time.read("{Time { minutes }}") == Time { minutes } }
@@ -21,5 +21,5 @@ test "the next call skips the van's days off, canceled calls and closed days" {
 test "a van never calls if its days are all closed, or the calendar ends first" {
   calendar = Calendar { closed_weekdays: Set.of([Weekday.sat, :sun]) }
   expect Timetable { days: Set.of([Weekday.sun]) }.next_call(calendar, march(1)) is none
-  expect Timetable {}.next_call(calendar, Date { year: 9999, month: 12, day: 31 }) is none
+  expect Timetable {}.next_call(calendar, date("9999-12-31")) is none
 }
