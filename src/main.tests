@@ -1,27 +1,31 @@
-// These tests run the real main on a simulated machine.
+// Runs the real main on a simulated machine. The tests here are of how it chooses the file and the
+// day. Those of the commands are in commands/, by subject, and share these helpers.
 import server/scenarios {
   check_all_or_nothing, check_concurrent, move_clock, read_file, run_command, write_file,
+}
+import ./commands/shops {
+  set_timetables, with_door_numbers, with_full_shop, with_shop, with_stocked_shop,
 }
 import ./helpers { date }
 
 // Runs a command that has to succeed, and returns what it printed.
-fn output_of(command: Str) -> Text {
+pub fn output_of(command: Str) -> Text {
   result = run_command(command)
   expect result.stderr == "" and result.exit_code == 0
   result.stdout
 }
 
 // Runs a command that has to succeed, whatever it prints.
-fn enter(entry: Str) { _ = output_of(entry) }
+pub fn enter(entry: Str) { _ = output_of(entry) }
 
-fn enter_all(entries: [Text]) {
+pub fn enter_all(entries: [Text]) {
   for entry in entries { enter(entry) }
 }
 
-fn enter_on(day: Str, entries: [Text]) { enter_all(entries.map(entry => "--on {day} {entry}")) }
+pub fn enter_on(day: Str, entries: [Text]) { enter_all(entries.map(entry => "--on {day} {entry}")) }
 
 // Runs a command that has to be refused and change nothing, and returns the reason.
-fn refusal_of(command: Str, exit_code: u8 = 1) -> Text {
+pub fn refusal_of(command: Str, exit_code: u8 = 1) -> Text {
   before = read_file("parcels.json")
   result = run_command(command)
   expect result.exit_code == exit_code and result.stdout == ""
@@ -29,242 +33,21 @@ fn refusal_of(command: Str, exit_code: u8 = 1) -> Text {
   result.stderr.trim_prefix("parcels: ").trim()
 }
 
-fn go_to(day: Str, time_of_day: Duration = 12h) {
+pub fn go_to(day: Str, time_of_day: Duration = 12h) {
   move_clock(date(day).start_of_day() + time_of_day - Clock.now())
 }
 
+pub fn edit_by_hand(was: Str, now: Str) {
+  saved = read_file("parcels.json") else panic("it was saved")
+  expect saved.contains(was)
+  write_file("parcels.json", saved.replace(was, now))
+}
+
 // Plays the scene in an empty folder, from noon on this day.
-fn with_no_shop(today: Str, scene: fn()) {
+pub fn with_no_shop(today: Str, scene: fn()) {
   scenarios.run(main, autostart: false, () => {
     go_to(today)
     scene()
-  })
-}
-
-// A small shop with no parcels yet. It's Monday 1 March 2027.
-fn with_shop(scene: fn()) {
-  with_no_shop("2027-03-01", () => {
-    enter_all(["shelf a --room 2 --largest small", "shelf b --room 6", "courier swift --days 3"])
-    scene()
-  })
-}
-
-// A shop in use, whose three parcels came on Monday 2 March 2026. It's now the day after.
-fn with_stocked_shop(scene: fn()) {
-  with_no_shop("2026-03-03", () => {
-    enter_on("2026-03-02", [
-      "shelf a --room 10 --largest small",
-      "shelf b --room 12 --largest medium",
-      "shelf c --room 8",
-      "shelf d --room 12",
-      "courier swift --days 7",
-      "courier kite --days 5 --counting working --count-arrival-day",
-      "courier owl --days 10 --counting open",
-      "closed-weekly sun",
-      "arrive swift s8 large 'Mia Green'",
-      "move s8 d",
-      "arrive owl o1 small 'John Smith Jr'",
-      "arrive swift s9 medium 'Eve De Souza'",
-    ])
-
-    scene()
-  })
-}
-
-// A nearly full shop, whose last entries were on Tuesday 17 March 2026. O1 and K1 were due back by
-// then, and S1 and K2 the day after. It's now Saturday.
-fn with_full_shop(scene: fn()) {
-  with_no_shop("2026-03-21", () => {
-    enter_all([
-      "shelf a --room 6 --largest small",
-      "shelf b --room 14",
-      "courier swift --days 7",
-      "courier kite --days 5 --counting working",
-      "courier owl --days 10",
-      "closed-weekly sun",
-      "--on 2026-03-02 arrive swift h1 small 'Ann Lee'",
-      "--on 2026-03-02 arrive swift h2 small 'Bo Hardy'",
-      "--on 2026-03-02 arrive swift h3 small 'Cal Webb'",
-      "--on 2026-03-02 arrive swift h4 small 'Dee Quinn'",
-      "--on 2026-03-03 collect h1 h2 h3 h4",
-      "--on 2026-03-05 arrive owl o1 small 'Eve Brown'",
-      "--on 2026-03-09 arrive kite k1 large 'Raj Patel'",
-      "--on 2026-03-10 arrive swift s1 medium 'Mia Green'",
-      "--on 2026-03-10 arrive kite k2 small 'Tom Jones'",
-    ])
-
-    // Four of these fill shelf A, and the rest go on shelf B.
-    for number in 2..=9 {
-      enter("--on 2026-03-17 arrive swift s{number} small {number}")
-    }
-
-    scene()
-  })
-}
-
-fn set_timetables() {
-  enter_on("2026-03-17", [
-    "van kite fri mon wed --at 16:00 --share 2",
-    "van swift --share 3",
-    "hours 10:00 18:00",
-    "no-van owl 2026-03-18",
-  ])
-}
-
-test "shelves and couriers are remembered" with scenarios {
-  with_shop(() => {
-    expect output_of("shelf c --room 1") == "Shelf C has 1 space, for parcels up to large.\n"
-    expect output_of("remove-shelf C") == "Shelf C is removed.\n"
-    expect output_of("courier kite --days 5 --counting working --count-arrival-day")
-      == "KITE parcels are held for 5 working days, counting the day of arrival.\n"
-    expect output_of("status") == """
-      Shelf  Up to  Parcels  Spaces used
-      A      small        0       0 of 2
-      B      large        0       0 of 6
-
-      Courier  Holds for
-      SWIFT    3 calendar days after arrival
-      KITE     5 working days, counting the day of arrival
-
-      SWIFT calls mon, tue, wed, thu, fri, sat, sun at 08:00, share 1.
-      KITE calls mon, tue, wed, thu, fri, sat, sun at 08:00, share 1.
-
-      Open from 08:00 to 20:00.
-      Open all week.
-
-      Received 0: 0 on shelves, 0 in overflow, 0 collected, 0 returned.
-
-      """
-  })
-}
-
-test "changing a courier's days keeps the way that they're counted" with scenarios {
-  with_stocked_shop(() => {
-    expect output_of("courier kite --days 6")
-      == "KITE parcels are held for 6 working days, counting the day of arrival.\n"
-  })
-}
-
-test "changing a shelf's room doesn't let larger parcels onto it" with scenarios {
-  with_stocked_shop(() => {
-    expect output_of("shelf a --room 12") == "Shelf A has 12 spaces, for parcels up to small.\n"
-    expect refusal_of("move s8 a") == "S8 doesn't fit on shelf A"
-  })
-}
-
-test "a setting that's named is changed, even to its default" with scenarios {
-  with_stocked_shop(() => {
-    expect output_of("shelf a --room 10 --largest large").ends_with("up to large.\n")
-    expect output_of("courier kite --days 5 --no-count-arrival-day")
-      == "KITE parcels are held for 5 working days after arrival.\n"
-    expect output_of("courier kite --days 5 --counting calendar")
-      == "KITE parcels are held for 5 calendar days after arrival.\n"
-    expect output_of("courier owl --days 9 --count-arrival-day")
-      == "OWL parcels are held for 9 open days, counting the day of arrival.\n"
-    expect refusal_of("courier owl --days 9 --count-arrival-day --no-count-arrival-day", 2)
-      .contains("but not both")
-  })
-}
-
-test "a courier's changed terms are saved, and the next arrival gets them" with scenarios {
-  with_stocked_shop(() => {
-    enter("--on 2026-03-02 courier kite --days 6")
-    expect output_of("arrive kite K1 large 'Mia Green'") == """
-      +----------------------------+
-      | SHELF D                    |
-      +----------------------------+
-      | Mia Green                  |
-      | K1, KITE, large            |
-      | Collect by Tue 10 Mar 2026 |
-      +----------------------------+
-      Mia Green also has S8 here (shelf D).
-
-      """
-  })
-}
-
-test "a wrong setup is refused" with scenarios {
-  with_shop(() => {
-    expect refusal_of("remove-shelf z") == "there's no shelf Z"
-    expect refusal_of("shelf overflow --room 9") == "a shelf can't be called overflow"
-    expect refusal_of("shelf c --room 0", 2).contains("--room")
-    expect refusal_of("shelf c --room 10001", 2).contains("--room")
-    enter("shelf c --room 10000")
-    expect refusal_of("courier kite --days 0", 2).contains("has to be at least 1")
-    expect refusal_of("shelf ' ' --room 1", 2).contains("isn't blank")
-  })
-}
-
-test "the opening hours are remembered, and closing has to be after opening" with scenarios {
-  with_shop(() => {
-    expect output_of("hours 10:00 18:00") == "Open from 10:00 to 18:00.\n"
-    expect output_of("status").contains("\nOpen from 10:00 to 18:00.\n")
-    expect refusal_of("hours 10:00 {each("10:00", "09:59")}") == "closing has to be after opening"
-    expect refusal_of("hours {each("9:00 18:00", "10:00 24:00")}", 2).contains("HH:MM")
-    expect output_of("hours 00:00 23:59") == "Open from 00:00 to 23:59.\n"
-  })
-}
-
-test "a van keeps whatever is left out, even when its courier's terms change" with scenarios {
-  with_stocked_shop(() => {
-    expect output_of("van kite fri mon wed --at 16:00 --share 2")
-      == "KITE calls mon, wed, fri at 16:00, share 2.\n"
-    enter("courier kite --days 6")
-    expect output_of("van kite") == "KITE calls mon, wed, fri at 16:00, share 2.\n"
-    expect output_of("van kite sun tue tue") == "KITE calls tue, sun at 16:00, share 2.\n"
-    expect output_of("van kite --share 100") == "KITE calls tue, sun at 16:00, share 100.\n"
-    expect output_of("van kite --at 00:00") == "KITE calls tue, sun at 00:00, share 100.\n"
-    expect output_of("van swift --share 3")
-      == "SWIFT calls mon, tue, wed, thu, fri, sat, sun at 08:00, share 3.\n"
-    expect output_of("status").contains("""
-      SWIFT calls mon, tue, wed, thu, fri, sat, sun at 08:00, share 3.
-      KITE calls tue, sun at 00:00, share 100.
-      OWL calls mon, tue, wed, thu, fri, sat, sun at 08:00, share 1.
-      """)
-  })
-}
-
-test "a call is canceled or restored, and repeating either is harmless" with scenarios {
-  with_stocked_shop(() => {
-    usual = output_of("status")
-    for _ in 0..2 {
-      expect output_of("no-van owl 2026-03-18") == "No OWL van on Wed 18 Mar 2026.\n"
-      expect output_of("status").count("No OWL van on Wed 18 Mar 2026.\n") == 1
-    }
-
-    for _ in 0..2 {
-      expect output_of("no-van owl 2026-03-18 --undo") == "Usual OWL van on Wed 18 Mar 2026.\n"
-      expect output_of("status") == usual
-    }
-  })
-}
-
-test "status lists the canceled calls from today on, which other changes leave alone"
-    with scenarios {
-  with_stocked_shop(() => {
-    enter_all(["no-van kite 2026-03-18", "no-van kite 2026-03-02", "no-van kite 2026-03-03"])
-
-    enter_all(["van kite mon", "courier kite --days 6", "no-van owl 2026-03-18 --undo"])
-
-    expect output_of("status").contains("""
-      KITE calls mon at 08:00, share 1.
-      No KITE van on Tue 3 Mar 2026.
-      No KITE van on Wed 18 Mar 2026.
-      OWL calls
-      """)
-  })
-}
-
-test "a wrong timetable is refused" with scenarios {
-  with_shop(() => {
-    for entry in ["van owl mon", "no-van owl 2027-03-02", "no-van owl 2027-03-02 --undo"] {
-      expect refusal_of(entry) == "there's no courier OWL"
-    }
-
-    expect refusal_of("no-van swift 2027-02-29", 2).contains("date")
-    expect refusal_of("van swift --at 24:00", 2).contains("HH:MM")
-    expect refusal_of("van swift --share {each(0, 101)}", 2).contains("--share")
-    expect refusal_of("van swift mon someday", 2).contains("has to be one of")
   })
 }
 
@@ -412,30 +195,6 @@ test "a door number before the name doesn't part a customer from her shelf" with
   })
 }
 
-// Shelf A has P1 to P10. The first eight are four customers' pairs, and the last two are
-// namesakes'.
-fn with_door_numbers(scene: fn()) {
-  with_no_shop("2027-03-01", () => {
-    enter_all(["shelf a --room 20 --largest small", "courier swift --days 3"])
-    for at, name in [
-      "Flat 2 Ann Lee",
-      "Flat 2, Ann Lee",
-      "Smith 14, John Jr",
-      "Smith 14, Jr, John",
-      "9 High St, Bo Hardy",
-      "Bo Hardy 9 High St",
-      "7 Raj Patel",
-      "Raj Patel 7",
-      "Flat 3 Ann Lee",
-      "John Smith 14",
-    ] {
-      enter("arrive swift p{at + 1} small '{name}'")
-    }
-
-    scene()
-  })
-}
-
 test "a collection mentions the customer's other parcels, wherever the door number stands"
     with scenarios {
   with_door_numbers(() => {
@@ -514,12 +273,6 @@ test "an arrival needs --long 32 days before the latest, even one that has left"
       == "that's more than 31 days before the latest arrival, so add --long if it's right"
     expect output_of("arrive swift p4 small Di --on 2027-01-09 --long").contains("Tue 12 Jan 2027")
   })
-}
-
-fn edit_by_hand(was: Str, now: Str) {
-  saved = read_file("parcels.json") else panic("it was saved")
-  expect saved.contains(was)
-  write_file("parcels.json", saved.replace(was, now))
 }
 
 test "a file whose shelf was overfilled by hand is refused" with scenarios {
