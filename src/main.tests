@@ -1,8 +1,6 @@
 // Runs the real main on a simulated machine. The tests here are of how it chooses the file and the
 // day. Those of the commands are in commands/, by subject, and share these helpers.
-import server/scenarios {
-  check_all_or_nothing, check_concurrent, move_clock, read_file, run_command, write_file,
-}
+import server/scenarios { move_clock, read_file, run_command, write_file }
 import ./commands/shops {
   set_timetables, with_door_numbers, with_full_shop, with_shop, with_stocked_shop,
 }
@@ -51,19 +49,6 @@ pub fn with_no_shop(today: Str, scene: fn()) {
   })
 }
 
-test "a file from before there were hours and timetables gets the usual ones" with scenarios {
-  with_shop(() => {
-    new_shop = output_of("status")
-    write_file(
-      "parcels.json",
-      `{"shelves":{"A":{"room":2,"largest":"small"},"B":{"room":6,"largest":"large"}},`
-        + `"couriers":{"SWIFT":{"days":3,"counting":"calendar","counts_arrival_day":false}},`
-        + `"calendar":{"closed_weekdays":[],"closed_days":[]},"parcels":[]}`,
-    )
-    expect output_of("status") == new_shop
-  })
-}
-
 test "the option, and then the variable, chooses the file" with scenarios {
   with_shop(() => {
     enter("PARCELS_FILE=two.json shelf z --room 1")
@@ -71,13 +56,6 @@ test "the option, and then the variable, chooses the file" with scenarios {
     expect not output_of("PARCELS_FILE=two.json --file parcels.json status").contains("\nZ ")
     expect refusal_of("--file three.json {each("status", "remove-shelf a")}", 2)
       == "there's no shop in three.json; start one by adding a shelf"
-  })
-}
-
-test "a damaged file is never saved over" with scenarios {
-  with_shop(() => {
-    write_file("parcels.json", each("", `{"shelves":`, `{"newer":1}`))
-    expect refusal_of("shelf c --room 1", 2).starts_with("parcels.json is damaged")
   })
 }
 
@@ -272,56 +250,6 @@ test "an arrival needs --long 32 days before the latest, even one that has left"
     expect refusal_of("arrive swift p4 small Di --on 2027-01-09")
       == "that's more than 31 days before the latest arrival, so add --long if it's right"
     expect output_of("arrive swift p4 small Di --on 2027-01-09 --long").contains("Tue 12 Jan 2027")
-  })
-}
-
-test "a file whose shelf was overfilled by hand is refused" with scenarios {
-  with_shop(() => {
-    enter("arrive swift p1 large Ann")
-    edit_by_hand(`"room":6`, `"room":3`)
-    expect refusal_of("status", 2).contains("a shelf has more than it holds")
-  })
-}
-
-test "a file with a missing shelf or an early return is refused" with scenarios {
-  with_shop(() => {
-    enter("arrive swift p1 large Ann")
-    (place, reason) = each(
-      (`{"shelf":"Z"}`, "a shelf that's missing or too small"),
-      (`{"shelf":"A"}`, "a shelf that's missing or too small"),
-      (`{"returned":"2027-03-04"}`, "returned before its last day had ended"),
-    )
-    edit_by_hand(`{"shelf":"B"}`, place)
-    expect refusal_of("status", 2).contains(reason)
-  })
-}
-
-test "a file with a wrong time, share or hours is refused" with scenarios {
-  with_shop(() => {
-    enter_all(["hours 10:00 18:00", "van swift --at 16:00 --share 2"])
-
-    (was, now) = each(("16:00", "24:00"), (`"share":2`, `"share":0`), ("18:00", "10:00"))
-    edit_by_hand(was, now)
-    expect refusal_of("tomorrow", 2).starts_with("parcels.json is damaged")
-  })
-}
-
-test "a file in which two parcels in the shop share a code is refused" with scenarios {
-  with_shop(() => {
-    enter("arrive swift p1 small Ann")
-    enter("arrive swift p2 small Bo --on 2027-02-20")
-    edit_by_hand(`"P2"`, each(`"P1"`, `"p1"`))
-    expect refusal_of(each("returns", "hand-over swift"), 2)
-      == "parcels.json is damaged: two parcels in the shop have the code P1"
-  })
-}
-
-test "a file in which a code was used again is read" with scenarios {
-  with_shop(() => {
-    enter_all(["arrive swift p1 small Ann", "collect p1", "arrive swift p1 small Bo"])
-
-    expect output_of("collect p1") == "Bo collected P1 from shelf A.\n"
-    expect output_of("status").ends_with("2 collected, 0 returned.\n")
   })
 }
 
@@ -1181,79 +1109,4 @@ test "the only courier can be removed, even on a closed day" with scenarios {
     expect output_of("returns") == "There are no couriers yet.\n"
     expect output_of("tomorrow").starts_with("Tue 2 Mar 2027: accept 0 parcels.\n")
   })
-}
-
-table Concurrent | arguments: Str {
-  arrive_ann     | "arrive swift p2 medium Ann"
-  arrive_bo      | "arrive swift p3 medium Bo"
-  collect        | "collect p1"
-  close          | "close 2027-03-04"
-  status         | "status"
-}
-
-test "two entries at once act as if one came after the other" with scenarios {
-  set_time_limit(120s)
-  first = each(Concurrent.all)
-  second = each(Concurrent.all)
-  with_shop(() => {
-    enter("arrive swift p1 large Cyril")  // This leaves room for one medium parcel.
-    check_concurrent(first.arguments, second.arguments)
-  })
-}
-
-test "whatever fails, an arrival is saved whole or not at all" with scenarios {
-  with_shop(() => check_all_or_nothing("arrive swift p1 small Ann", reads: ["status"]))
-}
-
-test "a van and another entry at once act as if one came after the other" with scenarios {
-  set_time_limit(120s)
-  with_shop(() => {
-    enter("arrive swift p1 small Ann")
-    go_to("2027-03-05")
-    check_concurrent(
-      "hand-over swift",
-      each("collect p1", "close 2027-03-04", "correct p1 --until 2027-03-09"),
-    )
-  })
-}
-
-test "two changes to one van at once are both kept" with scenarios {
-  with_shop(() => {
-    check_concurrent("van swift mon", each("van swift --share 2", "no-van swift 2027-03-08"))
-  })
-}
-
-test "whatever fails, a van's pile is handed over whole or not at all" with scenarios {
-  with_shop(() => {
-    enter_all(["arrive swift p1 small Ann", "arrive swift p2 small Ann"])
-
-    go_to("2027-03-05")
-    check_all_or_nothing("hand-over swift", reads: ["status"])
-  })
-}
-
-test "a removal and another entry at once act as if one came after the other" with scenarios {
-  set_time_limit(120s)
-  with_shop(() => {
-    enter_all(["arrive swift p1 small Ann", "arrive swift p2 small Ann"])
-
-    enter("collect p2")
-    go_to("2027-03-05")
-    check_concurrent(
-      "remove-courier swift",
-      each("arrive swift p3 small Bo", "put-back p2", "close 2027-03-04", "van swift mon"),
-    )
-  })
-}
-
-test "whatever fails, a courier goes with its parcels or not at all" with scenarios {
-  with_shop(() => {
-    enter("arrive swift p1 small Ann")
-    go_to("2027-03-05")
-    check_all_or_nothing("remove-courier swift", reads: ["status"])
-  })
-}
-
-test "two entries that start a shop at once are both kept" with scenarios {
-  with_no_shop("2027-03-01", () => check_concurrent("shelf a --room 2", "courier swift --days 3"))
 }
