@@ -1,9 +1,7 @@
 // Runs the real main on a simulated machine. The tests here are of how it chooses the file and the
 // day. Those of the commands are in commands/, by subject, and share these helpers.
 import server/scenarios { move_clock, read_file, run_command, write_file }
-import ./commands/shops {
-  set_timetables, with_door_numbers, with_full_shop, with_shop, with_stocked_shop,
-}
+import ./commands/shops { set_timetables, with_full_shop, with_shop, with_stocked_shop }
 import ./helpers { date }
 
 // Runs a command that has to succeed, and returns what it printed.
@@ -56,173 +54,6 @@ test "the option, and then the variable, chooses the file" with scenarios {
     expect not output_of("PARCELS_FILE=two.json --file parcels.json status").contains("\nZ ")
     expect refusal_of("--file three.json {each("status", "remove-shelf a")}", 2)
       == "there's no shop in three.json; start one by adding a shelf"
-  })
-}
-
-test "an arrival prints its label, and a collection says what's left" with scenarios {
-  with_shop(() => {
-    expect output_of("arrive swift p1 small 'Ann Lee'") == """
-      +---------------------------+
-      | SHELF A                   |
-      +---------------------------+
-      | Ann Lee                   |
-      | P1, SWIFT, small          |
-      | Collect by Thu 4 Mar 2027 |
-      +---------------------------+
-
-      """
-    expect output_of("arrive swift p2 large 'LEE, ANN'")
-      .ends_with("+\nAnn Lee also has P1 here (shelf A).\n")
-    expect output_of("arrive swift p3 medium 'Tom Lea'")
-      .ends_with("+\nTake care: shelf B also has LEE, ANN.\n")
-    expect output_of("arrive swift p4 large 'Bo Hardy'").contains("| OVERFLOW ")
-    expect output_of("collect p1 p4") == """
-      Ann Lee collected P1 from shelf A.
-      Bo Hardy collected P4 from overflow.
-      LEE, ANN also has P2 here (shelf B).
-
-      """
-  })
-}
-
-test "a label names every lookalike on the shelf, and all the customer's other parcels"
-    with scenarios {
-  with_no_shop("2027-03-01", () => {
-    enter_all(["shelf b --room 6", "courier swift --days 3"])
-    for number, name in ["Jo Smyth", "Bo Hardy", "Ann Smith", "Cy Smith", "Di Smit"] {
-      enter("arrive swift p{number} small '{name}'")
-    }
-
-    enter("arrive swift p5 large 'Ann Smith'")
-    expect output_of("arrive swift p6 small 'Ann Smith'").lines()[7..].join("\n") == """
-      Take care: shelf B also has Jo Smyth.
-      Take care: shelf B also has Cy Smith.
-      Take care: shelf B also has Di Smit.
-      Ann Smith also has P2 here (shelf B).
-      Ann Smith also has P5 here (overflow).
-      """
-  })
-}
-
-test "a door number or an initial after the surname doesn't hide a lookalike" with scenarios {
-  with_shop(() => {
-    (first, second) =
-      each(("Ann Lee 14a", "Ann Lee 92b"), ("Ann Lee 14a", "Tom Lea"), ("Smith A", "Smith J"))
-    expect output_of("arrive swift p1 small '{first}'").contains("| SHELF A ")
-    expect output_of("arrive swift p2 small '{second}'").contains("| SHELF B ")
-  })
-}
-
-test "Jr doesn't hide a lookalike" with scenarios {
-  with_stocked_shop(() => {
-    expect output_of("arrive swift S3 small 'John Smyth'") == """
-      +----------------------------+
-      | SHELF B                    |
-      +----------------------------+
-      | John Smyth                 |
-      | S3, SWIFT, small           |
-      | Collect by Tue 10 Mar 2026 |
-      +----------------------------+
-
-      """
-  })
-}
-
-test "two customers who live in flats aren't lookalikes" with scenarios {
-  with_shop(() => {
-    enter("arrive swift p1 small 'Ann Lee Flat 2'")
-    label = output_of("arrive swift p2 small 'Bo Hardy Flat 3'")
-    expect label.contains("| SHELF A ") and not label.contains("Take care")
-  })
-}
-
-test "a customer's parcels stay together, however each courier writes the name" with scenarios {
-  with_shop(() => {
-    (first, second) = each(
-      ("Ann Lee 14", "LEE, ANN 14"),
-      ("Ann Lee 14", "Ann Lee, 14"),
-      ("Pat O’Neill", "Pat O´Neill"),
-    )
-    enter("arrive swift p1 small '{first}'")
-    expect output_of("arrive swift p2 small '{second}'").contains("| SHELF A ")
-    expect output_of("collect p1").ends_with("{second} also has P2 here (shelf A).\n")
-  })
-}
-
-test "a door number before the name doesn't part a customer from her shelf" with scenarios {
-  with_no_shop("2026-03-31", () => {
-    enter_on("2026-03-02", [
-      "shelf a --room 5",
-      "shelf b --room 5",
-      "courier swift --days 7",
-      "arrive swift p1 small 'Ann Lee 15'",
-      "arrive swift p2 small '14 Ann Lee'",
-    ])
-
-    expect output_of("--on 2026-03-02 arrive swift P3 small '14 Lee, Ann'") == """
-      +---------------------------+
-      | SHELF B                   |
-      +---------------------------+
-      | 14 Lee, Ann               |
-      | P3, SWIFT, small          |
-      | Collect by Mon 9 Mar 2026 |
-      +---------------------------+
-      14 Ann Lee also has P2 here (shelf B).
-
-      """
-  })
-}
-
-test "a collection mentions the customer's other parcels, wherever the door number stands"
-    with scenarios {
-  with_door_numbers(() => {
-    expect output_of("collect P1 P3 P5 P7") == """
-      Flat 2 Ann Lee collected P1 from shelf A.
-      Smith 14, John Jr collected P3 from shelf A.
-      9 High St, Bo Hardy collected P5 from shelf A.
-      7 Raj Patel collected P7 from shelf A.
-      Flat 2, Ann Lee also has P2 here (shelf A).
-      Smith 14, Jr, John also has P4 here (shelf A).
-      Bo Hardy 9 High St also has P6 here (shelf A).
-      Raj Patel 7 also has P8 here (shelf A).
-
-      """
-  })
-}
-
-test "a shelf's label lists a customer's parcels together, wherever the door number stands"
-    with scenarios {
-  with_door_numbers(() => {
-    codes =
-      output_of("labels a").words().filter(word => word.starts_with("P") and word[1].is_digit())
-    expect codes.join(" ") == "P7 P8 P5 P6 P1 P2 P9 P10 P3 P4"
-  })
-}
-
-test "a parcel of any size joins its customer's others, whichever entry shelves it" with scenarios {
-  with_stocked_shop(() => {
-    size = each("small", "medium", "large")
-    expect output_of("arrive kite k1 {size} 'Mia Green'").contains("| SHELF D ")
-    for (away, back) in [("move k1 overflow", "tidy"), ("collect k1", "put-back k1")] {
-      enter(away)
-      enter(back)
-      expect output_of("find k1").starts_with("shelf D ")
-    }
-
-    enter("correct k1 --size small")
-    enter("move k1 a")
-    expect output_of("correct k1 --size {each("medium", "large")}").contains("| SHELF D ")
-  })
-}
-
-test "a wrong entry changes nothing" with scenarios {
-  with_shop(() => {
-    enter("arrive swift p1 small Ann")
-    expect refusal_of("arrive swift P1 small Bo") == "P1 is already in the shop"
-    expect refusal_of("arrive kite p2 small Bo") == "there's no courier KITE"
-    expect refusal_of("collect p1 p2") == "there's no parcel P2 in the shop"
-    expect refusal_of("collect p1 --on 2027-02-28") == "P1 didn't arrive until Mon 1 Mar 2027"
-    expect refusal_of("collect p1 --on 2027-03-02") == "--on can't be later than today"
   })
 }
 
@@ -489,20 +320,6 @@ test "a van takes some of its pile, or all of it" with scenarios {
   })
 }
 
-test "a code that's named again counts once, where it's first named" with scenarios {
-  with_door_numbers(() => {
-    expect refusal_of("collect p1 p1 p99") == "there's no parcel P99 in the shop"
-    expect output_of("collect P1 P3 p1 P5 P7 P3").starts_with("""
-      Flat 2 Ann Lee collected P1 from shelf A.
-      Smith 14, John Jr collected P3 from shelf A.
-      9 High St, Bo Hardy collected P5 from shelf A.
-      7 Raj Patel collected P7 from shelf A.
-      Flat 2, Ann Lee also has P2 here (shelf A).
-      """)
-    expect refusal_of("collect p1 p1") == "there's no parcel P1 in the shop"
-  })
-}
-
 test "a van takes a parcel once, though its code is scanned twice" with scenarios {
   with_no_shop("2026-03-31", () => {
     enter_on("2026-03-02", [
@@ -528,124 +345,6 @@ test "a closure that's entered afterward takes a parcel off the pile" with scena
     expect output_of("returns").contains("P1")
     enter("close 2027-03-04")
     expect not output_of("returns").contains("P1")
-  })
-}
-
-test "parcels are found by part of a name or a code" with scenarios {
-  with_shop(() => {
-    enter_all([
-      "arrive swift sw100 small 'Zoë Smith'",
-      "arrive swift sw200 small 'Zoë Smith'",
-      "arrive swift sw300 small 'Jo Smyth'",
-      "collect sw100",
-    ])
-    expect output_of("find 'smith zoe'").contains("SW200")
-    expect output_of("find smith") == """
-      shelf A                   Zoë Smith  SW200  SWIFT  small  until Thu 4 Mar 2027
-      collected Mon 1 Mar 2027  Zoë Smith  SW100  SWIFT  small
-      Similar names:
-      shelf B  Jo Smyth  SW300  SWIFT  small  until Thu 4 Mar 2027
-
-      """
-    go_to("2027-03-31")
-    expect output_of("find 100").starts_with("collected Mon 1 Mar 2027")
-    go_to("2027-04-01", 0s)
-    expect output_of("find 300")
-      == "shelf B  Jo Smyth  SW300  SWIFT  small  due back, last day was Thu 4 Mar 2027\n"
-    expect output_of("find 100") == "Nothing matches 100.\n"
-    expect output_of("find sw100").starts_with("collected Mon 1 Mar 2027")
-  })
-}
-
-test "a name is found when its words are typed as one" with scenarios {
-  with_stocked_shop(() => {
-    expect output_of("find {each("desouza", "desou")}")
-      == "shelf B  Eve De Souza  S9  SWIFT  medium  until Mon 9 Mar 2026\n"
-    expect output_of("find esouza").starts_with("Nothing matches esouza.\n")
-  })
-}
-
-test "shelf labels list what's there, and flag lookalikes" with scenarios {
-  with_shop(() => {
-    enter_all([
-      "arrive swift p1 large 'Zoë Smith'",
-      "arrive swift p2 medium 'Jo Smyth'",
-      "arrive swift p3 large 王伟",
-    ])
-    expect output_of("labels") == """
-      +----------------------+
-      | SHELF A, up to small |
-      +----------------------+
-      | empty                |
-      +----------------------+
-
-      +----------------------------------------------------------------+
-      | SHELF B, up to large                                           |
-      +----------------------------------------------------------------+
-      | Jo Smyth   P2  SWIFT  medium  until Thu 4 Mar 2027  CHECK NAME |
-      | Zoë Smith  P1  SWIFT  large   until Thu 4 Mar 2027  CHECK NAME |
-      +----------------------------------------------------------------+
-
-      +----------------------------------------------+
-      | OVERFLOW                                     |
-      +----------------------------------------------+
-      | 王伟  P3  SWIFT  large  until Thu 4 Mar 2027 |
-      +----------------------------------------------+
-
-      """
-    expect output_of("labels a").lines().size == 5
-    expect refusal_of("labels z") == "there's no shelf Z"
-  })
-}
-
-test "overflow goes onto the shelves, oldest first, when the shopkeeper tidies" with scenarios {
-  with_shop(() => {
-    enter_all(["arrive swift p1 large Ann", "arrive swift p2 large Bo", "arrive swift p3 large Cy"])
-
-    expect output_of("tidy") == "Nothing to move.\n"
-    expect output_of("collect p1").ends_with("run `parcels tidy`.\n")
-    expect output_of("find p2").starts_with("overflow")
-    expect output_of("tidy") == "Move P2 (Bo) to shelf B.\n"
-
-    go_to("2027-03-05")
-    expect not output_of("hand-over swift p2").contains("tidy")  // P3 is due back too.
-    expect output_of("tidy") == "Nothing to move.\n"
-  })
-}
-
-test "tidying or putting back a parcel beside a lookalike gives a warning" with scenarios {
-  with_shop(() => {
-    enter("arrive swift p1 large 'Ann Smith'")
-    enter("arrive swift p2 medium 'Jo Smyth'")
-    (away, back) = each(("move p2 overflow", "tidy"), ("collect p2", "put-back p2"))
-    enter(away)
-    expect output_of(back).ends_with("\nTake care: shelf B also has Ann Smith.\n")
-  })
-}
-
-test "the totals account for every parcel" with scenarios {
-  with_shop(() => {
-    for number in 1..=10 { enter("arrive swift p{number} medium Ann") }
-
-    go_to("2027-03-05")
-    enter("collect p4")
-    enter("hand-over swift p5 p6")
-    expect output_of("status")
-      .ends_with("Received 10: 3 on shelves, 4 in overflow, 1 collected, 2 returned.\n")
-    expect refusal_of("shelf b --room 5")
-      == "shelf B has parcels that would no longer fit, so move them first"
-  })
-}
-
-test "the shopkeeper can move a parcel to anywhere that it fits" with scenarios {
-  with_shop(() => {
-    enter("arrive swift p1 small 'Ann Lee'")
-    enter("arrive swift p2 large 'Tom Lea'")
-    expect refusal_of("move p2 a") == "P2 doesn't fit on shelf A"
-    expect refusal_of("move p2 z") == "there's no shelf Z"
-    expect output_of("move p2 b").contains("| SHELF B ")
-    expect output_of("move p1 b").ends_with("Take care: shelf B also has Tom Lea.\n")
-    expect output_of("move p1 overflow").contains("| OVERFLOW ")
   })
 }
 
