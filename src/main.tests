@@ -1,7 +1,7 @@
 // Runs the real main on a simulated machine. The tests here are of how it chooses the file and the
 // day. Those of the commands are in commands/, by subject, and share these helpers.
 import server/scenarios { move_clock, read_file, run_command, write_file }
-import ./commands/shops { set_timetables, with_full_shop, with_shop, with_stocked_shop }
+import ./commands/shops { set_timetables, with_full_shop, with_shop }
 import ./helpers { date }
 
 // Runs a command that has to succeed, and returns what it printed.
@@ -63,158 +63,6 @@ test "the day is the local one, unless an earlier one is given" with scenarios {
     expect output_of("arrive swift p1 small Ann").contains("Thu 4 Mar")
     expect output_of("TZ=JST-9 arrive swift p2 small Bo").contains("Fri 5 Mar")
     expect output_of("arrive swift p3 small Cy --on 2027-02-27").contains("Tue 2 Mar")
-  })
-}
-
-test "an arrival with last year typed in --on is refused" with scenarios {
-  with_stocked_shop(() => {
-    expect refusal_of("--on 2025-03-03 arrive swift S3 small 'Raj Patel'").contains("--long")
-  })
-}
-
-test "an arrival needs --long 32 days before the latest, even one that has left" with scenarios {
-  with_shop(() => {
-    enter("arrive swift p1 small Ann --on 2026-03-01")  // There's nothing to compare with.
-    enter("arrive swift p2 small Bo --on 2027-02-10")
-    enter(each("find p2", "collect p2", "hand-over swift p2"))
-    enter("arrive swift p3 small Cy --on 2027-01-10")
-    expect refusal_of("arrive swift p4 small Di --on 2027-01-09")
-      == "that's more than 31 days before the latest arrival, so add --long if it's right"
-    expect output_of("arrive swift p4 small Di --on 2027-01-09 --long").contains("Tue 12 Jan 2027")
-  })
-}
-
-test "closed days extend the parcels that they affect" with scenarios {
-  with_shop(() => {
-    enter_all([
-      "courier kite --days 3 --counting open",
-      "arrive swift p1 small Ann",
-      "arrive kite p2 large Bo",
-    ])
-    expect output_of("close 2027-03-02 2027-03-03") == """
-      Closed from Tue 2 Mar 2027 to Wed 3 Mar 2027.
-      Now held for longer:
-        shelf B  Bo  P2  until Sat 6 Mar 2027
-
-      """
-    expect output_of("closed-weekly sun sat") == """
-      Closed every sat, sun.
-      Now held for longer:
-        shelf B  Bo  P2  until Mon 8 Mar 2027
-
-      """
-    expect output_of("reopen 2027-03-02")
-      == "Usual opening on Tue 2 Mar 2027. The last days that were promised still stand.\n"
-    expect output_of("status").contains("\nClosed every sat, sun.\nClosed on Wed 3 Mar 2027.\n\n")
-    expect output_of("closed-weekly") == "Open all week.\n"
-  })
-}
-
-test "a day that was closed still is after the weekly closed day has moved" with scenarios {
-  with_shop(() => {
-    enter("courier kite --days 5 --counting open")
-    enter("closed-weekly sun")
-    go_to("2027-03-05")
-    expect output_of("arrive kite p1 small Ann").contains("Thu 11 Mar")
-    go_to(each("2027-03-07", "2027-03-08"), 20h)
-    expect output_of("closed-weekly wed")
-      .starts_with("Closed every wed.\nDays that were closed, up to today, stay closed.\n")
-
-    // The shop was shut on Sunday and on Wednesday, so Friday is Ann's fifth open day.
-    go_to("2027-03-12")
-    expect output_of("returns kite") == "KITE van, Fri 12 Mar 2027: 0 parcels to return\n"
-    expect output_of("find p1").ends_with("until Fri 12 Mar 2027\n")
-  })
-}
-
-test "a past weekly closed day counts for a parcel that's put back, until it's reopened"
-    with scenarios {
-  with_shop(() => {
-    enter("courier kite --days 5 --counting open")
-    enter("closed-weekly sun")
-    go_to("2027-03-05")
-    enter_all(["arrive kite p1 small Ann", "collect p1"])
-
-    go_to("2027-03-08")
-    enter("closed-weekly wed")
-    was_open = each(false, true)
-    if was_open { enter("reopen 2027-03-07") }
-    expect output_of("put-back p1").contains(if was_open { "Thu 11 Mar" } else { "Fri 12 Mar" })
-  })
-}
-
-test "a closure lists each parcel whose label is out of date, wherever it is" with scenarios {
-  with_shop(() => {
-    enter_all([
-      "arrive swift p1 small Ann",
-      "arrive swift p2 large Bo",
-      "arrive swift p3 large Cy",
-      "arrive swift p4 small Di",
-    ])
-
-    enter("collect p4")
-    expect output_of("close 2027-03-04") == """
-      Closed on Thu 4 Mar 2027.
-      Now held for longer:
-        shelf A   Ann  P1  until Fri 5 Mar 2027
-        shelf B   Bo   P2  until Fri 5 Mar 2027
-        overflow  Cy   P3  until Fri 5 Mar 2027
-
-      """
-  })
-}
-
-test "a closure that looks like a slip is refused" with scenarios {
-  with_shop(() => {
-    expect refusal_of("close 2027-03-05 2027-03-04") == "the last day is before the first"
-    expect refusal_of("close 2027-03-01 2027-04-01").contains("--long")
-    expect refusal_of("reopen 2027-03-05").starts_with("no closure was entered")
-    expect refusal_of("closed-weekly mon tue wed thu fri sat sun").contains("has to open")
-    enter("close 2027-03-01 2027-03-31")
-    enter("close 2027-03-01 2027-04-01 --long")
-  })
-}
-
-test "listing the open days as the closed ones is refused" with scenarios {
-  with_stocked_shop(() => {
-    expect refusal_of("closed-weekly tue wed thu fri sat sun").contains("--long")
-  })
-}
-
-test "a slip in a courier's days is refused" with scenarios {
-  with_stocked_shop(() => {
-    expect refusal_of("courier {each("kite", "new")} --days {each(32, 700)}").contains("--long")
-  })
-}
-
-test "closed-weekly needs --long to put off any last day by 32 days, but not by 31" with scenarios {
-  with_shop(() => {
-    enter("courier kite --days 6 --counting open")
-    enter_all([
-      "arrive swift p1 small Ann",
-      "arrive kite p2 small Ann",
-      "arrive kite p3 small Ann",
-      "arrive swift p4 small Ann",
-    ])
-
-    enter("collect p3")  // Nothing is promised for a parcel that has left.
-    only_mondays = "closed-weekly tue wed thu fri sat sun"
-    enter("correct p2 --until 2027-03-11")
-    expect refusal_of(only_mondays)
-      == "that puts off a last day by more than 31 days, so add --long if it's right"
-    is_confirmed = each(false, true)
-    if not is_confirmed { enter("correct p2 --until 2027-03-12") }
-    expect output_of(if is_confirmed { "{only_mondays} --long" } else { only_mondays })
-      .contains("P2  until Mon 12 Apr 2027")
-  })
-}
-
-test "a courier that's saved with more than 31 days goes on working" with scenarios {
-  with_shop(() => {
-    enter("courier kite --days 31")
-    enter("courier kite --days 40 --long")
-    expect output_of("arrive kite p1 small Ann").contains("Sat 10 Apr 2027")
-    expect refusal_of("courier kite --days 40 --counting open").contains("--long")
   })
 }
 
@@ -284,19 +132,6 @@ test "the pile goes by the shop's own midnight, and never by a later day" with s
   })
 }
 
-test "entries can be made on a closed day" with scenarios {
-  with_shop(() => {
-    enter("close 2027-03-01")
-    enter("close 2027-03-05")
-    enter_all(["arrive swift p1 small Ann", "arrive swift p2 small Ann"])
-
-    enter("collect p1")
-    go_to("2027-03-05")
-    enter("hand-over swift")
-    expect output_of("find p2").starts_with("returned Fri 5 Mar 2027")
-  })
-}
-
 test "a van takes some of its pile, or all of it" with scenarios {
   with_shop(() => {
     enter("courier kite --days 1")
@@ -333,137 +168,6 @@ test "a van takes a parcel once, though its code is scanned twice" with scenario
     expect output_of("--on 2026-03-10 hand-over swift P1 p1") == """
       SWIFT van, Tue 10 Mar 2026: 1 parcel handed over
       [x] shelf A  P1  Ann Lee  small  last day Mon 9 Mar 2026
-
-      """
-  })
-}
-
-test "a closure that's entered afterward takes a parcel off the pile" with scenarios {
-  with_shop(() => {
-    enter("arrive swift p1 small Ann")
-    go_to("2027-03-05")
-    expect output_of("returns").contains("P1")
-    enter("close 2027-03-04")
-    expect not output_of("returns").contains("P1")
-  })
-}
-
-test "a parcel's details can be corrected, but its promise never shrinks" with scenarios {
-  with_shop(() => {
-    enter_all(["courier kite --days 9", "arrive swift p1 small Ann", "arrive swift p2 small Bo"])
-    expect output_of("correct p1 --name Anna").contains("| SHELF A ")
-    expect output_of("correct p1 --code p9 --size large --courier kite") == """
-      +----------------------------+
-      | SHELF B                    |
-      +----------------------------+
-      | Anna                       |
-      | P9, KITE, large            |
-      | Collect by Wed 10 Mar 2027 |
-      +----------------------------+
-
-      """
-    expect output_of("correct p9 --courier swift").contains("Wed 10 Mar")
-    expect refusal_of("correct p9 --until 2027-03-09")
-      == "P9 is already promised until Wed 10 Mar 2027"
-    enter("closed-weekly sun")
-    expect output_of("correct p9 --until 2027-03-14").contains("Mon 15 Mar")
-    expect refusal_of("correct p9 --until 2028-03-16").contains("--long")
-    expect output_of("correct p9 --until 2028-03-16 --long").contains("Thu 16 Mar 2028")
-    expect refusal_of("correct p9 --code p2") == "P2 is already in the shop"
-    expect refusal_of("correct p9", 2).contains("say what to correct")
-  })
-}
-
-test "a correction that adds more than 31 days needs --long, however it adds them" with scenarios {
-  with_shop(() => {
-    enter_all([
-      "courier kite --days 34 --long",
-      "courier owl --days 35 --long",
-      "arrive swift p1 small Ann",
-      "arrive swift p2 small Bo",
-    ])
-    expect output_of("correct p1 {each("--until 2027-04-04", "--courier kite")}")
-      .contains("Sun 4 Apr")
-    too_long = each("--until 2027-04-05", "--courier owl", "--courier kite --until 2027-04-05")
-    expect refusal_of("correct p2 {too_long}").contains("--long")
-    expect output_of("correct p2 {too_long} --long").contains("Mon 5 Apr")
-  })
-}
-
-test "a correction never quotes a promise that wasn't made" with scenarios {
-  with_shop(() => {
-    enter("courier kite --days 9")
-    enter("arrive swift p1 small Ann")
-    expect refusal_of("correct p1 --courier kite --until 2027-03-03")
-      == "P1 is already promised until Thu 4 Mar 2027"
-
-    // KITE's own period is longer than what was asked for.
-    expect output_of("correct p1 --courier kite --until 2027-03-06").contains("Wed 10 Mar")
-  })
-}
-
-test "a corrected parcel stays where it is, though a new arrival would go elsewhere"
-    with scenarios {
-  with_shop(() => {
-    enter("courier kite --days 9")
-    enter("arrive swift p1 medium Ann")
-    enter("correct p1 --size small")  // Shelf A is for small parcels, and is empty.
-    place = each("b", "overflow")
-    enter("move p1 {place}")
-    correction = each(
-      "--name Bo",
-      "--code p2",
-      "--courier kite",
-      "--until 2027-03-09",
-      "--size small",
-      "--size large",
-    )
-    expect output_of("correct p1 {correction}")
-      .contains(if place == "b" { "| SHELF B " } else { "| OVERFLOW " })
-  })
-}
-
-test "a name that's corrected to a lookalike stays on its shelf, with a warning" with scenarios {
-  with_shop(() => {
-    enter("arrive swift p1 small 'Ann Smith'")
-    enter("arrive swift p2 small 'Jo Hardy'")
-    label = output_of("correct p2 --name 'Jo Smyth'")
-    expect label.contains("| SHELF A ")
-      and label.ends_with("Take care: shelf A also has Ann Smith.\n")
-  })
-}
-
-test "a parcel that's put back gets a shelf, and the closures that it missed" with scenarios {
-  with_shop(() => {
-    enter("arrive swift p1 small Ann")
-    expect refusal_of("put-back p1") == "P1 is already in the shop"
-    expect refusal_of("put-back p2") == "no parcel P2 was ever received"
-    go_to("2027-03-05")
-    enter(each("collect p1", "hand-over swift"))
-    enter("close 2027-03-04")
-    enter("put-back p1")
-    expect output_of("find p1") == "shelf A  Ann  P1  SWIFT  small  until Fri 5 Mar 2027\n"
-  })
-}
-
-test "put-back takes the parcel that left last, though it was entered first" with scenarios {
-  with_stocked_shop(() => {
-    enter_all([
-      "--on 2026-03-02 arrive swift s1 small 'Ann Lee'",
-      "--on 2026-03-02 arrive swift s2 small 'Bo Hardy'",
-      "collect s2",
-    ])
-    move_clock(24h)
-    enter("correct s1 --code s2")
-    enter("collect s2")
-    expect output_of("put-back S2") == """
-      +---------------------------+
-      | SHELF A                   |
-      +---------------------------+
-      | Ann Lee                   |
-      | S2, SWIFT, small          |
-      | Collect by Mon 9 Mar 2026 |
-      +---------------------------+
 
       """
   })
