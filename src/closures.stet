@@ -3,8 +3,9 @@ import cli
 import time { Date }
 import unicode
 import ./calendar { Calendar, ClosedWeekdays, Weekday }
+import ./dates { day_text }
 import ./shop { Shop, is_recounted }
-import ./wording { day_text, place_text, weekdays_text }
+import ./wording { place_text, weekdays_text }
 
 pub data CloseOptions {
   long: Bool,  // confirm a closure of more than 31 days

@@ -5,8 +5,9 @@ import ./closures { Mistake, longest_unconfirmed_days }
 import ./labels
 import ./names { is_same_customer, key_of }
 import ./parcels { Details, Parcel, codes_are_distinct, named_are_moved, names_overflow }
+import ./refusal { Refusal }
 import ./shelving
-import ./shop { Refusal, Shop, keeps_whole_periods }
+import ./shop { Shop, keeps_whole_periods }
 import ./typed { Tag }
 import ./wording { place_text }
 

@@ -1,13 +1,14 @@
 // Works out how many parcels to accept from each van, by playing the next open day through.
 import time { Date }
 import ./calendar { day_after }
+import ./dates { day_text }
 import ./outlook { Delivery, Outlook, is_shelved }
 import ./pace { Chance, Pace, expected_to_leave, memory_days }
 import ./parcels { Parcel, ParcelSize, load }
 import ./shop { Shop }
 import ./timetable { Share, Time }
 import ./typed { Tag }
-import ./wording { count_text, day_text, next_call_text }
+import ./wording { count_text, next_call_text }
 
 data Van { courier: Tag, at: Time, share: Share }
 

@@ -1,6 +1,7 @@
 import random
 import ./calendar { Calendar, Weekday }
 import ./counter
+import ./dates { day_text }
 import ./helpers { details, march, shop_with, tag }
 import ./holding { Terms }
 import ./parcels { Details, Shelf, load }

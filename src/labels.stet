@@ -1,10 +1,12 @@
 // Labels to print, cut out and stick on.
 import unicode
+import ./dates { day_text }
 import ./names { is_same_customer, key_of, look_alike }
 import ./parcels { Parcel, Place }
-import ./shop { Refusal, Shop }
+import ./refusal { Refusal }
+import ./shop { Shop }
 import ./typed { Tag }
-import ./wording { day_text, place_text }
+import ./wording { place_text }
 
 pub fn for_parcel(parcel: Parcel) -> Text {
   details = parcel.details

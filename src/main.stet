@@ -12,14 +12,14 @@ import ./counter { ArriveOptions }
 import ./forecast
 import ./labels
 import ./parcels { Details, ParcelSize }
+import ./refusal { Refusal }
 import ./reports
 import ./returns { hand_over, list_piles }
 import ./setup { CourierOptions, NoVanOptions, ShelfOptions, VanOptions }
-import ./shop { Refusal, Shop }
+import ./shop { Shop }
 import ./storage { Unusable }
 import ./timetable { Time }
 import ./typed { Name, Tag }
-import ./wording
 
 // Remembers where every parcel sits in a corner shop.
 data Options {
@@ -150,7 +150,7 @@ fn main() -> u8 {
 
   output = run(options.command, file, day_of_entry(options.on, local_date())) catch e {
     return match e {
-      Refusal(refusal) => stop(exit_refused, wording.refusal_text(refusal))
+      Refusal(refusal) => stop(exit_refused, refusal.message())
       closures.Mistake(mistake) => stop(exit_refused, mistake.message)
       NotYet(_) => stop(exit_refused, "--on can't be later than today")
       OffCalendar(_) => stop(exit_refused, "that would need a day after the year 9999")

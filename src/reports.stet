@@ -1,11 +1,12 @@
 // What the shopkeeper can look up or print. Nothing here changes the shop.
 import time { Date }
 import unicode
+import ./dates { day_text }
 import ./names { key_of, look_alike }
 import ./parcels { Parcel, load }
 import ./shop { Shop }
 import ./wording {
-  canceled_text, day_text, hours_text, place_text, terms_text, timetable_text, weekdays_text,
+  canceled_text, hours_text, place_text, terms_text, timetable_text, weekdays_text,
 }
 
 pub fn status(shop: Shop, today: Date) -> Text {

@@ -2,10 +2,11 @@
 import time { Date }
 import unicode
 import ./counter { tidy_hint }
+import ./dates { day_text }
 import ./parcels { Parcel, codes_are_distinct, named_are_moved }
 import ./shop { Shop, is_forgotten, keeps_whole_periods }
 import ./typed { Tag }
-import ./wording { count_text, day_text, next_call_text, place_text }
+import ./wording { count_text, next_call_text, place_text }
 
 // Returns the positions of the parcels that go back with this courier today.
 fn pile(shop: Shop, courier: Tag, today: Date) -> List<Size> {

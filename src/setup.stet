@@ -3,12 +3,13 @@ import cli
 import time { Date }
 import ./calendar { Weekday }
 import ./closures { Mistake, longest_unconfirmed_days }
+import ./dates { day_text }
 import ./holding { Counting, Days, Terms }
 import ./parcels { ParcelSize, Room, Shelf }
 import ./shop { Shop }
 import ./timetable { Hours, Share, Time, Timetable }
 import ./typed { Tag }
-import ./wording { canceled_text, day_text, hours_text, terms_text, timetable_text }
+import ./wording { canceled_text, hours_text, terms_text, timetable_text }
 
 pub data ShelfOptions {
   room: Room,            // how many small parcels it holds; a medium takes 2, a large 4

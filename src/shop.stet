@@ -6,6 +6,7 @@ import ./holding { Terms, more_days_later }
 import ./parcels {
   Details, Parcel, ParcelSize, Place, Shelf, codes_are_distinct, load, names_overflow,
 }
+import ./refusal { Refusal }
 import ./timetable { Hours, Timetable }
 import ./typed { Tag }
 
@@ -90,21 +91,6 @@ pub type Shop {
   }
 
 pub Shop is Json { is_saved = true }
-
-pub type Refusal =
-  | unknown_shelf(Tag)
-  | unknown_courier(Tag)
-  | shelf_named_overflow
-  | shelf_in_use(Tag)
-  | courier_in_use(courier: Tag, code: Tag, last_day: Date)
-  | no_room(shelf: Tag, code: Tag)
-  | already_here(Tag)
-  | not_here(Tag)
-  | before_arrival(code: Tag, arrived: Date)
-  | wrong_van(code: Tag, courier: Tag)
-  | not_due(code: Tag, last_day: Date)
-  | never_received(Tag)
-  | promised_longer(code: Tag, last_day: Date)
 
 pub fn Shop.new() -> Shop { Shop {} }
 
@@ -285,6 +271,7 @@ pub fn Shop.move_to_shelf(edit self, at: Size, name: Tag) {
   if parcel.is_on(name) { return }
   if not @shelves.has(name) { fail Refusal.unknown_shelf(name) }
   if not @has_room(name, parcel.details.size) { fail Refusal.no_room(name, parcel.details.code) }
+
   @parcels[at].place = :shelf(name)
 }
 

@@ -1,14 +1,12 @@
 // Phrases that several commands print.
 import time { Date }
-import zone
 import ./calendar { Weekday }
+import ./dates { day_text }
 import ./holding { Terms }
 import ./parcels { Place }
-import ./shop { Refusal, Shop }
+import ./shop { Shop }
 import ./timetable { Hours, Timetable }
 import ./typed { Tag }
-
-pub fn day_text(day: Date) -> Text { zone.format("%a %-d %b %Y", day.start_of_day()) }
 
 pub fn count_text(parcels: Int) -> Text { parcels.with_noun("parcel", "parcels") }
 
@@ -48,23 +46,5 @@ pub fn terms_text(terms: Terms) -> Text {
     "{days}, counting the day of arrival"
   } else {
     "{days} after arrival"
-  }
-}
-
-pub fn refusal_text(refusal: Refusal) -> Text {
-  match refusal {
-    :unknown_shelf(name) => "there's no shelf {name}"
-    :unknown_courier(name) => "there's no courier {name}"
-    :shelf_named_overflow => "a shelf can't be called overflow"
-    :shelf_in_use(name) => "shelf {name} has parcels that would no longer fit, so move them first"
-    :courier_in_use(courier, code, last_day) => "{courier} can't be removed yet: {code} can be collected until the end of {day_text(last_day)}"
-    :no_room(shelf, code) => "{code} doesn't fit on shelf {shelf}"
-    :already_here(code) => "{code} is already in the shop"
-    :not_here(code) => "there's no parcel {code} in the shop"
-    :before_arrival(code, arrived) => "{code} didn't arrive until {day_text(arrived)}"
-    :never_received(code) => "no parcel {code} was ever received"
-    :promised_longer(code, last_day) => "{code} is already promised until {day_text(last_day)}"
-    :wrong_van(code, courier) => "{code} belongs to {courier}"
-    :not_due(code, last_day) => "{code} can be collected until the end of {day_text(last_day)}"
   }
 }
