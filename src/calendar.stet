@@ -1,5 +1,6 @@
 // Which days the shop is open.
 import time { Date }
+import ./refusal { Refusal }
 
 pub type Weekday = mon | tue | wed | thu | fri | sat | sun
 
@@ -31,12 +32,10 @@ pub data Calendar {
 }
 
 // Dates end with the year 9999.
-pub data OffCalendar {}
-
 pub fn day_after(day: Date) -> Date {
   claim if succeeds { result.day_number() == day.day_number() + 1 }
 
-  day.plus_days(1) else fail OffCalendar {}
+  day.plus_days(1) else fail Refusal.off_calendar
 }
 
 pub fn Calendar.is_open(self, day: Date) -> Bool {

@@ -14,5 +14,5 @@ test "the shop is closed on its weekly days and on single dates" {
 
 test "there's no open day after the end of the calendar" {
   last = date("9999-12-31")
-  expect Calendar { closed_days: Set.of([last]) }.first_open_from(last) fails OffCalendar {}
+  expect Calendar { closed_days: Set.of([last]) }.first_open_from(last) fails :off_calendar
 }

@@ -4,6 +4,7 @@ import time { Date }
 import unicode
 import ./calendar { Calendar, ClosedWeekdays, Weekday }
 import ./dates { day_text }
+import ./refusal { Refusal, longest_unconfirmed_days }
 import ./shop { Shop, is_recounted }
 import ./wording { place_text, weekdays_text }
 
@@ -19,22 +20,9 @@ pub data WeeklyOptions {
 
 pub WeeklyOptions is cli.Cli
 
-// Neither a promise nor an arrival can be taken back, so a slip of more days would be costly.
-pub const longest_unconfirmed_days = 31
-
-pub table Mistake | message: Str {
-  backwards       | "the last day is before the first"
-  too_long        | "that's more than 31 days, so add --long if it's right"
-  long_delay      | "that puts off a last day by more than 31 days, so add --long if it's right"
-  long_ago        | "that's more than 31 days before the latest arrival, so add --long if it's right"
-  not_closed      | "no closure was entered for then; closed-weekly sets the weekly ones"
-  never_open      | "the shop has to open on some day of the week"
-  closes_first    | "closing has to be after opening"
-}
-
 fn days_from(first: Date, last: Date?) -> List<Date> {
   end = last else first
-  if end < first { fail Mistake.backwards }
+  if end < first { fail Refusal.backwards }
   first.through(end)
 }
 
@@ -64,7 +52,7 @@ pub fn close(edit shop: Shop, first: Date, last: Date?, options: CloseOptions) -
   }
 
   days = days_from(first, last)
-  if days.size > longest_unconfirmed_days and not options.long { fail Mistake.too_long }
+  if days.size > longest_unconfirmed_days and not options.long { fail Refusal.too_long }
   calendar = shop.calendar.with_closure(Set.of(days))
   "Closed {span_text(first, last)}.\n" + apply(edit shop, calendar)
 }
@@ -86,7 +74,7 @@ pub fn reopen(edit shop: Shop, first: Date, last: Date?) -> Text {
   }
 
   days = Set.of(days_from(first, last))
-  if not shop.calendar.closed_days.has_any(days) { fail Mistake.not_closed }
+  if not shop.calendar.closed_days.has_any(days) { fail Refusal.not_closed }
   calendar = shop.calendar.without_closure(days)
   "Usual opening {span_text(first, last)}. The last days that were promised still stand.\n"
     + apply(edit shop, calendar)
@@ -143,7 +131,7 @@ pub fn close_weekly(
     }
   }
 
-  closed_weekdays = ClosedWeekdays.of(Set.of(weekdays)) else fail Mistake.never_open
+  closed_weekdays = ClosedWeekdays.of(Set.of(weekdays)) else fail Refusal.never_open
   calendar = shop.calendar.with_weekly(closed_weekdays, days_on_record(shop, today))
   var message = weekdays_text(closed_weekdays)
   if calendar.closed_days != shop.calendar.closed_days {
@@ -154,7 +142,7 @@ pub fn close_weekly(
   message.add(apply(edit shop, calendar))
   for at, parcel in shop.parcels {
     extra_days = time.days_between(promised[at], parcel.last_day)
-    if extra_days > longest_unconfirmed_days and not options.long { fail Mistake.long_delay }
+    if extra_days > longest_unconfirmed_days and not options.long { fail Refusal.long_delay }
   }
 
   message

@@ -1,9 +1,9 @@
 // The commands that mend a wrong entry. Each returns the parcel's new label.
 import cli
 import time { Date }
-import ./closures { Mistake, longest_unconfirmed_days }
 import ./counter { label_with_notes }
 import ./parcels { Details, Parcel, ParcelSize }
+import ./refusal { Refusal, longest_unconfirmed_days }
 import ./shelving
 import ./shop { Shop, is_last_to_leave, is_moved, is_recounted, others_are_unchanged }
 import ./typed { Name, Tag }
@@ -103,7 +103,7 @@ fn amend(edit shop: Shop, at: Size, corrections: Corrections) {
   })
 
   extra_days = time.days_between(was.last_day, shop.parcels[at].last_day)
-  if extra_days > longest_unconfirmed_days and not corrections.long { fail Mistake.too_long }
+  if extra_days > longest_unconfirmed_days and not corrections.long { fail Refusal.too_long }
 }
 
 // Moves a parcel from overflow back to this shelf, or to another if it doesn't fit there.

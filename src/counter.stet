@@ -1,11 +1,10 @@
 // The commands for parcels that come and go over the counter. Each returns what to print.
 import cli
 import time { Date }
-import ./closures { Mistake, longest_unconfirmed_days }
 import ./labels
 import ./names { is_same_customer, key_of }
 import ./parcels { Details, Parcel, codes_are_distinct, named_are_moved, names_overflow }
-import ./refusal { Refusal }
+import ./refusal { Refusal, longest_unconfirmed_days }
 import ./shelving
 import ./shop { Shop, keeps_whole_periods }
 import ./typed { Tag }
@@ -37,13 +36,18 @@ pub fn arrive(edit shop: Shop, details: Details, options: ArriveOptions, today: 
   }
 
   // It's taken for a slip only if a parcel on record came more than 31 days later.
-  claim if fails Mistake(_) {
+  claim if fails :long_ago {
     not options.long
       and any parcel in old shop.parcels { time.days_between(today, parcel.arrived) > 31 }
   }
 
-  // Otherwise it's refused only for an unknown courier, or a code that's in use.
-  claim (fails Refusal)
+  // Otherwise it's refused only for an unknown courier or a code that's in use, or if its last day
+  // would be after the year 9999.
+  claim if fails {
+    fails :long_ago | :unknown_courier(_) | :already_here(_) | :off_calendar
+  }
+
+  claim (fails :unknown_courier(_) | :already_here(_))
     == (not (old shop).couriers.has(details.courier) or any parcel in old shop.parcels {
       parcel.is_held() and parcel.details.code == details.code
     })
@@ -51,7 +55,7 @@ pub fn arrive(edit shop: Shop, details: Details, options: ArriveOptions, today: 
   at = shop.receive(details, today)
   is_long_ago =
     shop.parcels.any(parcel => time.days_between(today, parcel.arrived) > longest_unconfirmed_days)
-  if is_long_ago and not options.long { fail Mistake.long_ago }
+  if is_long_ago and not options.long { fail Refusal.long_ago }
   shelving.shelve(edit shop, at)
   label_with_notes(shop, shop.parcels[at])
 }

@@ -1,5 +1,5 @@
+import ./calendar { Weekday }
 import ./helpers { date, march }
-import ./calendar { OffCalendar, Weekday }
 
 fn terms(days: Days, counting: Counting, counts_arrival_day: Bool = false) -> Terms {
   Terms { days, counting, counts_arrival_day }
@@ -32,7 +32,7 @@ test "a period that ends on a closed day runs to the next open one" {
 
 test "a period can't run past the end of the calendar" {
   arrived = date("9999-12-30")
-  expect terms(2, :calendar).last_day(Calendar {}, arrived) fails OffCalendar {}
+  expect terms(2, :calendar).last_day(Calendar {}, arrived) fails :off_calendar
 }
 
 type FewDays = Int where 1 <= it <= 10

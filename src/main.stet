@@ -5,7 +5,7 @@ import settings
 import system
 import time { Date }
 import zone
-import ./calendar { OffCalendar, Weekday }
+import ./calendar { Weekday }
 import ./closures { CloseOptions, WeeklyOptions }
 import ./corrections { Corrections }
 import ./counter { ArriveOptions }
@@ -124,8 +124,6 @@ fn stop(exit_code: u8, message: Str) -> u8 {
   io.report(exit_code, "parcels: {system.unquoted_line(message)}")
 }
 
-data NotYet {}
-
 // A later day is refused, since it would put parcels on a return list while they can be collected.
 fn day_of_entry(asked_for: Date?, today: Date) -> Date {
   claim if succeeds { result <= today }
@@ -133,7 +131,7 @@ fn day_of_entry(asked_for: Date?, today: Date) -> Date {
   claim if succeeds { result == (asked_for else today) }
 
   day = asked_for else today
-  if day > today { fail NotYet {} }
+  if day > today { fail Refusal.not_yet }
   day
 }
 
@@ -151,9 +149,6 @@ fn main() -> u8 {
   output = run(options.command, file, day_of_entry(options.on, local_date())) catch e {
     return match e {
       Refusal(refusal) => stop(exit_refused, refusal.message())
-      closures.Mistake(mistake) => stop(exit_refused, mistake.message)
-      NotYet(_) => stop(exit_refused, "--on can't be later than today")
-      OffCalendar(_) => stop(exit_refused, "that would need a day after the year 9999")
       zone.UnknownZone(why) => stop(exit_unusable, "{why}")
       Unusable(:missing) =>
         stop(exit_unusable, "there's no shop in {file.display()}; start one by adding a shelf")

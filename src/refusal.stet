@@ -18,6 +18,15 @@ pub type Refusal =
   | not_due(code: Tag, last_day: Date)
   | never_received(Tag)
   | promised_longer(code: Tag, last_day: Date)
+  | backwards
+  | not_closed
+  | never_open
+  | closes_first
+  | not_yet
+  | off_calendar
+  | too_long
+  | long_delay
+  | long_ago
 
 pub fn Refusal.message(self) -> Text {
   match self {
@@ -34,5 +43,21 @@ pub fn Refusal.message(self) -> Text {
     :promised_longer(code, last_day) => "{code} is already promised until {day_text(last_day)}"
     :wrong_van(code, courier) => "{code} belongs to {courier}"
     :not_due(code, last_day) => "{code} can be collected until the end of {day_text(last_day)}"
+    :backwards => "the last day is before the first"
+    :not_closed => "no closure was entered for then; closed-weekly sets the weekly ones"
+
+    // ClosedWeekdays and Hours repeat these two for a file that was edited by hand, since a `where`
+    // can't take its message from elsewhere. A test in saved_file.tests keeps them the same.
+    :never_open => "the shop has to open on some day of the week"
+    :closes_first => "closing has to be after opening"
+
+    :not_yet => "--on can't be later than today"
+    :off_calendar => "that would need a day after the year 9999"
+    :too_long => "that's more than 31 days, so add --long if it's right"
+    :long_delay => "that puts off a last day by more than 31 days, so add --long if it's right"
+    :long_ago => "that's more than 31 days before the latest arrival, so add --long if it's right"
   }
 }
+
+// Neither a promise nor an arrival can be taken back, so a slip of more days would be costly.
+pub const longest_unconfirmed_days = 31

@@ -2,10 +2,10 @@
 import cli
 import time { Date }
 import ./calendar { Weekday }
-import ./closures { Mistake, longest_unconfirmed_days }
 import ./dates { day_text }
 import ./holding { Counting, Days, Terms }
 import ./parcels { ParcelSize, Room, Shelf }
+import ./refusal { Refusal, longest_unconfirmed_days }
 import ./shop { Shop }
 import ./timetable { Hours, Share, Time, Timetable }
 import ./typed { Tag }
@@ -99,7 +99,7 @@ pub fn set_courier(edit shop: Shop, name: Tag, options: CourierOptions) -> Text 
   // A slip can't give the next arrival a long promise, and nothing else is refused.
   claim succeeds == (options.days <= 31 or options.long)
 
-  if options.days > longest_unconfirmed_days and not options.long { fail Mistake.too_long }
+  if options.days > longest_unconfirmed_days and not options.long { fail Refusal.too_long }
   saved = shop.couriers.get(name)
   terms = Terms {
     days: options.days,
@@ -177,7 +177,7 @@ pub fn set_hours(edit shop: Shop, opens: Time, closes: Time) -> Text {
   claim shop.parcels == old shop.parcels
   claim if succeeds { shop.opening_hours() == Hours { opens, closes } }
 
-  if closes.minutes <= opens.minutes { fail Mistake.closes_first }
+  if closes.minutes <= opens.minutes { fail Refusal.closes_first }
   shop.set_hours(Hours { opens, closes })
   hours_text(shop.opening_hours())
 }

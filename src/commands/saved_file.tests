@@ -54,6 +54,23 @@ test "a file with a wrong time, share or hours is refused" with scenarios {
   })
 }
 
+test "a shop that never opens is refused in the same words, in an entry or a file" with scenarios {
+  with_shop(() => {
+    enter_all(["hours 10:00 18:00", "closed-weekly sun"])
+    (entry, was, now) = each(
+      ("hours 10:00 09:00", "18:00", "09:00"),
+      (
+        "closed-weekly mon tue wed thu fri sat sun",
+        `["sun"]`,
+        `["mon","tue","wed","thu","fri","sat","sun"]`,
+      ),
+    )
+    reason = refusal_of(entry)
+    edit_by_hand(was, now)
+    expect refusal_of("status", 2).contains(reason)
+  })
+}
+
 test "a file in which two parcels in the shop share a code is refused" with scenarios {
   with_shop(() => {
     enter("arrive swift p1 small Ann")
