@@ -4,7 +4,7 @@ import time { Date }
 import unicode
 import ./calendar { Calendar, ClosedWeekdays, Weekday }
 import ./dates { day_text }
-import ./refusal { Refusal, longest_unconfirmed_days }
+import ./refusal { Refusal, refuse_if_long }
 import ./shop { Shop, is_recounted }
 import ./wording { place_text, weekdays_text }
 
@@ -52,7 +52,7 @@ pub fn close(edit shop: Shop, first: Date, last: Date?, options: CloseOptions) -
   }
 
   days = days_from(first, last)
-  if days.size > longest_unconfirmed_days and not options.long { fail Refusal.too_long }
+  refuse_if_long(days.size, options.long, :too_long)
   calendar = shop.calendar.with_closure(Set.of(days))
   "Closed {span_text(first, last)}.\n" + apply(edit shop, calendar)
 }
@@ -142,7 +142,7 @@ pub fn close_weekly(
   message.add(apply(edit shop, calendar))
   for at, parcel in shop.parcels {
     extra_days = time.days_between(promised[at], parcel.last_day)
-    if extra_days > longest_unconfirmed_days and not options.long { fail Refusal.long_delay }
+    refuse_if_long(extra_days, options.long, :long_delay)
   }
 
   message

@@ -3,9 +3,11 @@ import cli
 import time { Date }
 import ./counter { label_with_notes }
 import ./parcels { Details, Parcel, ParcelSize }
-import ./refusal { Refusal, longest_unconfirmed_days }
+import ./refusal { refuse_if_long }
 import ./shelving
-import ./shop { Shop, is_last_to_leave, is_moved, is_recounted, others_are_unchanged }
+import ./shop {
+  Shop, is_last_to_leave, is_moved, is_recounted, keeps_the_rules, others_are_unchanged,
+}
 import ./typed { Name, Tag }
 
 pub data Corrections {
@@ -91,6 +93,8 @@ fn amend(edit shop: Shop, at: Size, corrections: Corrections) {
     quoted == (old shop.parcels)[at].last_day and corrections.until is some(day) and day < quoted
   }
 
+  claim if succeeds { keeps_the_rules(old shop, shop) }
+
   was = shop.parcels[at]
 
   // This comes first, so that it's compared with the promise and not with a new courier's count.
@@ -103,7 +107,7 @@ fn amend(edit shop: Shop, at: Size, corrections: Corrections) {
   })
 
   extra_days = time.days_between(was.last_day, shop.parcels[at].last_day)
-  if extra_days > longest_unconfirmed_days and not corrections.long { fail Refusal.too_long }
+  refuse_if_long(extra_days, corrections.long, :too_long)
 }
 
 // Moves a parcel from overflow back to this shelf, or to another if it doesn't fit there.

@@ -4,9 +4,9 @@ import time { Date }
 import ./labels
 import ./names { is_same_customer, key_of }
 import ./parcels { Details, Parcel, codes_are_distinct, named_are_moved, names_overflow }
-import ./refusal { Refusal, longest_unconfirmed_days }
+import ./refusal { refuse_if_long }
 import ./shelving
-import ./shop { Shop, keeps_whole_periods }
+import ./shop { Shop, keeps_the_rules }
 import ./typed { Tag }
 import ./wording { place_text }
 
@@ -52,10 +52,9 @@ pub fn arrive(edit shop: Shop, details: Details, options: ArriveOptions, today: 
       parcel.is_held() and parcel.details.code == details.code
     })
 
+  latest = shop.parcels.max_by(parcel => parcel.arrived)?.arrived else today
   at = shop.receive(details, today)
-  is_long_ago =
-    shop.parcels.any(parcel => time.days_between(today, parcel.arrived) > longest_unconfirmed_days)
-  if is_long_ago and not options.long { fail Refusal.long_ago }
+  refuse_if_long(time.days_between(today, latest), options.long, :long_ago)
   shelving.shelve(edit shop, at)
   label_with_notes(shop, shop.parcels[at])
 }
@@ -91,7 +90,7 @@ pub fn collect(edit shop: Shop, codes: [Tag], today: Date) -> Text {
     named_are_moved(old shop.parcels, shop.parcels, codes, :collected(today))
   }
 
-  claim if succeeds { keeps_whole_periods(old shop, shop) }
+  claim if succeeds { keeps_the_rules(old shop, shop) }
 
   // It's refused just if a code isn't that of a parcel in the shop that had come by today.
   claim if codes_are_distinct(old shop.parcels) {
@@ -148,7 +147,7 @@ pub fn tidy(edit shop: Shop, today: Date) -> Text {
 
   // Each shelf is chosen as it would be for an arrival.
   claim never uses Shop.move_to_shelf except [shelving.shelve]
-  claim if succeeds { keeps_whole_periods(old shop, shop) }
+  claim if succeeds { keeps_the_rules(old shop, shop) }
 
   var moves = ""
   for at in 0..shop.parcels.size {

@@ -34,7 +34,8 @@ pub fn Refusal.message(self) -> Text {
     :unknown_courier(name) => "there's no courier {name}"
     :shelf_named_overflow => "a shelf can't be called overflow"
     :shelf_in_use(name) => "shelf {name} has parcels that would no longer fit, so move them first"
-    :courier_in_use(courier, code, last_day) => "{courier} can't be removed yet: {code} can be collected until the end of {day_text(last_day)}"
+    :courier_in_use(courier, code, last_day) => "{courier} can't be removed yet: "
+      + "{code} can be collected until the end of {day_text(last_day)}"
     :no_room(shelf, code) => "{code} doesn't fit on shelf {shelf}"
     :already_here(code) => "{code} is already in the shop"
     :not_here(code) => "there's no parcel {code} in the shop"
@@ -53,6 +54,8 @@ pub fn Refusal.message(self) -> Text {
 
     :not_yet => "--on can't be later than today"
     :off_calendar => "that would need a day after the year 9999"
+
+    // These are the reasons for `refuse_if_long`.
     :too_long => "that's more than 31 days, so add --long if it's right"
     :long_delay => "that puts off a last day by more than 31 days, so add --long if it's right"
     :long_ago => "that's more than 31 days before the latest arrival, so add --long if it's right"
@@ -60,4 +63,9 @@ pub fn Refusal.message(self) -> Text {
 }
 
 // Neither a promise nor an arrival can be taken back, so a slip of more days would be costly.
-pub const longest_unconfirmed_days = 31
+const longest_unconfirmed_days = 31
+
+// Refuses an entry that spans too many days, for this reason, unless --long has confirmed it.
+pub fn refuse_if_long(days: Int, is_confirmed: Bool, reason: Refusal) {
+  if days > longest_unconfirmed_days and not is_confirmed { fail reason }
+}

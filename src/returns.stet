@@ -4,7 +4,7 @@ import unicode
 import ./counter { tidy_hint }
 import ./dates { day_text }
 import ./parcels { Parcel, codes_are_distinct, named_are_moved }
-import ./shop { Shop, is_forgotten, keeps_whole_periods }
+import ./shop { Shop, is_forgotten, keeps_the_rules }
 import ./typed { Tag }
 import ./wording { count_text, next_call_text, place_text }
 
@@ -140,7 +140,7 @@ spec fn is_on_pile(parcels: [Parcel], code: Tag, courier: Tag, today: Date) -> B
 // This and `send_named` return the parcels as they were, to say where each is fetched from.
 fn send_pile(edit shop: Shop, courier: Tag, today: Date) -> List<Parcel> {
   claim succeeds and pile_has_left(old shop.parcels, shop.parcels, courier, today)
-  claim if succeeds { keeps_whole_periods(old shop, shop) }
+  claim if succeeds { keeps_the_rules(old shop, shop) }
 
   due = pile(shop, courier, today)
   taken = due.map(at => shop.parcels[at])
@@ -161,7 +161,7 @@ fn send_named(edit shop: Shop, courier: Tag, codes: [Tag], today: Date) -> List<
     named_are_moved(old shop.parcels, shop.parcels, codes, :returned(today))
   }
 
-  claim if succeeds { keeps_whole_periods(old shop, shop) }
+  claim if succeeds { keeps_the_rules(old shop, shop) }
   claim if codes_are_distinct(old shop.parcels) {
     succeeds == every code in codes { is_on_pile(old shop.parcels, code, courier, today) }
   }

@@ -5,7 +5,7 @@ import ./calendar { Weekday }
 import ./dates { day_text }
 import ./holding { Counting, Days, Terms }
 import ./parcels { ParcelSize, Room, Shelf }
-import ./refusal { Refusal, longest_unconfirmed_days }
+import ./refusal { Refusal, refuse_if_long }
 import ./shop { Shop }
 import ./timetable { Hours, Share, Time, Timetable }
 import ./typed { Tag }
@@ -99,7 +99,7 @@ pub fn set_courier(edit shop: Shop, name: Tag, options: CourierOptions) -> Text 
   // A slip can't give the next arrival a long promise, and nothing else is refused.
   claim succeeds == (options.days <= 31 or options.long)
 
-  if options.days > longest_unconfirmed_days and not options.long { fail Refusal.too_long }
+  refuse_if_long(options.days, options.long, :too_long)
   saved = shop.couriers.get(name)
   terms = Terms {
     days: options.days,

@@ -399,6 +399,14 @@ pub spec fn is_moved(was: [Parcel], now: [Parcel], at: Int, place: Place) -> Boo
   0 <= at < was.size and now == was.with_item_at(at, Parcel { ..was[at], place })
 }
 
+// What storage.make asks of every entry. A function states it so that make's proof, which covers
+// all the commands at once, doesn't have to follow that function's body.
+pub spec fn keeps_the_rules(was: Shop, now: Shop) -> Bool {
+  keeps_whole_periods(was, now)
+    and (not codes_are_distinct(was.parcels) or codes_are_distinct(now.parcels))
+    and (not all_have_a_courier(was) or all_have_a_courier(now))
+}
+
 // If every parcel in the shop had its whole period before a change, every one has it afterward.
 pub spec fn keeps_whole_periods(was: Shop, now: Shop) -> Bool {
   not all_have_whole_period(was) or all_have_whole_period(now)
