@@ -12,9 +12,9 @@ pub type NameKey {
 
 pub fn key_of(name: Str) -> NameKey {
   parts = plain_spelling(name).split(',').map(part => words_of(part))
-  words = turned_round(parts)
+  words = turned_round(parts, :anywhere)
   if not words.any(word => is_door_number(word)) { return NameKey { words, door_last: none } }
-  NameKey { words, door_last: with_door_last(turned_round(with_doors_attached(parts))) }
+  NameKey { words, door_last: with_extras_last(turned_round(parts, :between_names)) }
 }
 
 // Couriers write one customer as "José O'Neill 14" and as "14 ONEILL, JOSE". Either order will do,
@@ -25,43 +25,55 @@ pub fn is_same_customer(a: NameKey, b: NameKey) -> Bool {
   a.words == b.words or (a.door_last is not none and a.door_last == b.door_last)
 }
 
+// Where the comma of "Surname, First" may be. In "14, Lee, Ann", it's the first comma if it may be
+// anywhere, and the second if it has to be between names.
+type Comma = anywhere | between_names
+
+// Returns the words on each side of the comma of "Surname, First". Any other comma only parts
+// words, as one before a suffix does in "Lee, Jr, Ann".
+fn split_at_comma(parts: [List<Text>], comma: Comma) -> (List<Text>, List<Text>) {
+  var before = List<Text>(), last_tried = 0
+  for at, part in parts {
+    may_follow_comma = match comma {
+      :anywhere => at > 0 and not part.is_empty()
+      :between_names => has_name(before[last_tried..]) and has_name(part)
+    }
+
+    if may_follow_comma {
+      if not starts_with_suffix(part) { return (before, parts[at..].join([])) }
+      last_tried = before.size
+    }
+
+    before.extend(part)
+  }
+
+  (before, [])
+}
+
 // Joins the parts that commas set apart, with "Surname, First" as "First Surname".
-fn turned_round(parts: [List<Text>]) -> List<Text> {
-  (before_comma, after_comma) = split_at_comma(parts)
-  (surname, first_door) = split_at_door(before_comma)
-  (first_names, second_door) = split_at_door(after_comma)
+fn turned_round(parts: [List<Text>], comma: Comma) -> List<Text> {
+  (before_comma, after_comma) = split_at_comma(parts, comma)
+  (surname, after_surname) = split_at_extra(before_comma)
+  (first_names, after_first_names) = split_at_extra(after_comma)
 
   // A suffix stays next to the name, so "14, Ann Lee Jr" is "Ann Lee Jr 14".
-  doors = if starts_with_suffix(second_door) {
-    second_door + first_door
+  rest = if starts_with_suffix(after_first_names) {
+    after_first_names + after_surname
   } else {
-    first_door + second_door
+    after_surname + after_first_names
   }
 
-  first_names + surname + doors
+  first_names + surname + rest
 }
 
-// Drops the commas around a door number that stands alone, so "14, Lee, Ann" is "14 Lee, Ann".
-fn with_doors_attached(parts: [List<Text>]) -> List<List<Text>> {
-  var attached = List<List<Text>>()
-  for part in parts {
-    if attached.last() is some(last) and not (has_name(last) and has_name(part)) {
-      attached[attached.size - 1].extend(part)
-    } else {
-      attached.push(part)
-    }
-  }
-
-  attached
-}
-
-// Puts the name first, then the numbers and then the suffixes, each in the order that they came.
-fn with_door_last(words: [Text]) -> List<Text> {
+// Puts the name first, then the door numbers with any Flat or Apt, and then the suffixes, each in
+// the order that they came.
+fn with_extras_last(words: [Text]) -> List<Text> {
   var name = List<Text>(), numbers = List<Text>(), suffixes = List<Text>()
   for at, word in words {
     if is_suffix(word) {
       suffixes.push(word)
-    } else if starts_with_door(words[at..]) {
+    } else if starts_with_extra(words[at..]) {
       numbers.push(word)
     } else {
       name.push(word)
@@ -82,45 +94,33 @@ fn words_of(text: Str) -> List<Text> {
   parts.filter(part => not part.is_empty()).map(part => copy part)
 }
 
-// Returns the words on each side of the first comma, passing over one as in "Lee, Jr, Ann".
-fn split_at_comma(parts: [List<Text>]) -> (List<Text>, List<Text>) {
-  var before = List<Text>(), after = List<Text>()
-  for at, words in parts {
-    if at == 0 or (after.is_empty() and starts_with_suffix(words)) {
-      before.extend(words)
-    } else {
-      after.extend(words)
-    }
-  }
-
-  (before, after)
+// Returns the words before any extra, and the rest.
+fn split_at_extra(take words: List<Text>) -> (List<Text>, List<Text>) {
+  rest = words.split_off(find_extra(words))
+  (words, rest)
 }
 
-// Returns the words before any door number, and the rest.
-fn split_at_door(take words: List<Text>) -> (List<Text>, List<Text>) {
-  door = words.split_off(find_door(words))
-  (words, door)
-}
-
-// The position of the first door number or word that counts as one, or else the number of words.
-fn find_door(words: [Text]) -> Size {
+// The position of the first extra, or else the number of words.
+fn find_extra(words: [Text]) -> Size {
   for at in 0..words.size {
-    if starts_with_door(words[at..]) { return at }
+    if starts_with_extra(words[at..]) { return at }
   }
 
   words.size
 }
 
-// Whether there's a word that doesn't count as a door number.
+// Whether there's a word that isn't an extra.
 fn has_name(words: [Text]) -> Bool {
   for at in 0..words.size {
-    if not starts_with_door(words[at..]) { return true }
+    if not starts_with_extra(words[at..]) { return true }
   }
 
   false
 }
 
-fn starts_with_door(words: [Text]) -> Bool {
+// An extra tells namesakes apart, and is never a surname. It's a door number, the Flat or Apt
+// before one, or a suffix.
+fn starts_with_extra(words: [Text]) -> Bool {
   word = words.first() else return false
   is_home = word is "flat" | "apt" and words.get(1) is some(next) and is_door_number(next)
   is_home or is_suffix(word) or is_door_number(word)
@@ -144,7 +144,7 @@ fn NameKey.readings(self) -> List<[Text]> {
 fn readings_of(words: [Text]) -> List<[Text]> {
   var readings = List<[Text]>(), start = 0
   while start < words.size {
-    run = words[start..start + find_door(words[start..])]
+    run = words[start..start + find_extra(words[start..])]
     last_full_word = run.find_last_where(word => word.char_count() > 1) else 0
     for last in last_full_word..run.size { readings.push(run[..last + 1]) }
     start += run.size + 1
