@@ -50,7 +50,7 @@ fn contents(shop: Shop, place: Place) -> List<Text> {
 
     // A customer's lines go where her first one does, however the others are written.
     first = keys[..at].first_where(other => is_same_customer(other, keys[at])) else keys[at]
-    rows.push((first.words, row))
+    rows.push((first.as_written(), row))
   }
 
   table_text = unicode.format_table(rows.sorted().map(((_, row)) => row), [])

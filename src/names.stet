@@ -3,18 +3,23 @@ import text_search
 import unicode
 
 // A name as it's compared: its words, without case, accents or punctuation.
-pub type NameKey {
-  // With "Surname, First" turned round. A surname still comes before any door number and street.
-  pub readonly words: List<Text>,
-  // The same words with the door number after all of the name, if there is one.
-  door_last: List<Text>?,
-}
+//
+// The first order is as the name is written, with "Surname, First" turned round. The last has any
+// door number after all of the name. For most names those are the same, so there's only one.
+pub type NameKey { pub readonly orders: List<List<Text>> where it.size > 0 }
+
+pub fn NameKey.as_written(self) -> [Text] { @orders[0] }
+
+pub fn NameKey.with_door_last(self) -> [Text] { @orders[@orders.size - 1] }
 
 pub fn key_of(name: Str) -> NameKey {
   parts = plain_spelling(name).split(',').map(part => words_of(part))
-  words = turned_round(parts, :anywhere)
-  if not words.any(word => is_door_number(word)) { return NameKey { words, door_last: none } }
-  NameKey { words, door_last: with_extras_last(turned_round(parts, :between_names)) }
+  var orders: List<List<Text>> = [turned_round(parts, :anywhere)]
+  if orders[0].any(word => is_door_number(word)) {
+    orders.push_unique(with_extras_last(turned_round(parts, :between_names)))
+  }
+
+  NameKey { orders }
 }
 
 // Couriers write one customer as "José O'Neill 14" and as "14 ONEILL, JOSE". Either order will do,
@@ -22,7 +27,7 @@ pub fn key_of(name: Str) -> NameKey {
 pub fn is_same_customer(a: NameKey, b: NameKey) -> Bool {
   claim if a == b { result }
 
-  a.words == b.words or (a.door_last is not none and a.door_last == b.door_last)
+  a.as_written() == b.as_written() or a.with_door_last() == b.with_door_last()
 }
 
 // Where the comma of "Surname, First" may be. In "14, Lee, Ann", it's the first comma if it may be
@@ -135,29 +140,25 @@ fn is_door_number(word: Str) -> Bool { word.bytes.first_items(2).any(byte => byt
 
 // The runs of words that could be the name itself, each of which ends in a possible surname. A door
 // number, an address or initials may have been added to tell two people apart.
-fn NameKey.readings(self) -> List<[Text]> {
-  var readings = readings_of(@words)
-  if @door_last is some(words) and words != @words { readings.append(readings_of(words)) }
-  readings
-}
-
-fn readings_of(words: [Text]) -> List<[Text]> {
-  var readings = List<[Text]>(), start = 0
-  while start < words.size {
-    run = words[start..start + find_extra(words[start..])]
-    last_full_word = run.find_last_where(word => word.char_count() > 1) else 0
-    for last in last_full_word..run.size { readings.push(run[..last + 1]) }
-    start += run.size + 1
+fn readings_of(name: NameKey) -> List<[Text]> {
+  var readings = List<[Text]>()
+  for words in name.orders {
+    var start = 0
+    while start < words.size {
+      run = words[start..start + find_extra(words[start..])]
+      last_full_word = run.find_last_where(word => word.char_count() > 1) else 0
+      for last in last_full_word..run.size { readings.push(run[..last + 1]) }
+      start += run.size + 1
+    }
   }
 
   readings
 }
 
 // Whether each word of the query is somewhere in this name, in any order.
-pub fn NameKey.has_parts(self, query: NameKey) -> Bool {
-  not query.words.is_empty() and query.words.all(part => {
-    has_part(@words, part) or (@door_last is some(words) and has_part(words, part))
-  })
+pub fn has_parts(name: NameKey, query: NameKey) -> Bool {
+  parts = query.as_written()
+  not parts.is_empty() and parts.all(part => name.orders.any(words => has_part(words, part)))
 }
 
 // A part may be inside one word, or run on from the start of one, as "desou" does in Eve De Souza.
@@ -174,14 +175,14 @@ pub fn look_alike(a: NameKey, b: NameKey) -> Bool {
   claim if is_same_customer(a, b) { not result }
 
   if is_same_customer(a, b) { return false }
-  if a.words.join("") == b.words.join("") { return true }
-  b_readings = b.readings()
-  for a_name in a.readings() {
+  if a.as_written().join("") == b.as_written().join("") { return true }
+  b_readings = readings_of(b)
+  for a_name in readings_of(a) {
     for b_name in b_readings {
       a_surname = a_name[a_name.size - 1]
       b_surname = b_name[b_name.size - 1]
-      if b.words.has(a_surname)
-          or a.words.has(b_surname)
+      if b.as_written().has(a_surname)
+          or a.as_written().has(b_surname)
           or is_one_slip_apart(a_surname, b_surname)
           or a_name.join("") == b_name.join("") {
         return true

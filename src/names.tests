@@ -177,7 +177,7 @@ test "every label of a customer is that customer, and looks like the same strang
     }
 
     expect alike(label, customer.person.lookalike)
-    expect key_of(label).has_parts(key_of(customer.plainly().replace(" ", "")))
+    expect has_parts(key_of(label), key_of(customer.plainly().replace(" ", "")))
   }
 }
 
@@ -276,11 +276,11 @@ test "a name is found by just the words that are in it, or run on through it" (
   words = syllables.map(syllable => "{syllable}")
   name = key_of(words.join(" "))
   found = search_words(words)
-  for word in found { expect name.has_parts(key_of(word)) }
+  for word in found { expect has_parts(name, key_of(word)) }
 
   (first, second) = ("{query[0]}", "{query[1]}")
-  expect name.has_parts(key_of(first + second)) == found.has(first + second)
-  expect name.has_parts(key_of("{first} {second}")) == (found.has(first) and found.has(second))
+  expect has_parts(name, key_of(first + second)) == found.has(first + second)
+  expect has_parts(name, key_of("{first} {second}")) == (found.has(first) and found.has(second))
 }
 
 // Every word of two to four letters from a, b and c.

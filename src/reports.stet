@@ -2,7 +2,7 @@
 import time { Date }
 import unicode
 import ./dates { day_text }
-import ./names { key_of, look_alike }
+import ./names { has_parts, key_of, look_alike }
 import ./parcels { Parcel, load }
 import ./shop { Shop }
 import ./wording {
@@ -80,7 +80,7 @@ pub fn find(shop: Shop, query: Str, today: Date) -> Text {
     is_old = parcel.left_on() is some(day) and time.days_between(day, today) > recent_days
     if is_old and parcel.details.code.capitals != code { continue }
     customer = key_of(parcel.details.customer.spelling)
-    if parcel.details.code.capitals.contains(code) or customer.has_parts(name) {
+    if parcel.details.code.capitals.contains(code) or has_parts(customer, name) {
       edit rows = if parcel.is_held() { held } else { gone }
       rows.push(whereabouts(parcel, today))
     } else if parcel.is_held() and look_alike(customer, name) {
