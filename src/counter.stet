@@ -2,7 +2,8 @@
 import cli
 import time { Date }
 import ./labels
-import ./names { is_same_customer, key_of }
+import ./names/comparing { is_same_customer }
+import ./names/reading { key_of }
 import ./parcels { Details, Parcel, codes_are_distinct, named_are_moved, names_overflow }
 import ./refusal { refuse_if_long }
 import ./shelving

@@ -1,7 +1,8 @@
 // Labels to print, cut out and stick on.
 import unicode
 import ./dates { day_text }
-import ./names { is_same_customer, key_of, look_alike }
+import ./names/comparing { is_same_customer, look_alike }
+import ./names/reading { key_of }
 import ./parcels { Parcel, Place }
 import ./refusal { Refusal }
 import ./shop { Shop }

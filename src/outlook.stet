@@ -1,6 +1,6 @@
 // The shelves as they're expected to be, partway through a day that's being played through.
 import time { Date }
-import ./names { NameKey, key_of }
+import ./names/reading { NameKey, key_of }
 import ./parcels { Parcel, ParcelSize, Place, Shelf, load }
 import ./shelving { choose_among, holds_customer, holds_lookalike, size_rank }
 import ./shop { Shop, is_moved }

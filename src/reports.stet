@@ -2,7 +2,9 @@
 import time { Date }
 import unicode
 import ./dates { day_text }
-import ./names { has_parts, key_of, look_alike }
+import ./names/comparing { look_alike }
+import ./names/reading { key_of }
+import ./names/searching { has_parts }
 import ./parcels { Parcel, load }
 import ./shop { Shop }
 import ./wording {

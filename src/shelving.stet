@@ -1,5 +1,6 @@
 // Chooses a shelf for a parcel.
-import ./names { NameKey, is_same_customer, key_of, look_alike }
+import ./names/comparing { is_same_customer, look_alike }
+import ./names/reading { NameKey, key_of }
 import ./parcels { Parcel, ParcelSize, Shelf, load }
 import ./shop { Shop, is_moved }
 import ./typed { Name, Tag }
