@@ -3,7 +3,6 @@ import cli
 import time { Date }
 import ./labels
 import ./names/comparing { is_same_customer }
-import ./names/reading { key_of }
 import ./parcels { Details, Parcel, codes_are_distinct, named_are_moved, names_overflow }
 import ./refusal { refuse_if_long }
 import ./shelving
@@ -66,18 +65,18 @@ pub fn label_with_notes(shop: Shop, parcel: Parcel) -> Text {
 
 fn lookalike_warning(shop: Shop, parcel: Parcel) -> Text {
   :shelf(shelf) = parcel.place else return ""
-  others = shelving.lookalikes_on(shop.parcels, shelf, key_of(parcel.details.customer.spelling))
+  others = shelving.lookalikes_on(shop.parcels, shelf, parcel.customer_key())
   others.map(other => "Take care: shelf {shelf} also has {other}.\n").join("")
 }
 
 // Lists what else is in the shop for these parcels' customers.
 fn customers_others(shop: Shop, parcels: [Parcel]) -> Text {
-  customers = parcels.map(parcel => key_of(parcel.details.customer.spelling))
+  customers = parcels.map(parcel => parcel.customer_key())
   var lines = ""
   for other in shop.parcels {
     if not other.is_held() or parcels.has(other) { continue }
     Details { code, customer, .. } = other.details
-    key = key_of(customer.spelling)
+    key = customer.key()
     if customers.any(served => is_same_customer(served, key)) {
       lines.add("{customer} also has {code} here ({place_text(other.place)}).\n")
     }

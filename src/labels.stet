@@ -2,7 +2,6 @@
 import unicode
 import ./dates { day_text }
 import ./names/comparing { is_same_customer, look_alike }
-import ./names/reading { key_of }
 import ./parcels { Parcel, Place }
 import ./refusal { Refusal }
 import ./shop { Shop }
@@ -36,7 +35,7 @@ fn for_shelf(shop: Shop, name: Tag) -> Text {
 // One line for each parcel in this place, in order of customer.
 fn contents(shop: Shop, place: Place) -> List<Text> {
   here = shop.parcels.filter(parcel => parcel.place == place)
-  keys = here.map(parcel => key_of(parcel.details.customer.spelling))
+  keys = here.map(parcel => parcel.customer_key())
   var rows = List<(List<Text>, List<Text>)>()
   for at, parcel in here {
     details = parcel.details

@@ -1,6 +1,6 @@
 // The shelves as they're expected to be, partway through a day that's being played through.
 import time { Date }
-import ./names/reading { NameKey, key_of }
+import ./names/reading { NameKey }
 import ./parcels { Parcel, ParcelSize, Place, Shelf, load }
 import ./shelving { choose_among, holds_customer, holds_lookalike, size_rank }
 import ./shop { Shop, is_moved }
@@ -97,7 +97,7 @@ pub fn Outlook.tidy(edit self) {
   for at in 0..@parcels.size {
     if not @parcels[at].waits_for_shelf(@day) { continue }
     size = @parcels[at].details.size
-    if @shelf_for(size, key_of(@parcels[at].details.customer.spelling)) is some(name) {
+    if @shelf_for(size, @parcels[at].customer_key()) is some(name) {
       @shelves[name].held += size.spaces
       @parcels[at].place = :shelf(name)
     }

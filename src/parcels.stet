@@ -2,6 +2,7 @@
 import time { Date }
 import ./calendar { Calendar }
 import ./holding { Terms }
+import ./names/reading { NameKey }
 import ./typed { Name, Tag }
 
 pub table ParcelSize | spaces: Spaces {
@@ -35,6 +36,8 @@ pub data Parcel {
   last_day: Date,  // the last collection day promised to its customer
   place: Place,
 }
+
+pub fn Parcel.customer_key(self) -> NameKey { @details.customer.key() }
 
 // Whether it's still in the shop.
 pub fn Parcel.is_held(self) -> Bool {

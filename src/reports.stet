@@ -81,7 +81,7 @@ pub fn find(shop: Shop, query: Str, today: Date) -> Text {
   for parcel in shop.parcels {
     is_old = parcel.left_on() is some(day) and time.days_between(day, today) > recent_days
     if is_old and parcel.details.code.capitals != code { continue }
-    customer = key_of(parcel.details.customer.spelling)
+    customer = parcel.customer_key()
     if parcel.details.code.capitals.contains(code) or has_parts(customer, name) {
       edit rows = if parcel.is_held() { held } else { gone }
       rows.push(whereabouts(parcel, today))

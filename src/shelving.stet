@@ -5,6 +5,9 @@ import ./parcels { Parcel, ParcelSize, Shelf, load }
 import ./shop { Shop, is_moved }
 import ./typed { Name, Tag }
 
+// The claims don't use `Parcel.customer_key`, so that a slip there can't change them too.
+spec fn addressee(parcel: Parcel) -> NameKey { key_of(parcel.details.customer.spelling) }
+
 // The customer of each parcel on this shelf.
 fn customers_on(parcels: [Parcel], shelf: Tag) -> List<Name> {
   claim every parcel in parcels {
@@ -29,8 +32,7 @@ fn customers_on(parcels: [Parcel], shelf: Tag) -> List<Name> {
 pub fn lookalikes_on(parcels: [Parcel], shelf: Tag, customer: NameKey) -> List<Name> {
   claim every parcel in parcels {
     if parcel.place == :shelf(shelf) {
-      result.has(parcel.details.customer)
-        == look_alike(key_of(parcel.details.customer.spelling), customer)
+      result.has(parcel.details.customer) == look_alike(addressee(parcel), customer)
     }
   }
 
@@ -40,34 +42,31 @@ pub fn lookalikes_on(parcels: [Parcel], shelf: Tag, customer: NameKey) -> List<N
     }
   }
 
-  Set.of(customers_on(parcels, shelf))
-    .keys()
-    .filter(other => look_alike(key_of(other.spelling), customer))
+  Set.of(customers_on(parcels, shelf)).keys().filter(other => look_alike(other.key(), customer))
 }
 
 pub spec fn holds_lookalike(parcels: [Parcel], shelf: Tag, customer: NameKey) -> Bool {
   any parcel in parcels {
-    parcel.place == :shelf(shelf) and look_alike(key_of(parcel.details.customer.spelling), customer)
+    parcel.place == :shelf(shelf) and look_alike(addressee(parcel), customer)
   }
 }
 
 fn has_lookalike(parcels: [Parcel], shelf: Tag, customer: NameKey) -> Bool {
   claim result == holds_lookalike(parcels, shelf, customer)
 
-  customers_on(parcels, shelf).any(other => look_alike(key_of(other.spelling), customer))
+  customers_on(parcels, shelf).any(other => look_alike(other.key(), customer))
 }
 
 pub spec fn holds_customer(parcels: [Parcel], shelf: Tag, customer: NameKey) -> Bool {
   any parcel in parcels {
-    parcel.place == :shelf(shelf)
-      and is_same_customer(key_of(parcel.details.customer.spelling), customer)
+    parcel.place == :shelf(shelf) and is_same_customer(addressee(parcel), customer)
   }
 }
 
 fn has_customer(parcels: [Parcel], shelf: Tag, customer: NameKey) -> Bool {
   claim result == holds_customer(parcels, shelf, customer)
 
-  customers_on(parcels, shelf).any(other => is_same_customer(key_of(other.spelling), customer))
+  customers_on(parcels, shelf).any(other => is_same_customer(other.key(), customer))
 }
 
 // Ranks a shelf by size alone, and lower is better. The smallest kind of shelf comes first. Parcels
@@ -177,9 +176,8 @@ pub fn shelve(edit shop: Shop, at: Size) {
     }
   }
 
-  details = shop.parcels[at].details
-  size = details.size
-  customer = key_of(details.customer.spelling)
+  size = shop.parcels[at].details.size
+  customer = shop.parcels[at].customer_key()
   if choose_shelf(shop, size, customer) is some(name) {
     shop.move_to_shelf(at, name)
     prove every other, _ in shop.shelves {
@@ -224,9 +222,7 @@ pub fn shelve(edit shop: Shop, at: Size) {
 // Whether this shelf has a parcel of the customer's, apart from the one at this position.
 spec fn holds_another(parcels: [Parcel], at: Int, shelf: Tag, customer: NameKey) -> Bool {
   any other, parcel in parcels {
-    other != at
-      and parcel.place == :shelf(shelf)
-      and is_same_customer(key_of(parcel.details.customer.spelling), customer)
+    other != at and parcel.place == :shelf(shelf) and is_same_customer(addressee(parcel), customer)
   }
 }
 
@@ -235,7 +231,7 @@ spec fn holds_another(parcels: [Parcel], at: Int, shelf: Tag, customer: NameKey)
 // a lookalike or no room.
 pub spec fn is_well_placed(shop: Shop, at: Int) -> Bool {
   parcel = shop.parcels.get(at) else return false
-  customer = key_of(parcel.details.customer.spelling)
+  customer = addressee(parcel)
   parcel.is_held() and every name, _ in shop.shelves {
     if shop.has_room(name, parcel.details.size) {
       parcel.place is :shelf(chosen)

@@ -1,5 +1,6 @@
 // Text that the shopkeeper types or scans. It's tidied and checked once, as it comes in.
 import unicode
+import ./names/reading { NameKey, key_of }
 
 // A tracking code, or the name of a shelf or a courier. It's kept in capitals, so that a1 is A1.
 pub type Tag { pub readonly capitals: Text }
@@ -18,6 +19,8 @@ pub Name is Shown, FromText {
   fn text(self) -> Text { @spelling }
   fn read(text: Str) -> Name? { Name { spelling: try one_line(text) } }
 }
+
+pub fn Name.key(self) -> NameKey { key_of(@spelling) }
 
 // Leaves one space between words. Returns none for text that's blank or could upset a terminal.
 fn one_line(text: Str) -> Text? {
