@@ -1,4 +1,5 @@
 import ./reading { key_of }
+import ./samples { Addressee, Ending, Suffix }
 import ./searching { has_parts }
 
 fn alike(a: Str, b: Str) -> Bool { look_alike(key_of(a), key_of(b)) }
@@ -29,40 +30,20 @@ test "names that look alike" {
   expect alike(a, b) and alike(b, a)
 }
 
-type DoorNumber = Int where 1 <= it <= 999
-type Letter = a | b | j
-type Home = flat | apt
-type Suffix = jr | sr | ltd
-
-// What may follow a name on a label, to tell two people apart.
-type Ending =
-  | nothing
-  | initial(Letter)
-  | number(DoorNumber)
-  | number_and_letter(DoorNumber, Letter)
-  | number_dash_letter(DoorNumber, Letter)
-  | letter_and_number(Letter, DoorNumber)
-  | address(DoorNumber)
-  | home(Home, DoorNumber)
-  | home_with_letter(Home, Letter, DoorNumber)
-  | suffix(Suffix)
-  | suffix_and_number(Suffix, DoorNumber)
-
-fn Ending.written(self) -> Text {
-  match self {
-    :nothing => ""
-    :initial(letter) => "{letter}."
-    :number(number) => "{number}"
-    :number_and_letter(number, letter) => "{number}{letter}"
-    :number_dash_letter(number, letter) => "{number}-{letter}"
-    :letter_and_number(letter, number) => "{letter}{number}"
-    :address(number) => "{number} {if number % 2 == 0 { "High St" } else { "Mill Lane" }}"
-    :home(home, number) => "{home} {number}"
-    :home_with_letter(home, letter, number) => "{home}. {letter}{number}"
-    :suffix(suffix) => "{suffix}."
-    :suffix_and_number(suffix, number) => "{suffix} {number}"
-  }
+test "names that don't look alike" {
+  (a, b) = each(
+    ("Ann Smith", "Ann Jones"),
+    ("Ann Brown", "Ann Bryan"),
+    ("Ann B", "Tom C"),
+    ("Ann Lee 14", "Tom Hardy 14"),
+    ("Ann Lee 14a", "Tom Hardy 14b"),
+    ("John A Smith", "John B Hardy"),
+    ("14", "Tom Hardy"),
+  )
+  expect not alike(a, b) and not alike(b, a)
 }
+
+test "looking alike goes both ways" (a: Text, b: Text) { expect alike(a, b) == alike(b, a) }
 
 test "whatever follows two lookalikes, they still look alike" (one: Ending, other: Ending) {
   for (a, b) in lookalikes { expect alike("{a} {one.written()}", "{b} {other.written()}") }
@@ -106,7 +87,7 @@ test "a suffix and a door number may each be on either side of a comma" (
   suffix: Suffix,
   ending: Ending,
 ) {
-  if ending is :initial(_) | :suffix(_) | :suffix_and_number(_, _) { return }  // Not a door number.
+  if ending is :initial(_) | :suffix(_) | :suffix_and_door(_, _) { return }  // Not a door number.
   door = ending.written()
   for written in [
     "Ann Lee, {suffix}, {door}",
@@ -120,54 +101,6 @@ test "a suffix and a door number may each be on either side of a comma" (
   ] {
     expect same(written, "Ann Lee {suffix} {door}")
   }
-}
-
-table Person | first: Str  | surname: Str | lookalike: Str {
-  ann        | "Ann"       | "Lee"        | "Tom Lea"
-  mary_jane  | "Mary Jane" | "Smith"      | "Jo Smyth"
-  eve        | "Eve"       | "De Souza"   | "Eve DeSouza"
-  initial    | "A"         | "Khan"       | "Eva Kahn"
-}
-
-type Door = plain(DoorNumber) | lettered(DoorNumber, Letter) | in_block(Letter, DoorNumber)
-
-data Addressee { person: Person, home: Home?, door: Door, suffix: Suffix? }
-
-// The door number, and then any suffix.
-fn Addressee.extras(self) -> List<Text> {
-  number = match @door {
-    :plain(digits) => "{digits}"
-    :lettered(digits, letter) => "{digits}{letter}"
-    :in_block(letter, digits) => "{letter}{digits}"
-  }
-
-  door = if @home is some(home) { "{home} {number}" } else { number }
-  if @suffix is some(suffix) { [door, "{suffix}"] } else { [door] }
-}
-
-fn Addressee.plainly(self) -> Text { "{@person.first} {@person.surname} {@extras().join(" ")}" }
-
-// Each way to add these in turn, before the text or after it, with a comma or without.
-fn surrounded(text: Str, extras: [Text]) -> List<Text> {
-  extra = extras.first() else return [text]
-  ["{extra} {text}", "{extra}, {text}", "{text} {extra}", "{text}, {extra}"].flat_map(
-    longer => surrounded(longer, extras[1..])
-  )
-}
-
-// Every way to write this customer. In "Surname, First", an extra may also go beside the surname.
-fn Addressee.labels(self) -> List<Text> {
-  var labels = List<Text>()
-  for extras in [@extras(), @extras().reversed()] {
-    labels.append(surrounded("{@person.first} {@person.surname}", extras))
-    for inner in 0..=extras.size {
-      for surname in surrounded(@person.surname, extras[..inner]) {
-        labels.append(surrounded("{surname}, {@person.first}", extras[inner..]))
-      }
-    }
-  }
-
-  labels
 }
 
 test "every label of a customer is that customer, and looks like the same strangers" (
@@ -239,21 +172,6 @@ test "a character that can't be seen doesn't make another customer" {
     expect same("{name[..at]}{unseen}{name[at..]}", name)
   }
 }
-
-test "names that don't" {
-  (a, b) = each(
-    ("Ann Smith", "Ann Jones"),
-    ("Ann Brown", "Ann Bryan"),
-    ("Ann B", "Tom C"),
-    ("Ann Lee 14", "Tom Hardy 14"),
-    ("Ann Lee 14a", "Tom Hardy 14b"),
-    ("John A Smith", "John B Hardy"),
-    ("14", "Tom Hardy"),
-  )
-  expect not alike(a, b) and not alike(b, a)
-}
-
-test "looking alike goes both ways" (a: Text, b: Text) { expect alike(a, b) == alike(b, a) }
 
 // Every word of two to four letters from a, b and c.
 fn short_words() -> List<Text> {
