@@ -38,6 +38,8 @@ pub fn day_after(day: Date) -> Date {
   day.plus_days(1) else fail Refusal.off_calendar
 }
 
+// Whether this day is open for a holding period, a van's call or the day that's planned. The weekly
+// days count as they are now, even for a past date.
 pub fn Calendar.is_open(self, day: Date) -> Bool {
   // The claims about holding periods rest on this, so it's stated without `weekday_of`.
   claim result
@@ -47,9 +49,9 @@ pub fn Calendar.is_open(self, day: Date) -> Bool {
   not @closed_days.has(day) and not @closed_weekdays.has(weekday_of(day))
 }
 
-// Whether `tomorrow` counts this as an open day, in what it learns and in how long a parcel has
-// waited.
-pub fn Calendar.was_open(self, day: Date) -> Bool { @is_open(day) or @kept_open.has(day) }
+// Whether this day is open for the pace at which parcels leave: in what `tomorrow` learns, and in
+// how long a parcel has waited by any day. A date that was open when its weekday was closed counts.
+pub fn Calendar.is_open_for_pace(self, day: Date) -> Bool { @is_open(day) or @kept_open.has(day) }
 
 // Changes the weekly closed days. A `past` day that this would open is closed by its date, and one
 // that it closes is kept open for `tomorrow`.

@@ -46,8 +46,8 @@ pub fn close(edit shop: Shop, first: Date, last: Date?, options: CloseOptions) -
   // The same goes for `tomorrow`, even for a day that had been kept open for it.
   claim if succeeds {
     every day: Date {
-      shop.calendar.was_open(day)
-        == ((old shop).calendar.was_open(day) and not (first <= day <= (last else first)))
+      shop.calendar.is_open_for_pace(day)
+        == ((old shop).calendar.is_open_for_pace(day) and not (first <= day <= (last else first)))
     }
   }
 
@@ -68,8 +68,8 @@ pub fn reopen(edit shop: Shop, first: Date, last: Date?) -> Text {
   // For `tomorrow`, it closes no day, and opens none but these.
   claim if succeeds {
     every day: Date {
-      shop.calendar.was_open(day) == (old shop).calendar.was_open(day)
-        or (shop.calendar.was_open(day) and first <= day <= (last else first))
+      shop.calendar.is_open_for_pace(day) == (old shop).calendar.is_open_for_pace(day)
+        or (shop.calendar.is_open_for_pace(day) and first <= day <= (last else first))
     }
   }
 
@@ -109,7 +109,7 @@ pub fn close_weekly(
     every parcel in old shop.parcels {
       every day: Date {
         if parcel.arrived <= day <= today {
-          shop.calendar.was_open(day) == (old shop).calendar.was_open(day)
+          shop.calendar.is_open_for_pace(day) == (old shop).calendar.is_open_for_pace(day)
         }
       }
     }

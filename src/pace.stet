@@ -28,7 +28,7 @@ fn stage_on(day: Date, parcel: Parcel, calendar: Calendar) -> Stage {
   if day > parcel.last_day { return :due_back }
   var open_days = 0
   for number in reverse parcel.arrived.day_number() + 1..=day.day_number() {
-    if calendar.was_open(Date.from_day_number(number)) { open_days += 1 }
+    if calendar.is_open_for_pace(Date.from_day_number(number)) { open_days += 1 }
     if open_days == longest_wait { break }
   }
 
@@ -37,7 +37,7 @@ fn stage_on(day: Date, parcel: Parcel, calendar: Calendar) -> Stage {
 
 // Today is left out, since it may not be over.
 pub fn learn(shop: Shop, today: Date) -> Pace {
-  claim never uses Calendar.is_open except [Calendar.was_open]
+  claim never uses Calendar.is_open except [Calendar.is_open_for_pace]
 
   var tallies = Map<Stage, Tally>()
   for parcel in shop.parcels {
@@ -45,7 +45,7 @@ pub fn learn(shop: Shop, today: Date) -> Pace {
     last = min((parcel.left_on() else today).day_number(), today.day_number() - 1)
     for number in first..=last {
       day = Date.from_day_number(number)
-      if not shop.calendar.was_open(day) { continue }
+      if not shop.calendar.is_open_for_pace(day) { continue }
       edit tally = tallies.get_or_insert(stage_on(day, parcel, shop.calendar), Tally {})
       tally.began += 1
       if parcel.left_on() == day { tally.left += 1 }
@@ -58,7 +58,7 @@ pub fn learn(shop: Shop, today: Date) -> Pace {
 // The chance that a parcel leaves on this open day. One extra parcel that stayed is counted at each
 // stage, so a short history errs toward full shelves, and with none, nothing is expected to leave.
 pub fn Pace.chance_of_leaving(self, day: Date, parcel: Parcel, calendar: Calendar) -> Chance {
-  claim never uses Calendar.is_open except [Calendar.was_open]
+  claim never uses Calendar.is_open except [Calendar.is_open_for_pace]
 
   tally = @tallies.get(stage_on(day, parcel, calendar)) else Tally {}
   Chance { times: tally.left, out_of: tally.began + 1 }
