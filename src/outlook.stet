@@ -2,7 +2,7 @@
 import time { Date }
 import ./names/reading { NameKey }
 import ./parcels { Parcel, ParcelSize, Place, Shelf, load }
-import ./shelving { choose_among, holds_customer, holds_lookalike, size_rank }
+import ./shelving { Rank, choose_among, holds_customer, holds_lookalike, size_rank }
 import ./shop { Shop, is_moved }
 import ./typed { Tag }
 
@@ -12,6 +12,8 @@ pub data Usage { shelf: Shelf, held: Int, delivered: Int = 0 }
 fn Usage.free(self) -> Int { @shelf.room - @held - @delivered }
 
 fn Usage.fits(self, size: ParcelSize) -> Bool { @shelf.takes(size) and size.spaces <= @free() }
+
+fn Usage.rank(self, size: ParcelSize) -> Rank { size_rank(@shelf, @free(), size) }
 
 // A parcel that a van is expected to bring, and where it would go.
 pub data Delivery { size: ParcelSize, shelf: Tag }
@@ -97,7 +99,7 @@ pub fn Outlook.tidy(edit self) {
   for at in 0..@parcels.size {
     if not @parcels[at].waits_for_shelf(@day) { continue }
     size = @parcels[at].details.size
-    if @shelf_for(size, @parcels[at].customer_key()) is some(name) {
+    if @shelf_for_overflow(size, @parcels[at].customer_key()) is some(name) {
       @shelves[name].held += size.spaces
       @parcels[at].place = :shelf(name)
     }
@@ -114,7 +116,7 @@ pub spec fn Outlook.is_tidy(self) -> Bool {
 }
 
 // Where the `tidy` command would put a parcel, if the shelves were as they're expected to be.
-fn Outlook.shelf_for(self, size: ParcelSize, customer: NameKey) -> Tag? {
+fn Outlook.shelf_for_overflow(self, size: ParcelSize, customer: NameKey) -> Tag? {
   claim if result is some(name) { @shelves.get(name) is some(usage) and usage.fits(size) }
   claim if result is none {
     every _, usage in @shelves { not usage.fits(size) }
@@ -137,10 +139,7 @@ fn Outlook.shelf_for(self, size: ParcelSize, customer: NameKey) -> Tag? {
   }
 
   with_room = @shelves.keys().filter(name => @shelves[name].fits(size))
-  choose_among(with_room, @parcels, customer, name => {
-    usage = @shelves[name]
-    size_rank(usage.shelf, usage.free(), size)
-  })
+  choose_among(with_room, @parcels, customer, name => @shelves[name].rank(size))
 }
 
 // The parcel has gone from overflow to a shelf.
@@ -163,29 +162,28 @@ pub fn Outlook.deliver(edit self, size: ParcelSize) -> Delivery? {
       and now.delivered == was.delivered + if result?.shelf == name { size.spaces } else { 0 }
   }
 
-  name = try @best_shelf(size)
+  name = try @shelf_for_delivery(size)
   @shelves[name].delivered += size.spaces
   Delivery { size, shelf: name }
 }
 
-// Only size can count, since the names on tomorrow's parcels aren't known.
-fn Outlook.best_shelf(self, size: ParcelSize) -> Tag? {
+// Where a van's parcel would go. Only size can count, since the name on it isn't known yet.
+fn Outlook.shelf_for_delivery(self, size: ParcelSize) -> Tag? {
   claim if result is some(name) { @shelves.get(name) is some(usage) and usage.fits(size) }
   claim if result is none {
     every _, usage in @shelves { not usage.fits(size) }
   }
 
-  var best: Tag? = none, best_rank = (0, 0)
+  // This runs for each parcel that's accepted, so it makes no list of the shelves with room.
+  var best: (read Tag, Rank)? = none
   for name, usage in @shelves {
     if not usage.fits(size) { continue }
-    rank = size_rank(usage.shelf, usage.free(), size)
-    if best is none or rank < best_rank {
-      best = name
-      best_rank = rank
-    }
+    rank = usage.rank(size)
+    if best is some((_, best_rank)) and best_rank <= rank { continue }
+    best = (name, rank)
   }
 
-  best
+  (try best).0
 }
 
 pub fn Outlook.free_spaces(self) -> Int { @shelves.values().sum(usage => usage.free()) }

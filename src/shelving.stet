@@ -69,10 +69,13 @@ fn has_customer(parcels: [Parcel], shelf: Tag, customer: NameKey) -> Bool {
   customers_on(parcels, shelf).any(other => is_same_customer(other.key(), customer))
 }
 
-// Ranks a shelf by size alone, and lower is better. The smallest kind of shelf comes first. Parcels
-// spread out over the shelves of their own size, which leaves room for a customer's next one. On
-// shelves for bigger parcels they take the tightest gap, which leaves the wide gaps for those.
-pub fn size_rank(shelf: Shelf, free: Int, size: ParcelSize) -> (Int, Int) {
+// How well a shelf suits a parcel, where lower is better.
+pub type Rank = (Int, Int)
+
+// Ranks a shelf by size alone. The smallest kind of shelf comes first. Parcels spread out over the
+// shelves of their own size, which leaves room for a customer's next one. On shelves for bigger
+// parcels they take the tightest gap, which leaves the wide gaps for those.
+pub fn size_rank(shelf: Shelf, free: Int, size: ParcelSize) -> Rank {
   (shelf.largest.spaces, if shelf.largest == size { -free } else { free })
 }
 
@@ -114,7 +117,7 @@ pub fn choose_among(
   with_room: [Tag],
   parcels: [Parcel],
   customer: NameKey,
-  rank: fn(Tag) -> (Int, Int),
+  rank: fn(Tag) -> Rank,
 ) -> Tag? {
   claim if result is some(chosen) { with_room.has(chosen) } else { with_room.is_empty() }
   claim if result is some(chosen) and holds_lookalike(parcels, chosen, customer) {
