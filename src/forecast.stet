@@ -2,8 +2,8 @@
 import time { Date }
 import ./calendar { day_after }
 import ./dates { day_text }
-import ./outlook { Delivery, Outlook, is_shelved }
-import ./pace { Chance, Pace, expected_to_leave, memory_days }
+import ./plan/outlook { Delivery, Outlook, is_shelved }
+import ./plan/pace { Chance, Pace, expected_to_leave, memory_days }
 import ./parcels { Parcel, ParcelSize, load }
 import ./shop { Shop }
 import ./timetable { Share, Time }

@@ -1,10 +1,10 @@
 // The shelves as they're expected to be, partway through a day that's being played through.
 import time { Date }
-import ./names/reading { NameKey }
-import ./parcels { Parcel, ParcelSize, Place, Shelf, load }
-import ./shelving { Rank, choose_among, holds_customer, holds_lookalike, size_rank }
-import ./shop { Shop, is_moved }
-import ./typed { Tag }
+import ../names/reading { NameKey }
+import ../parcels { Parcel, ParcelSize, Place, Shelf, load }
+import ../shelving { Rank, choose_among, holds_customer, holds_lookalike, size_rank }
+import ../shop { Shop, is_moved }
+import ../typed { Tag }
 
 // The spaces on a shelf that are taken by parcels now here, and by those that the vans will bring.
 pub data Usage { shelf: Shelf, held: Int, delivered: Int = 0 }

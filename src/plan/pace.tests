@@ -1,7 +1,7 @@
-import ./calendar { Weekday }
-import ./closures { CloseOptions, WeeklyOptions }
-import ./helpers { date, details, march, shop_with, tag }
-import ./holding { Terms }
+import ../calendar { Weekday }
+import ../closures { CloseOptions, WeeklyOptions }
+import ../helpers { date, details, march, shop_with, tag }
+import ../holding { Terms }
 
 // Nine parcels came on 1 March. Six were collected on the 2nd, one on the 3rd, and one went back on
 // the 9th. The last is still here.

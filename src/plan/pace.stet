@@ -5,9 +5,9 @@
 // missed.
 import big { Integer }
 import time { Date }
-import ./calendar { Calendar }
-import ./parcels { Parcel }
-import ./shop { Shop }
+import ../calendar { Calendar }
+import ../parcels { Parcel }
+import ../shop { Shop }
 
 pub const memory_days = 56
 
