@@ -1,13 +1,13 @@
 import random
 import ./calendar { Calendar, Weekday }
 import ./counter
-import ./dates { day_text }
 import ./helpers { details, march, shop_with, tag }
 import ./holding { Terms }
 import ./parcels { Details, Shelf, load }
 import ./returns
 import ./shelving { shelve }
-import ./timetable { Hours, Timetable }
+import ./timetable { Hours, Time, Timetable }
+import ./typed { Tag }
 
 fn arrive(edit shop: Shop, size: ParcelSize, day: Int) -> Size {
   // Names that are only numbers look like no others, so size alone chooses the shelf.
