@@ -49,7 +49,7 @@ pub fn list_piles(shop: Shop, only: Tag?, today: Date) -> Text {
 }
 
 fn list_pile(shop: Shop, courier: Tag, today: Date) -> Text {
-  _ = shop.terms_of(courier)
+  shop.check_courier_is_known(courier)
   due = pile(shop, courier, today).map(at => shop.parcels[at])
   "{courier} van, {day_text(today)}: {count_text(due.size)} to return\n"
     + checklist(due, "[ ]")
@@ -73,7 +73,7 @@ pub fn hand_over(edit shop: Shop, courier: Tag, codes: [Tag], today: Date) -> Te
         and every code in codes { is_on_pile(old shop.parcels, code, courier, today) })
   }
 
-  _ = shop.terms_of(courier)
+  shop.check_courier_is_known(courier)
   taken = if codes.is_empty() {
     send_pile(edit shop, courier, today)
   } else {

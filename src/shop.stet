@@ -131,7 +131,7 @@ pub fn Shop.remove_courier(edit self, name: Tag) {
 
   claim if succeeds { is_forgotten(old self, self, name) }
 
-  if not @couriers.has(name) { fail Refusal.unknown_courier(name) }
+  @check_courier_is_known(name)
   held = @parcels.filter(parcel => parcel.is_held() and parcel.details.courier == name)
   if held.max_by(parcel => parcel.last_day) is some(longest) {
     fail Refusal.courier_in_use(name, longest.details.code, longest.last_day)
@@ -141,7 +141,11 @@ pub fn Shop.remove_courier(edit self, name: Tag) {
   @timetables.retain((other, _) => other != name)
 }
 
-pub fn Shop.terms_of(self, courier: Tag) -> Terms {
+pub fn Shop.check_courier_is_known(self, courier: Tag) {
+  if not @couriers.has(courier) { fail Refusal.unknown_courier(courier) }
+}
+
+fn Shop.terms_of(self, courier: Tag) -> Terms {
   @couriers.get(courier) else fail Refusal.unknown_courier(courier)
 }
 
@@ -158,7 +162,7 @@ pub fn Shop.van_calls(self, courier: Tag, day: Date) -> Bool {
 pub fn Shop.set_timetable(edit self, courier: Tag, timetable: Timetable) {
   claim identical(self, Shop { ..old self, timetables: @timetables })
 
-  if not @couriers.has(courier) { fail Refusal.unknown_courier(courier) }
+  @check_courier_is_known(courier)
   @timetables[courier] = timetable
 }
 
@@ -323,8 +327,7 @@ pub fn Shop.put_back(edit self, code: Tag) -> Size {
 
   @check_code_is_free(code)
   at = last_to_leave(code, @parcels) else fail Refusal.never_received(code)
-  courier = @parcels[at].details.courier
-  if not @couriers.has(courier) { fail Refusal.unknown_courier(courier) }
+  @check_courier_is_known(@parcels[at].details.courier)
   last_day = recounted(@parcels[at], @calendar)
   @parcels[at] = Parcel { ..@parcels[at], last_day, place: :overflow }
   at
