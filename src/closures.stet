@@ -53,8 +53,8 @@ pub fn close(edit shop: Shop, first: Date, last: Date?, options: CloseOptions) -
 
   days = days_from(first, last)
   refuse_if_long(days.size, options.long, :too_long)
-  calendar = shop.calendar.with_closure(Set.of(days))
-  "Closed {span_text(first, last)}.\n" + apply(edit shop, calendar)
+  delays = change_calendar(edit shop, shop.calendar.with_closure(Set.of(days)))
+  "Closed {span_text(first, last)}.\n" + held_longer_text(shop, delays)
 }
 
 pub fn reopen(edit shop: Shop, first: Date, last: Date?) -> Text {
@@ -75,9 +75,9 @@ pub fn reopen(edit shop: Shop, first: Date, last: Date?) -> Text {
 
   days = Set.of(days_from(first, last))
   if not shop.calendar.closed_days.has_any(days) { fail Refusal.not_closed }
-  calendar = shop.calendar.without_closure(days)
+  delays = change_calendar(edit shop, shop.calendar.without_closure(days))
   "Usual opening {span_text(first, last)}. The last days that were promised still stand.\n"
-    + apply(edit shop, calendar)
+    + held_longer_text(shop, delays)
 }
 
 pub fn close_weekly(
@@ -138,14 +138,10 @@ pub fn close_weekly(
     message.add("Days that were closed, up to today, stay closed.\n")
   }
 
-  promised = shop.parcels.map(parcel => parcel.last_day)
-  message.add(apply(edit shop, calendar))
-  for at, parcel in shop.parcels {
-    extra_days = time.days_between(promised[at], parcel.last_day)
-    refuse_if_long(extra_days, options.long, :long_delay)
-  }
+  delays = change_calendar(edit shop, calendar)
+  for days in delays { refuse_if_long(days, options.long, :long_delay) }
 
-  message
+  message + held_longer_text(shop, delays)
 }
 
 // From the first arrival until today. A parcel that has left counts, since it may be put back.
@@ -161,8 +157,8 @@ fn days_on_record(shop: Shop, today: Date) -> List<Date> {
   first.through(today)
 }
 
-// Changes the calendar, and lists the parcels whose labels are now out of date.
-fn apply(edit shop: Shop, take calendar: Calendar) -> Text {
+// Changes the calendar, and returns by how many days that has put off each parcel's last day.
+fn change_calendar(edit shop: Shop, take calendar: Calendar) -> List<Int> {
   claim if succeeds {
     identical(shop.calendar, old calendar)
       and shop.parcels.size == old shop.parcels.size
@@ -175,11 +171,22 @@ fn apply(edit shop: Shop, take calendar: Calendar) -> Text {
       }
   }
 
+  claim if succeeds {
+    result.size == shop.parcels.size and every at, was in old shop.parcels {
+      result[at] == time.days_between(was.last_day, shop.parcels[at].last_day)
+    }
+  }
+
   promised = shop.parcels.map(parcel => parcel.last_day)
   shop.set_calendar(calendar)
+  List.filled_by(promised.size, at => time.days_between(promised[at], shop.parcels[at].last_day))
+}
+
+// Lists the parcels that were put off, whose labels are now out of date.
+fn held_longer_text(shop: Shop, delays: [Int]) -> Text {
   var rows = List<List<Text>>()
   for at, parcel in shop.parcels {
-    if parcel.last_day == promised[at] { continue }
+    if delays[at] == 0 { continue }
     rows.push([
       "  {place_text(parcel.place)}",
       "{parcel.details.customer}",
