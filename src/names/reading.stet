@@ -11,8 +11,6 @@ pub type NameKey { pub readonly orders: List<List<Text>> where it.size > 0 }
 
 pub fn NameKey.as_written(self) -> [Text] { @orders[0] }
 
-pub fn NameKey.with_door_last(self) -> [Text] { @orders[@orders.size - 1] }
-
 pub fn key_of(name: Str) -> NameKey {
   parts = plain_spelling(name).split(',').map(part => words_of(part))
   var orders: List<List<Text>> = [turned_round(parts, :anywhere)]
