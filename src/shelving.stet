@@ -8,7 +8,9 @@ import ./typed { Name, Tag }
 // The claims don't use `Parcel.customer_key`, so that a slip there can't change them too.
 spec fn addressee(parcel: Parcel) -> NameKey { key_of(parcel.details.customer.spelling) }
 
-// The customer of each parcel on this shelf.
+// The customer of each parcel on this shelf. `has_lookalike` and `has_customer` gather these before
+// they compare any, which `tidy` needs for its speed: a loop that only picks out a shelf's parcels
+// gets through years of them faster than one that also compares names.
 fn customers_on(parcels: [Parcel], shelf: Tag) -> List<Name> {
   claim every parcel in parcels {
     if parcel.place == :shelf(shelf) { result.has(parcel.details.customer) }
@@ -183,10 +185,16 @@ pub fn shelve(edit shop: Shop, at: Size) {
   customer = shop.parcels[at].customer_key()
   if choose_shelf(shop, size, customer) is some(name) {
     shop.move_to_shelf(at, name)
+
+    // Every step is for `is_well_placed`, which is about the shop as it is now, while the claims on
+    // `choose_shelf` are about the shop as it was. Its parts on lookalikes and on a customer's
+    // other parcels both need a shelf that has room to have had it before.
     prove every other, _ in shop.shelves {
       if shop.has_room(other, size) { (old shop).has_room(other, size) }
     }
 
+    // These three are for its part on lookalikes. The move has added or removed none, so if the
+    // chosen shelf has one, so does every shelf with room.
     prove if holds_lookalike(shop.parcels, name, customer) {
       holds_lookalike(old shop.parcels, name, customer)
     }
@@ -203,6 +211,8 @@ pub fn shelve(edit shop: Shop, at: Size) {
       }
     }
 
+    // These three are for its part on the customer's other parcels. They're where they were, so the
+    // chosen shelf has one of them, unless each of their shelves has a lookalike or no room.
     prove every other, _ in shop.shelves {
       if holds_another(shop.parcels, at, other, customer) {
         holds_customer(old shop.parcels, other, customer)
