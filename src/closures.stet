@@ -5,7 +5,8 @@ import unicode
 import ./calendar { Calendar, ClosedWeekdays, Weekday }
 import ./dates { day_text }
 import ./refusal { Refusal, refuse_if_long }
-import ./shop { Shop, is_recounted }
+import ./shop { Shop }
+import ./specs { is_recounted }
 import ./wording { place_text, weekdays_text }
 
 pub data CloseOptions {

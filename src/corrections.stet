@@ -5,9 +5,8 @@ import ./counter { label_with_notes }
 import ./parcels { Details, Parcel, ParcelSize }
 import ./refusal { refuse_if_long }
 import ./shelving
-import ./shop {
-  Shop, is_last_to_leave, is_moved, is_recounted, keeps_the_rules, others_are_unchanged,
-}
+import ./shop { Shop }
+import ./specs { is_last_to_leave, is_moved, is_recounted, keeps_the_rules, others_are_unchanged }
 import ./typed { Name, Tag }
 
 pub data Corrections {

@@ -3,10 +3,11 @@ import cli
 import time { Date }
 import ./labels
 import ./names/comparing { is_same_customer }
-import ./parcels { Details, Parcel, codes_are_distinct, named_are_moved, names_overflow }
+import ./parcels { Details, Parcel, codes_are_distinct, names_overflow }
 import ./refusal { refuse_if_long }
 import ./shelving
-import ./shop { Shop, keeps_the_rules }
+import ./shop { Shop }
+import ./specs { keeps_the_rules, named_are_moved }
 import ./typed { Tag }
 import ./wording { place_text }
 

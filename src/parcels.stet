@@ -104,16 +104,3 @@ pub fn shared_code(parcels: [Parcel]) -> Tag? {
 
   none
 }
-
-// The parcels in the shop that had these codes have gone to this place, and nothing else has
-// changed.
-pub spec fn named_are_moved(was: [Parcel], now: [Parcel], codes: [Tag], place: Place) -> Bool {
-  if not codes_are_distinct(was) { return true }  // Storage refuses such a shop.
-  now.size == was.size and every at, parcel in was {
-    if parcel.is_held() and codes.has(parcel.details.code) {
-      now[at] == Parcel { ..parcel, place }
-    } else {
-      now[at] == parcel
-    }
-  }
-}

@@ -3,8 +3,9 @@ import time { Date }
 import unicode
 import ./counter { tidy_hint }
 import ./dates { day_text }
-import ./parcels { Parcel, codes_are_distinct, named_are_moved }
-import ./shop { Shop, is_forgotten, keeps_the_rules }
+import ./parcels { Parcel, codes_are_distinct }
+import ./shop { Shop }
+import ./specs { is_forgotten, keeps_the_rules, named_are_moved }
 import ./typed { Tag }
 import ./wording { count_text, next_call_text, place_text }
 

@@ -2,7 +2,8 @@
 import ./names/comparing { is_same_customer, look_alike }
 import ./names/reading { NameKey, key_of }
 import ./parcels { Parcel, ParcelSize, Shelf, load }
-import ./shop { Shop, is_moved }
+import ./shop { Shop }
+import ./specs { is_moved }
 import ./typed { Name, Tag }
 
 // The claims don't use `Parcel.customer_key`, so that a slip there can't change them too.

@@ -7,6 +7,10 @@ import ./parcels {
   Details, Parcel, ParcelSize, Place, Shelf, codes_are_distinct, load, names_overflow,
 }
 import ./refusal { Refusal }
+import ./specs {
+  all_have_a_courier, is_first_fair_day, is_forgotten, is_last_to_leave, is_moved, is_recounted,
+  keeps_whole_periods, others_are_unchanged,
+}
 import ./timetable { Hours, Timetable }
 import ./typed { Tag }
 
@@ -363,6 +367,15 @@ pub fn Shop.correct(edit self, at: Size, details: Details) {
   @parcels[at] = Parcel { ..corrected, last_day: recounted(corrected, @calendar) }
 }
 
+// A parcel keeps the terms that it arrived under, unless it turns out to be another courier's.
+spec fn relabeled(was: Parcel, details: Details, couriers: Map<Tag, Terms>) -> Parcel {
+  if details.courier != was.details.courier and couriers.get(details.courier) is some(terms) {
+    Parcel { ..was, details, terms }
+  } else {
+    Parcel { ..was, details }
+  }
+}
+
 // Promises a later last day, or the next open day after it.
 pub fn Shop.extend(edit self, at: Size, until: Date) {
   require at < @parcels.size and @parcels[at].is_held()
@@ -395,88 +408,4 @@ pub fn Shop.extend(edit self, at: Size, until: Date) {
   }
 
   @parcels[at].last_day = last_day
-}
-
-// One parcel has gone to this place, and nothing else about any parcel has changed.
-pub spec fn is_moved(was: [Parcel], now: [Parcel], at: Int, place: Place) -> Bool {
-  0 <= at < was.size and now == was.with_item_at(at, Parcel { ..was[at], place })
-}
-
-// What storage.make asks of every entry. A function states it so that make's proof, which covers
-// all the commands at once, doesn't have to follow that function's body.
-pub spec fn keeps_the_rules(was: Shop, now: Shop) -> Bool {
-  keeps_whole_periods(was, now)
-    and (not codes_are_distinct(was.parcels) or codes_are_distinct(now.parcels))
-    and (not all_have_a_courier(was) or all_have_a_courier(now))
-}
-
-// If every parcel in the shop had its whole period before a change, every one has it afterward.
-pub spec fn keeps_whole_periods(was: Shop, now: Shop) -> Bool {
-  not all_have_whole_period(was) or all_have_whole_period(now)
-}
-
-spec fn all_have_whole_period(shop: Shop) -> Bool {
-  every parcel in shop.parcels {
-    if parcel.is_held() { parcel.has_whole_period(shop.calendar) }
-  }
-}
-
-// It's the first day, from the one that was promised, that gives the customer the whole period.
-spec fn is_first_fair_day(day: Date, parcel: Parcel, calendar: Calendar) -> Bool {
-  day >= parcel.last_day
-    and parcel.terms.is_fair(calendar, parcel.arrived, day)
-    and every earlier: Date {
-      if parcel.last_day <= earlier < day {
-        not parcel.terms.is_fair(calendar, parcel.arrived, earlier)
-      }
-    }
-}
-
-// Only its last day has changed, and by no more than the customer is owed.
-pub spec fn is_recounted(was: Parcel, now: Parcel, calendar: Calendar) -> Bool {
-  now == Parcel { ..was, last_day: now.last_day } and is_first_fair_day(now.last_day, was, calendar)
-}
-
-// A parcel keeps the terms that it arrived under, unless it turns out to be another courier's.
-pub spec fn relabeled(was: Parcel, details: Details, couriers: Map<Tag, Terms>) -> Parcel {
-  if details.courier != was.details.courier and couriers.get(details.courier) is some(terms) {
-    Parcel { ..was, details, terms }
-  } else {
-    Parcel { ..was, details }
-  }
-}
-
-pub spec fn others_are_unchanged(was: [Parcel], now: [Parcel], at: Int) -> Bool {
-  now.size == was.size and every other, parcel in was {
-    if other != at { now[other] == parcel }
-  }
-}
-
-// This parcel has left, and no other with its code left on a later day, or was entered after it and
-// left on the same day.
-pub spec fn is_last_to_leave(code: Tag, parcels: [Parcel], at: Int) -> Bool {
-  0 <= at < parcels.size
-    and parcels[at].details.code == code
-    and parcels[at].place is :collected(day) | :returned(day)
-    and every other, parcel in parcels {
-      if parcel.details.code == code and parcel.place is :collected(left) | :returned(left) {
-        left < day or (left == day and other <= at)
-      }
-    }
-}
-
-// This courier has no terms or timetable any more, and every other has what it had.
-pub spec fn is_forgotten(was: Shop, now: Shop, courier: Tag) -> Bool {
-  not now.couriers.has(courier) and not now.timetables.has(courier) and every other: Tag {
-    if other != courier {
-      now.couriers.get(other) == was.couriers.get(other)
-        and now.timetables.get(other) == was.timetables.get(other)
-    }
-  }
-}
-
-pub spec fn all_have_a_courier(shop: Shop) -> Bool {
-  every parcel in shop.parcels {
-    if parcel.is_held() { shop.couriers.has(parcel.details.courier) }
-  }
 }

@@ -2,7 +2,8 @@
 import io
 import json
 import ./parcels { codes_are_distinct, shared_code }
-import ./shop { Shop, all_have_a_courier, keeps_whole_periods }
+import ./shop { Shop }
+import ./specs { all_have_a_courier, keeps_whole_periods }
 import ./typed { Tag }
 
 pub type Unusable = missing | damaged(json.Error) | shared_code(Tag)

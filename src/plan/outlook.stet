@@ -3,7 +3,8 @@ import time { Date }
 import ../names/reading { NameKey }
 import ../parcels { Parcel, ParcelSize, Place, Shelf, load }
 import ../shelving { Rank, choose_among, holds_customer, holds_lookalike, size_rank }
-import ../shop { Shop, is_moved }
+import ../shop { Shop }
+import ../specs { is_moved, is_shelved }
 import ../typed { Tag }
 
 // The spaces on a shelf that are taken by parcels now here, and by those that the vans will bring.
@@ -140,11 +141,6 @@ fn Outlook.shelf_for_overflow(self, size: ParcelSize, customer: NameKey) -> Tag?
 
   with_room = @shelves.keys().filter(name => @shelves[name].fits(size))
   choose_among(with_room, @parcels, customer, name => @shelves[name].rank(size))
-}
-
-// The parcel has gone from overflow to a shelf.
-pub spec fn is_shelved(was: Parcel, now: Parcel) -> Bool {
-  was.place is :overflow and now.place is :shelf(_) and now == Parcel { ..was, place: now.place }
 }
 
 // Shelves a new parcel, or returns none if it would overflow.

@@ -2,10 +2,11 @@
 import time { Date }
 import ../parcels { Parcel, ParcelSize, load }
 import ../shop { Shop }
+import ../specs { is_shelved }
 import ../typed { Tag }
 import ./collections { expected_collections }
 import ./mix { Portion, intake }
-import ./outlook { Delivery, Outlook, is_shelved }
+import ./outlook { Delivery, Outlook }
 import ./pace { Pace }
 import ./vans { Van, is_scheduled, vans_on }
 
