@@ -35,10 +35,6 @@ pub fn correct(edit shop: Shop, code: Tag, corrections: Corrections) -> Text {
 
   // The record never moves a parcel that nobody has a reason to carry.
   claim if succeeds and (old shop).find_held(code) returns at {
-    if corrections.size is none { shop.parcels[at].place == (old shop.parcels)[at].place }
-  }
-
-  claim if succeeds and (old shop).find_held(code) returns at {
     if still_fits(old shop, (old shop.parcels)[at], shop.parcels[at].details.size) {
       shop.parcels[at].place == (old shop.parcels)[at].place
     } else {

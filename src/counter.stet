@@ -7,7 +7,7 @@ import ./parcels { Details, Parcel, codes_are_distinct, names_overflow }
 import ./refusal { refuse_if_long }
 import ./shelving
 import ./shop { Shop }
-import ./specs { keeps_the_rules, named_are_moved }
+import ./specs { is_shelved, keeps_the_rules, named_are_moved }
 import ./typed { Tag }
 import ./wording { place_text }
 
@@ -166,11 +166,7 @@ pub fn tidy(edit shop: Shop, today: Date) -> Text {
 // Only parcels in overflow that aren't due back have changed, and only by going onto a shelf.
 spec fn only_waiting_have_moved(was: [Parcel], now: [Parcel], today: Date) -> Bool {
   now.size == was.size and every at, parcel in was {
-    now[at] == parcel
-      or (parcel.place == :overflow
-        and parcel.last_day >= today
-        and now[at].place is :shelf(_)
-        and now[at] == Parcel { ..parcel, place: now[at].place })
+    now[at] == parcel or (parcel.last_day >= today and is_shelved(parcel, now[at]))
   }
 }
 

@@ -95,15 +95,10 @@ pub fn remove_courier(edit shop: Shop, courier: Tag, today: Date) -> Text {
       parcel.is_held() and parcel.details.courier == courier and parcel.last_day >= today
     })
 
-  // All that it had in the shop goes back today, and no other parcel changes.
+  // Its pile goes back today, and no other parcel changes. By the claim above, that pile is all
+  // that it had in the shop.
   claim if succeeds {
-    shop.parcels.size == old shop.parcels.size and every at, was in old shop.parcels {
-      if was.is_held() and was.details.courier == courier {
-        shop.parcels[at] == Parcel { ..was, place: :returned(today) }
-      } else {
-        shop.parcels[at] == was
-      }
-    }
+    pile_has_left(old shop.parcels, shop.parcels, courier, today)
   }
 
   claim if succeeds { is_forgotten(old shop, shop, courier) }

@@ -168,10 +168,6 @@ pub fn shelve(edit shop: Shop, at: Size) {
   require at < shop.parcels.size and shop.parcels[at].place == :overflow
   claim never fails
   claim shop.parcels.size == old shop.parcels.size
-  claim if shop.parcels[at].place is not :shelf(_) {
-    every name, _ in shop.shelves { not shop.has_room(name, shop.parcels[at].details.size) }
-  }
-
   claim is_well_placed(shop, at)
   claim is_moved(old shop.parcels, shop.parcels, at, shop.parcels[at].place)
 

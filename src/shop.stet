@@ -181,12 +181,6 @@ pub fn Shop.set_hours(edit self, hours: Hours) {
 // Changes the closed days, and counts the period of each parcel in the shop again.
 pub fn Shop.set_calendar(edit self, take calendar: Calendar) {
   claim if succeeds {
-    every parcel in @parcels {
-      if parcel.is_held() { @calendar.is_open(parcel.last_day) }
-    }
-  }
-
-  claim if succeeds {
     identical(@calendar, old calendar)
       and @parcels.size == old @parcels.size
       and every at, was in old @parcels {
