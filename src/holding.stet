@@ -102,6 +102,8 @@ pub fn Terms.last_day(self, calendar: Calendar, arrived: Date) -> Date {
     }
   }
 
+  claim if fails { fails :off_calendar }
+
   end = @end_of_count(calendar, arrived)
   last = calendar.first_open_from(end)
   proof more_days_later(self, calendar, arrived, end, last)

@@ -45,7 +45,12 @@ pub fn lookalikes_on(parcels: [Parcel], shelf: Tag, customer: NameKey) -> List<N
     }
   }
 
-  Set.of(customers_on(parcels, shelf)).keys().filter(other => look_alike(other.key(), customer))
+  customers = Set.of(customers_on(parcels, shelf)).keys()
+  prove every parcel in parcels {
+    if parcel.place == :shelf(shelf) { customers.has(parcel.details.customer) }
+  }
+
+  customers.filter(other => look_alike(other.key(), customer))
 }
 
 pub spec fn holds_lookalike(parcels: [Parcel], shelf: Tag, customer: NameKey) -> Bool {

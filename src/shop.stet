@@ -257,6 +257,8 @@ pub fn Shop.receive(edit self, details: Details, today: Date) -> Size {
       and @parcels[result].last_day == terms.last_day(@calendar, today)
   }
 
+  claim if fails { fails :unknown_courier(_) | :already_here(_) | :off_calendar }
+
   terms = @terms_of(details.courier)
   @check_code_is_free(details.code)
   last_day = terms.last_day(@calendar, today)
