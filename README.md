@@ -1,115 +1,199 @@
 # Parcels Behind the Counter
 
-`parcels` remembers where every parcel sits in a corner shop. It picks a shelf for each arrival,
-counts each courier's holding period, and prints shelf labels, the return pile for each van and how
-many parcels to accept from each tomorrow.
+`parcels` is a command for a corner shop that holds parcels for couriers in very little space. You
+enter arrivals, collections and closed days, and it remembers where every parcel sits. It picks a
+shelf for each arrival, keeping one customer's parcels together and lookalike names apart, and counts
+each courier's holding period. It prints shelf labels, the return pile for each van, and a plan that
+says how many parcels to accept from each van tomorrow.
 
 Build it with `stet release -o out/parcels`, and put the folder out/ on your PATH.
 
+## An example
+Type the lines that start with `$` in an empty folder. First, set up the shelves and the couriers.
+
+    $ parcels shelf A --room 4 --largest small
+    Shelf A has 4 spaces, for parcels up to small.
+    $ parcels shelf B --room 8
+    Shelf B has 8 spaces, for parcels up to large.
+    $ parcels courier swift --days 7
+    SWIFT parcels are held for 7 calendar days after arrival.
+    $ parcels courier kite --days 3 --counting working
+    KITE parcels are held for 3 working days after arrival.
+    $ parcels van kite mon wed fri --at 16:00
+    KITE calls mon, wed, fri at 16:00, share 1.
+    $ parcels closed-weekly sun
+    Closed every sun.
+
+Enter each parcel as it comes, and stick on the label that's printed. Smyth looks like Smith, so the
+second one gets another shelf. `--on` gives an entry an earlier date, and you'd usually leave it out.
+
+    $ parcels --on 2026-03-02 arrive swift SW1001 small "Ann Smith"
+    +---------------------------+
+    | SHELF A                   |
+    +---------------------------+
+    | Ann Smith                 |
+    | SW1001, SWIFT, small      |
+    | Collect by Mon 9 Mar 2026 |
+    +---------------------------+
+    $ parcels --on 2026-03-02 arrive kite KT2002 small "Jo Smyth"
+    +---------------------------+
+    | SHELF B                   |
+    +---------------------------+
+    | Jo Smyth                  |
+    | KT2002, KITE, small       |
+    | Collect by Thu 5 Mar 2026 |
+    +---------------------------+
+    $ parcels --on 2026-03-03 collect SW1001
+    Ann Smith collected SW1001 from shelf A.
+
+Nobody comes for the other parcel. On Thursday evening, the plan for Friday counts on its going back.
+On Friday it's on KITE's return pile, and you record that the van took it.
+
+    $ parcels --on 2026-03-05 tomorrow
+    Fri 6 Mar 2026: accept 7 parcels.
+    08:00 SWIFT: accept 4 (about 2 small, 1 medium, 1 large). Gone by then: 0 returned, 0 collected.
+    16:00 KITE: accept 3 (about 3 small, 0 medium, 0 large). Gone by then: 1 returned, 0 collected.
+    After those, there's room for 1 more if they're small.
+    Lately 33% of the parcels here leave each open day, going by 1 that left.
+    $ parcels --on 2026-03-06 returns
+    SWIFT van, Fri 6 Mar 2026: 0 parcels to return
+
+    KITE van, Fri 6 Mar 2026: 1 parcel to return
+    [ ] shelf B  KT2002  Jo Smyth  small  last day Thu 5 Mar 2026
+    $ parcels --on 2026-03-06 hand-over kite
+    KITE van, Fri 6 Mar 2026: 1 parcel handed over
+    [x] shelf B  KT2002  Jo Smyth  small  last day Thu 5 Mar 2026
+
 ## Setting up
-A shelf's room is counted in small parcels. A medium one takes 2 spaces, and a large one 4.
-
-    parcels shelf A --room 10 --largest small
-    parcels shelf B --room 12 --largest medium
-    parcels shelf floor --room 16
-    parcels courier swift --days 7
-    parcels courier kite --days 5 --counting working
-    parcels courier owl --days 10 --counting open --count-arrival-day
-    parcels closed-weekly sun
-    parcels close 2027-12-25 2027-12-26
-
-A courier counts `calendar` days, the days when the shop is `open`, or `working` days, which are open
-days from Monday to Friday. A period that would end on a closed day runs to the next open one.
-
-A new shelf takes parcels up to large, and a new courier counts calendar days after arrival, unless
-you say otherwise. To change one, give its `--room` or `--days`, and any other option that should
-change. The rest keep their values, and `--no-count-arrival-day` undoes `--count-arrival-day`.
-`closed-weekly` replaces the whole list, so with no days the shop is open all week. It doesn't change
-which past days `tomorrow` learns from, so if you really were closed on one, enter that with `close`.
-
-A promise can't be taken back. So add `--long` to give a courier more than 31 days, or for a
-`closed-weekly` that puts off any parcel's last day by more than 31 days.
-
-Say when you're open, and when each van calls:
-
-    parcels hours 10:00 18:00                         # 08:00 to 20:00 until you do
-    parcels van kite mon wed fri --at 16:00 --share 2 # every day at 08:00, share 1, until you do
-    parcels no-van owl 2027-03-17                     # cancels one call, and --undo restores it
-
-A van's share, from 1 to 100, is its part of your room beside the other vans that call that day. Days
-that you give replace the list, and whatever you leave out keeps its value. No van calls on a closed
-day. None of this changes a last day or a pile, and `status` shows all of it.
-
-To stop working with a courier, or to drop a name that you mistyped:
-
-    parcels remove-courier owl                        # its van's last visit, which takes its parcels
-
-That's refused while a customer can still collect one of its parcels, and says until when. Wait until
-they're collected or due back, or for a mistyped name, `correct` them to the right `--courier` first.
-Its past parcels stay on record, but can't be put back until you add it again. It's then a new courier,
-last in order, with the usual defaults.
-
 The shop is kept in parcels.json in the current folder, or wherever `--file` or PARCELS_FILE says.
+`parcels status` shows how it's set up, and `parcels --help` lists every command.
+
+**Shelves.** A shelf's `--room` is counted in small parcels. A medium one takes 2 spaces, and a large
+one 4. A new shelf takes parcels up to large, unless you give `--largest`. A parcel that fits on no
+shelf goes in overflow.
+
+**Couriers.** A courier holds a parcel for so many `--days`. With `--counting`, those are `calendar`
+days, the days when the shop is `open`, or `working` days, which are open days from Monday to Friday.
+A period that would end on a closed day runs to the next open one. A new courier counts calendar days
+after arrival. `--count-arrival-day` makes that day the first, and `--no-count-arrival-day` undoes it.
+
+To change a shelf or a courier, give its `--room` or `--days`, and any other option that should change.
+The rest keep their values.
+
+**Closed days.** `close` enters one closed date, or a first and a last, and `reopen` cancels them.
+`closed-weekly` replaces the whole list of weekly closed days, so with no days the shop is open all
+week. It doesn't change which past days `tomorrow` learns from, so if you really were closed on one,
+enter that with `close`.
+
+**Hours and vans.** The shop is open from 08:00 to 20:00 until you set its `hours`. A courier's van
+calls every day at 08:00, with a share of 1, until you give `van` its days, `--at` or `--share`. Days
+that you give replace the list, and whatever you leave out keeps its value. A van's share, from 1 to
+100, is its part of your room beside the other vans that call that day. `no-van` cancels one day's
+call, and `--undo` restores it. No van calls on a closed day. None of this changes a last day or a pile.
+
+**Removing a courier.** `remove-courier` records its van's last visit, which takes its parcels, and
+drops it from the list. That's refused while a customer can still collect one of its parcels, and says
+until when. Wait until they're collected or due back, or for a mistyped name, `correct` them to the
+right `--courier` first. Its past parcels stay on record, but can't be put back until you add it
+again. It's then a new courier, last in order, with the usual defaults.
 
 ## Every day
 
-    parcels arrive swift SW1001 small "Ann Smith"   # picks a shelf, and prints the parcel's label
-    parcels arrive kite KT2002 small "Jo Smyth"     # a lookalike name, so it gets another shelf
-    parcels find smith                              # by part of a name or a code
-    parcels collect SW1001
-    parcels returns                                 # the pile for each van
-    parcels hand-over kite                          # the van took all of today's pile
-    parcels tidy                                    # says what to move from overflow to a shelf
-    parcels labels                                  # a label for each shelf, with what's on it
-    parcels tomorrow                                # best run after closing
+| Command | What it does |
+|-|-|
+| `arrive COURIER CODE SIZE NAME` | It picks a shelf for a parcel, and prints the parcel's label. |
+| `find TEXT` | It says where parcels are, by part of a name or a code. |
+| `collect CODE...` | It records that a customer took these parcels, and mentions any others of theirs. |
+| `returns` | It prints the pile for each van, and the next call of one that doesn't come today. |
+| `hand-over COURIER` | It records that the van took its whole pile, or just the codes that you add. |
+| `tidy` | It says what to move from overflow to a shelf, and records the moves. |
+| `labels` | It prints a label for each shelf, with what's on it. |
+| `tomorrow` | It prints the plan for the next open day, and is best run after closing. |
+| `move CODE SHELF` | It puts a parcel on a shelf of your choice, or in `overflow`. |
+| `correct CODE` | It mends a parcel's `--size`, `--name`, `--code` or `--courier`, or holds it `--until` a later day. |
+| `put-back CODE` | It undoes a collection or a return that was entered by mistake. |
 
 `tomorrow` plays the next open day through, and gives each van its own number. A van can only use the
 room that there is when it calls, after its own and earlier vans' returns and the collections that
-are expected by then. If a van doesn't call today, `returns` says when it next does.
+are expected by then.
 
-    Wed 18 Mar 2026: accept 9 parcels.
-    08:00 SWIFT: accept 5 (about 4 small, 1 medium, 0 large). Gone by then: 1 returned, 0 collected.
-    16:00 KITE: accept 4 (about 3 small, 0 medium, 1 large). Gone by then: 3 returned, 2 collected.
-    OWL next calls: Thu 19 Mar 2026.
+To tell two customers with one name apart, add a door number, such as 14, 14a or B14. It may stand
+before the name or after it, so "14 Ann Lee", "14 Lee, Ann" and "Ann Lee 14" are one customer. Jr, Sr
+and Ltd tell customers apart too, and so does a Flat or Apt that a door number follows.
 
-If a van takes only part of its pile, name those parcels' codes after the courier. There and in
-`collect`, a code that's scanned twice counts once. To catch up on an earlier day's entries, add `--on`
-and that date. An arrival that's more than 31 days before the latest one on record, counting parcels
-that have left, also needs `--long`. With no parcels on record, nothing is checked. An arrival can't be
-canceled. To mend other mistakes:
+Neither a promise nor an arrival can be taken back, so these entries need `--long` to confirm them:
+- a `courier` whose `--days` is over 31, even if it already has that many
+- a `close` of more than 31 days
+- a `closed-weekly` or a `correct` that puts off a parcel's last day by more than 31 days
+- an `arrive` that's dated more than 31 days before the latest one on record, here or gone
 
-    parcels put-back SW1001                         # it wasn't collected or returned after all
-    parcels correct SW1001 --size medium            # or --name, --code, --courier, --until
-    parcels move SW1001 floor                       # or to overflow
+The exit code is 1 for an entry that's refused, which changes nothing, 2 for a wrong command line or a
+file that can't be used, and 3 if the output was lost.
 
-If a code was used more than once, `put-back` takes the parcel that was collected or returned on the
-latest day. The time of day isn't kept, so in a tie it takes the one whose arrival was entered last,
-which may not be the one that left last.
-
-To tell two customers with one name apart, add a door number, as in "Ann Lee 14". Jr, Sr and Ltd count
-as door numbers, and so do Flat and Apt when a door number follows. These are never a surname, and
-may be on either side of a comma. The list stops there: Junior, Inc, Unit or the Flat in "Flat B" can
-still be taken for a surname.
-
-A door number, such as 14, 14a or B14, with any Flat or Apt before it, may stand before the name or
-after it, with or without a comma. So "14 Ann Lee", "14 Lee, Ann" and "Ann Lee 14" are one customer.
-Jr, Sr or Ltd may stand before or after the number. The limits of this rule are:
-- The number has to match, and so does its Flat or Apt. "Flat 2", "Apt 2", "2" and no number at all are
-  four customers. Two numbers have to come in the same order.
-- With no number, Jr, Sr or Ltd needs a comma to stand before the name, so "JR Smith" isn't "Smith Jr".
+## Limits
+**Names**
+- Two people with the same name count as one customer.
+- A door number has to match, and so does its Flat or Apt. "Flat 2", "Apt 2", "2" and no number at all
+  are four customers. Two numbers have to come in the same order.
+- Jr, Sr or Ltd may stand on either side of a door number or a comma. With no number, it needs a comma
+  to stand before the name, so "JR Smith" isn't "Smith Jr".
+- Other endings, such as Junior, III, Inc, Unit, the No in "No 14" or the Flat in "Flat B", are taken
+  for a surname and can hide a lookalike. "Jo Smyth" may go beside "John Smith Junior" with no warning.
 - Only the number moves, and not a street or a letter that's set apart from it. "9 High St, Bo Hardy"
   is "Bo Hardy 9 High St", but "9 High St Bo Hardy" needs the comma, and "14-A Ann Lee" isn't
   "Ann Lee 14-A".
-- A street can't be told from a surname, so "14 Lee, Ann" might also be someone called Ann at 14 Lee.
-  Written that way, she looks like any other Ann as well, and may be kept apart from them.
-- "14, Lee, Ann" may or may not be turned round, so it's taken for both "Ann Lee 14" and "Lee Ann 14".
+- A street can't be told from a surname. So "Bo Hardy 9 Park St" looks like "Jo Smyth 3 Mill St", and
+  in avoiding him she may be put beside a real lookalike, with a warning. "14 Lee, Ann" might be
+  someone called Ann at 14 Lee, so she looks like any other Ann, and may be kept apart from them.
+- A comma in an address can be read as "Surname, First", so "Ann Lee 14, Mill House" and
+  "Ann Lee 14 Mill House" are two customers. "14, Lee, Ann" may or may not be turned round, so it's
+  taken for both "Ann Lee 14" and "Lee Ann 14".
+- Surnames that differ in spacing may look alike only if the first names match too. "E DeSouza" can go
+  beside "Eve De Souza" with no warning, and so can "Ian MacDonald" beside "Ann Mac Donald".
+- Some names, such as ヤマダ and Korean or Hindi ones, can be encoded in two ways that look the same on
+  the screen. Those are two customers, and `find` misses the other one. Accents, as in José, are safe.
+- `arrive` and `correct` give no warning of a lookalike in overflow. Only `labels` marks those.
 
-`parcels --help` lists every command. The exit code is 1 for an entry that's refused, which changes
-nothing, 2 for a wrong command line or a file that can't be used, and 3 if the output was lost.
+**Entries**
+- An arrival can't be canceled, and its date can't be corrected. With no parcels on record, an early
+  date isn't questioned. A parcel that was entered twice can only be cleared by `collect`.
+- Spaces and characters that can't be seen count in a code, so "SW 1001" and SW1001 are two parcels.
+- If two parcels with one code left on the same day, `put-back` takes the one whose arrival was entered
+  last. The time of day isn't kept, so that may not be the one that left last.
+- `hand-over` takes the pile as it is then, and not as it was printed. If you enter it the morning after
+  the van, add `--on`, or it also takes the parcels that fell due overnight.
+
+**Holding periods**
+- Some slips make a long promise without `--long`. `closed-weekly` only looks at the parcels that are in
+  the shop, so a wrong list can hold the next arrival or put-back for weeks. `reopen` doesn't take back
+  the days that a wrong `close` has added.
+- A late entry gets its courier's present terms. If those were cut since it came, it's due back sooner.
+- When a weekday is opened, its past dates stay closed only as far back as the first arrival on record.
+  A late entry that's dated before that counts the earlier ones as open, so its customer can lose a day.
+- If a courier counts the day of arrival, that day is used up even when its van calls after closing.
+- A shop that opens only at weekends can't take a parcel whose courier counts `working` days, and is
+  told only "that would need a day after the year 9999".
+
+**The plan**
+- A van's parcels may fit only in the plan's order, which isn't printed. `arrive` goes by the order of
+  entry and by names, so a parcel that the plan accepts can still end up in overflow.
+- The plan stops at the first parcel of the usual mix that wouldn't fit. So if the only shelf for large
+  parcels is full, it can say to accept none, and then that there's room for many small ones.
+
+**The file and speed**
+- A file that's edited by hand is refused if it has an overfull shelf, a parcel on a shelf that's
+  missing or too small, an early return, two parcels in the shop with one code, or a time, a share or
+  opening hours that the commands would refuse. The rest is trusted. So after an edit to a last day, a
+  parcel's terms or the closed days, a customer may get less than the whole period, and a parcel whose
+  courier was deleted is on no return pile.
+- With ten years of 50 parcels a day on record, most commands take about half a second. With full
+  shelves and 150 parcels in overflow as well, `collect` and `hand-over` take a few seconds. `tidy` is
+  the slowest, and has taken about 17 seconds to shelve 150 parcels on 40 shelves.
 
 ## What's proved
-The proofs are about the record, from when the file has been read until it's written again. They
-assume that the file hasn't been edited by hand. With `--on`, "today" means that day.
+Stet's prover shows that these hold for every input, which a test can't. The proofs are about the
+record, from when the file has been read until it's written again. They assume that the file hasn't
+been edited by hand. With `--on`, "today" means that day.
 
 **Shelves and couriers**
 - `shelf` and `courier` save the settings that are named. An existing one keeps its other settings,
@@ -168,8 +252,7 @@ assume that the file hasn't been edited by hand. With `--on`, "today" means that
   day out.
 - There's a way to shelve all that each van is given, beside what's expected to be on the shelves when
   it calls, with no shelf overfull or given a parcel that's too big. `arrive` may choose other
-  shelves, since it also goes by names, and by the order in which parcels are entered. So a parcel that
-  the plan accepts can still end up in overflow.
+  shelves, as the limits above say.
 - The plan gives a van no room while a parcel that it expects in overflow, and that isn't due back,
   fits on a shelf. Its way of choosing a shelf for a name follows the rules above for lookalikes and for
   a customer's other parcels. That each parcel ends up just where `tidy` would put it is only tested.
@@ -180,6 +263,7 @@ assume that the file hasn't been edited by hand. With `--on`, "today" means that
   call on. A parcel that's due back is never counted as collected.
 
 ## What's only tested
+These are tried on examples or on random entries, but aren't proved:
 - Which names count as the same or alike, and which ones `find` matches.
 - That a valid entry is accepted, apart from `courier`, `remove-courier`, `van`, `no-van`, `hours`,
   `tidy`, `collect` and `hand-over`.
@@ -204,14 +288,7 @@ the day through on a copy, by handing over, collecting, tidying and shelving. It
 lookalikes, and customers with several parcels. A third changes the weekly closed days at random, and
 compares what's learned with a shop that's closed by date on the days when the first really was.
 
-## What's checked when the file is read
-In case it was edited by hand, the file is refused if it has an overfull shelf, a parcel on a shelf
-that's missing or too small, an early return, or two parcels in the shop with one code. So
-is one with a time, a share or opening hours that the commands would refuse.
-
-Last days aren't counted again then. So if a last day, a parcel's terms or the closed days are edited
-by hand, a customer may get less than the whole period. Nor is a parcel's courier checked, and one
-whose courier was deleted by hand is on no return pile.
-
-With ten years of 50 parcels a day on record, a command takes about half a second. With full
-shelves and 150 parcels in overflow as well, `collect`, `hand-over` and `tidy` take a few seconds.
+## Working on it
+`stet prove --thorough` proves the claims, and `stet test --thorough --scripts` runs the tests, which
+include the example above. NOTES.md has the rules that must always hold, and the finer ones that this
+page leaves out. AGENTS.md says where things are in the code.
