@@ -57,6 +57,9 @@ pub fn arrive(edit shop: Shop, details: Details, options: ArriveOptions, today: 
   at = shop.receive(details, today)
   refuse_if_long(time.days_between(today, latest), options.long, :long_ago)
   shelving.shelve(edit shop, at)
+
+  // Without this step, the claim that it is well placed needs a long search.
+  prove at == old shop.parcels.size and shelving.is_well_placed(shop, at)
   label_with_notes(shop, shop.parcels[at])
 }
 
